@@ -1,0 +1,126 @@
+// Decides whether jobs wake a set of threads, from how many of them woke in each period.
+
+// A number of threads. Linux can't have more than this (PID_MAX_LIMIT).
+pub type ThreadCount = Int where 0 <= it <= 4_194_304
+
+// How many threads of one set woke in a trial, and how many in the control period beside it.
+pub data Sample { trial: ThreadCount, control: ThreadCount }
+
+// No test here can pass with fewer samples.
+pub const min_samples = 10
+
+// Tests whether trials wake more than `margin` threads beyond what their control periods do.
+//
+// A trial and its control period run in random order, so if jobs add only the margin, each excess
+// is as likely to be negative as positive. Their sum then has a standard deviation of the root of
+// the sum of their squares, however the background is distributed. It has to be over three of
+// those, which happens by chance about once in a thousand tests.
+fn exceeds(samples: [Sample], margin: ThreadCount) -> Bool {
+  claim result == is_significant(total_excess(samples, margin), squared_excess(samples, margin))
+
+  var total = 0, squares = 0
+  for at, sample in samples {
+    invariant total == total_excess(samples[..at], margin)
+    invariant squares == squared_excess(samples[..at], margin)
+
+    excess = sample.trial - sample.control - margin
+    total += excess
+    squares += excess * excess
+  }
+
+  total > 0 and total * total > 9 * squares
+}
+
+// Whether jobs wake any thread of the set.
+pub fn responds(samples: [Sample]) -> Bool { exceeds(samples, 0) }
+
+// Whether a job wakes more of the set than the one thread that it needs.
+pub fn wakes_together(samples: [Sample]) -> Bool {
+  // It takes ten trials that each woke at least two more threads than their control period did.
+  claim if result {
+    samples.count(sample => sample.trial - sample.control > 1) >= min_samples
+  }
+
+  // And over the whole run, jobs must have added more than one thread each to the background.
+  claim if result { total_excess(samples, 1) > 0 }
+
+  proof needs_ten_samples(samples, 1)
+  exceeds(samples, 1)
+}
+
+// Estimates how many of the set's `size` threads a job wakes, in hundredths of a thread.
+//
+// A thread that the background woke can't be seen to wake for the job as well. So this takes the
+// share that jobs woke of the threads that the background left asleep, and applies it to them all.
+pub fn woken_per_job(samples: [Sample], size: ThreadCount) -> Int {
+  require every sample in samples { sample.trial <= size }
+
+  claim 0 <= result <= 100 * size
+
+  in_trials: Int = samples.sum(sample => sample.trial)
+  in_controls: Int = samples.sum(sample => sample.control)
+  if in_trials <= in_controls { return 0 }
+  left_asleep = size * samples.size - in_controls
+  100 * size * (in_trials - in_controls) / left_asleep
+}
+
+spec fn excess_of(sample: Sample, margin: Int) -> Int { sample.trial - sample.control - margin }
+
+spec fn total_excess(samples: [Sample], margin: Int) -> Int {
+  samples.sum(sample => excess_of(sample, margin))
+}
+
+spec fn squared_excess(samples: [Sample], margin: Int) -> Int {
+  samples.sum(sample => excess_of(sample, margin) * excess_of(sample, margin))
+}
+
+spec fn is_significant(total: Int, squares: Int) -> Bool {
+  total > 0 and total * total > 9 * squares
+}
+
+spec fn count_above(samples: [Sample], margin: Int) -> Int {
+  samples.count(sample => sample.trial - sample.control > margin)
+}
+
+// Adds up (9 * excess - t)² >= 0 over the samples whose excess is positive.
+proof fn excess_is_bounded(samples: [Sample], margin: Int, t: Int) {
+  require t >= 0
+
+  claim 18 * t * total_excess(samples, margin)
+    <= 81 * squared_excess(samples, margin) + count_above(samples, margin) * t * t
+
+  if samples.last() is some(last) {
+    excess_is_bounded(samples[..samples.size - 1], margin, t)
+    prove (9 * excess_of(last, margin) - t) * (9 * excess_of(last, margin) - t) >= 0
+  }
+}
+
+proof fn needs_ten_samples(samples: [Sample], margin: Int) {
+  claim if is_significant(total_excess(samples, margin), squared_excess(samples, margin)) {
+    count_above(samples, margin) >= min_samples
+  }
+
+  if total_excess(samples, margin) > 0 {
+    excess_is_bounded(samples, margin, total_excess(samples, margin))
+  }
+}
+
+proof fn sums_of_equal_excesses(samples: [Sample], excess: Int) {
+  require every sample in samples { excess_of(sample, 1) == excess }
+
+  claim total_excess(samples, 1) == samples.size * excess
+  claim squared_excess(samples, 1) == samples.size * excess * excess
+
+  if samples.size > 0 { sums_of_equal_excesses(samples[..samples.size - 1], excess) }
+}
+
+// If every job wakes the same number of threads, two or more, beyond the background, that's found.
+pub proof fn steady_group_is_found(samples: [Sample], woken: Int) {
+  require samples.size >= min_samples, woken >= 2
+  require every sample in samples { sample.trial == sample.control + woken }
+
+  claim wakes_together(samples)
+
+  sums_of_equal_excesses(samples, woken - 1)
+  prove is_significant(samples.size * (woken - 1), samples.size * (woken - 1) * (woken - 1))
+}
