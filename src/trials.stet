@@ -1,0 +1,60 @@
+// Keeps the trials that can be trusted, each with its control period.
+
+pub type ThreadId = Int
+
+// What the kernel counts for a thread: since it started, or over one period.
+pub data Counters {
+  voluntary: Size = 0,    // It went to sleep, so it had been awake.
+  involuntary: Size = 0,  // It was preempted.
+  cpu_ns: Size? = none,   // A kernel without schedstat doesn't say.
+}
+
+pub table Overlap | description: Str {
+  still_busy      | "the service was still busy"
+  other_traffic   | "someone else sent a job"
+}
+
+pub data Period { activity: Map<ThreadId, Counters>, overlap: Overlap? = none }
+
+// A period with one job, and an equally long one with none.
+pub data Round { trial: Period, control: Period }
+
+pub type Rounds { pub readonly kept: List<Round> = [], pub readonly discarded: List<Overlap> = [] }
+  claim every round in @kept {
+    round.trial.overlap is none and round.control.overlap is none
+  }
+
+pub fn Rounds.new() -> Rounds { Rounds {} }
+
+pub fn Rounds.add(edit self, take round: Round) {
+  spec is_clean = (old round).trial.overlap is none and (old round).control.overlap is none
+  claim @kept.size == old @kept.size + if is_clean { 1 } else { 0 }
+  claim @discarded.size == old @discarded.size + if is_clean { 0 } else { 1 }
+
+  if (round.trial.overlap else round.control.overlap) is some(overlap) {
+    @discarded.push(overlap)
+  } else {
+    @kept.push(round)
+  }
+}
+
+// Returns none if a counter went down, which means that a new thread has been given the same id.
+fn Counters.since(self, before: Counters) -> Counters? {
+  Counters {
+    voluntary: try Size.of(@voluntary - before.voluntary),
+    involuntary: try Size.of(@involuntary - before.involuntary),
+    cpu_ns: if (@cpu_ns, before.cpu_ns) is (some(end), some(start)) {
+      try Size.of(end - start)
+    } else {
+      none
+    },
+  }
+}
+
+// Returns what each thread did between two readings. One that started or ended is left out.
+pub fn activity_between(
+  before: Map<ThreadId, Counters>,
+  after: Map<ThreadId, Counters>,
+) -> Map<ThreadId, Counters> {
+  Map.of_pairs(after.filter_map((thread, end) => (thread, try end.since(try before.get(thread)))))
+}
