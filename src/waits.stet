@@ -1,0 +1,57 @@
+// What threads sleep in, and whether a service has come back to rest.
+import ./trials { ThreadId }
+
+pub type Wait =
+  | running
+  | epoll(Int)  // epoll_wait, on this descriptor
+  | input(Int)  // read, accept or the like, on this descriptor
+  | poll        // poll or select, whose descriptors /proc doesn't list
+  | futex
+  | other(Int)  // any other system call, by its number
+
+pub data Thread { process: Int, name: Text, wait: Wait }
+
+// Every thread of the service, at one moment.
+pub type Look = Map<ThreadId, Thread>
+
+// How the service looks when it has no job. Each thread has the wait that it's usually in. One that
+// has no such wait is restless, and is listed as running.
+pub data Rest { threads: Look }
+
+// Learns the service's rest from several looks. A thread has to be in the same wait in three
+// quarters of them, so that a timer's brief work doesn't make it restless.
+pub fn Rest.learn(looks: [Look]) -> Rest {
+  require not looks.is_empty()
+
+  var threads = copy looks[looks.size - 1]
+  for id, edit thread in threads {
+    waits = looks.filter_map(look => look.get(id)?.wait)
+    usual = waits.first_where(wait => 4 * waits.count(each => each == wait) >= 3 * waits.size)
+    thread.wait = usual else :running
+  }
+
+  Rest { threads }
+}
+
+pub fn Rest.is_restless(self, id: ThreadId) -> Bool { @threads.get(id)?.wait == :running }
+
+fn Rest.count_waits(self, look: Look) -> Map<Wait, Int> {
+  var counts = Map<Wait, Int>()
+  for id, thread in look {
+    if not @is_restless(id) { counts.increment(thread.wait) }
+  }
+
+  counts
+}
+
+// Whether as many threads are in each wait as at rest. It counts them, since threads that take
+// turns at listening swap their waits. An extra thread may be doing a job, so it isn't idle either.
+pub fn Rest.is_idle(self, look: Look) -> Bool { @count_waits(look) == @count_waits(@threads) }
+
+// Whether a service that isn't idle has only gained or lost threads that wait for work. A new one
+// on a futex counts, since that's where a pool that starts its threads on demand keeps them.
+pub fn Rest.is_resized(self, look: Look) -> Bool {
+  at_rest = @count_waits(@threads)
+  has_same_threads = look.size == @threads.size and look.all((id, _) => @threads.has(id))
+  not has_same_threads and @count_waits(look).all((wait, _) => wait is :futex or at_rest.has(wait))
+}
