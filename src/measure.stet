@@ -1,0 +1,129 @@
+// Runs the trials and their control periods.
+import tasks
+import ./problem { Problem }
+import ./trials { Counters, Overlap, Period, Round, Rounds, ThreadId }
+import ./waits { Look, Rest }
+
+// A service, and the way that jobs get into it.
+pub trait Subject {
+  look(self) -> Look fails Problem
+
+  // Leaves out the threads that have ended.
+  read_counters(self, threads: [ThreadId]) -> Map<ThreadId, Counters> fails Problem
+  send_job(edit self) fails Problem
+
+  // Returns false if a job's connection is still open at the deadline.
+  await_job(edit self, deadline: MonotonicTime) -> Bool fails Problem
+  start_watching_traffic(edit self) fails Problem
+
+  // Whether anybody else has sent a job since the watch started.
+  saw_other_traffic(self) -> Bool fails Problem
+}
+
+pub data Plan {
+  rounds: Int,
+  window: Duration,    // The length of each trial and control period.
+  patience: Duration,  // How long the service may take to come back to rest.
+}
+
+pub data Measurement { rounds: Rounds, rest: Rest }
+
+const looks_at_rest = 12
+
+fn pause(time: Duration) {
+  if time > 0s and tasks.sleep(time) is not :woke { fail Problem { message: "interrupted" } }
+}
+
+// Waits for a random part of a window, so that no timer in the service can keep step with the run.
+fn pause_at_random(plan: Plan) { pause(plan.window * (1 + Random.below(100)) / 100) }
+
+fn learn_rest(subject: any Subject, plan: Plan) -> Rest {
+  Rest.learn(List.filled_by(looks_at_rest, _ => {
+    pause_at_random(plan)
+    subject.look()
+  }))
+}
+
+// Waits until the last job is over and the service is at rest, and returns how it looked then.
+fn settle(edit subject: any Subject, edit rest: Rest, plan: Plan) -> Look {
+  claim if succeeds { rest.is_idle(result) }
+
+  var deadline = Clock.monotonic() + plan.patience
+  if not subject.await_job(deadline) {
+    fail Problem {
+      message: "a job's connection was still open after {plan.patience}. Check the job's text, "
+        + "and try --no-reply or a longer --patience",
+    }
+  }
+
+  var has_relearned = false
+  loop {
+    pause_at_random(plan)
+    subject.start_watching_traffic()
+    look = subject.look()
+    if rest.is_idle(look) { return look }
+    if Clock.monotonic() < deadline { continue }
+
+    if has_relearned or not rest.is_resized(look) {
+      fail Problem {
+        message: "the service didn't come back to rest within {plan.patience}. It has to be idle "
+          + "when the run starts. If its jobs are slow, try a longer --window and --patience",
+      }
+    }
+
+    rest = learn_rest(subject, plan)
+    has_relearned = true
+    deadline = Clock.monotonic() + plan.patience
+  }
+}
+
+fn send_job_at_rest(edit subject: any Subject, rest: Rest, last_look: Look) {
+  proved require rest.is_idle(last_look)
+
+  subject.send_job()
+}
+
+fn run_period(edit subject: any Subject, edit rest: Rest, plan: Plan, has_job: Bool) -> Period {
+  look = settle(edit subject, edit rest, plan)
+  threads = look.keys()
+  before = subject.read_counters(threads)
+  end = Clock.monotonic() + plan.window
+  if has_job { send_job_at_rest(edit subject, rest, look) }
+  is_answered = subject.await_job(end)
+  pause(end - Clock.monotonic())
+  after = subject.read_counters(threads)
+
+  is_over = is_answered and rest.is_idle(subject.look())
+  overlap: Overlap? = if subject.saw_other_traffic() {
+    :other_traffic
+  } else if is_over {
+    none
+  } else {
+    :still_busy
+  }
+
+  Period { activity: trials.activity_between(before, after), overlap }
+}
+
+pub fn run(edit subject: any Subject, plan: Plan) -> Measurement {
+  var rest = learn_rest(subject, plan), rounds = Rounds.new()
+
+  // The first job pays for page faults and lazy setup, so it isn't counted.
+  _ = run_period(edit subject, edit rest, plan, has_job: true)
+
+  for _ in 0..plan.rounds {
+    is_trial_first = Random.below(2) == 0
+    first = run_period(edit subject, edit rest, plan, has_job: is_trial_first)
+    second = run_period(edit subject, edit rest, plan, has_job: not is_trial_first)
+    rounds.add(
+      if is_trial_first {
+        Round { trial: first, control: second }
+      } else {
+        Round { trial: second, control: first }
+      }
+    )
+  }
+
+  _ = settle(edit subject, edit rest, plan)
+  Measurement { rounds, rest }
+}

@@ -1,0 +1,103 @@
+import ./waits { Thread, Wait }
+
+// A pool on the simulated clock. Every job wakes every worker, and keeps worker 0 busy for a while.
+type FakePool {
+  job_times: List<Duration> = [1ms],  // Jobs take these times in turn.
+  is_answered: Bool = false,          // Only the connection shows a job, as with an event loop.
+  stranger_every: Duration? = none,   // Somebody else sends jobs, this often.
+  workers: Int = 3,
+  grows_at_job: Int? = none,
+  started: MonotonicTime,
+  jobs: Size = 0,
+  jobs_sent_while_busy: Int = 0,
+  busy_until: MonotonicTime = MonotonicTime.distant_past(),
+  strangers_at_watch: Int = 0,
+}
+
+fn FakePool.strangers(self) -> Int {
+  (Clock.monotonic() - @started) / (@stranger_every else return 0)
+}
+
+fn FakePool.is_busy(self) -> Bool { Clock.monotonic() < @busy_until }
+
+FakePool is Subject {
+  fn look(self) -> Look {
+    Map.of_pairs(List.filled_by(@workers, id => {
+      wait: Wait = if id == 0 and @is_busy() and not @is_answered { :running } else { :epoll(4) }
+      (id, Thread { process: 1, name: "worker", wait })
+    }))
+  }
+
+  fn read_counters(self, threads: [ThreadId]) -> Map<ThreadId, Counters> {
+    Map.of(threads, id => (id, Counters { voluntary: @jobs + @strangers() }))
+  }
+
+  fn send_job(edit self) {
+    if @is_busy() { @jobs_sent_while_busy += 1 }
+    @busy_until = Clock.monotonic() + @job_times[@jobs % @job_times.size]
+    @jobs += 1
+    if @grows_at_job == @jobs { @workers += 1 }
+  }
+
+  fn await_job(edit self, deadline: MonotonicTime) -> Bool {
+    if not @is_answered { return true }
+    pause(min(deadline, @busy_until) - Clock.monotonic())
+    not @is_busy()
+  }
+
+  fn start_watching_traffic(edit self) { @strangers_at_watch = @strangers() }
+
+  fn saw_other_traffic(self) -> Bool { @strangers() != @strangers_at_watch }
+}
+
+const plan = Plan { rounds: 20, window: 50ms, patience: 5s }
+
+fn has_one_job_in_each_trial(rounds: Rounds) -> Bool {
+  rounds.kept.all(
+    round => round.trial.activity.all((_, counters) => counters.voluntary == 1)
+      and round.control.activity.all((_, counters) => counters.voluntary == 0)
+  )
+}
+
+test "each trial has one job, and each control period none" {
+  var pool = FakePool { is_answered: each(false, true), started: Clock.monotonic() }
+  rounds = run(edit pool, plan).rounds
+  expect rounds.kept.size == 20 and pool.jobs == 21
+  expect has_one_job_in_each_trial(rounds)
+}
+
+test "a job that outlasts its trial is discarded, and the next waits for it" {
+  var pool = FakePool {
+    job_times: [1ms, 700ms],
+    is_answered: each(false, true),
+    started: Clock.monotonic(),
+  }
+
+  rounds = run(edit pool, plan).rounds
+  expect rounds.kept.size == 10 and rounds.discarded == List.filled(10, Overlap.still_busy)
+  expect pool.jobs_sent_while_busy == 0
+}
+
+test "somebody else's job discards the round" {
+  var pool = FakePool { stranger_every: 300ms, started: Clock.monotonic() }
+  rounds = run(edit pool, plan).rounds
+  expect rounds.discarded.has(:other_traffic) and not rounds.discarded.has(:still_busy)
+  expect not rounds.kept.is_empty() and has_one_job_in_each_trial(rounds)
+}
+
+test "a job that never ends stops the run" {
+  var pool = FakePool {
+    job_times: [1h],
+    is_answered: each(false, true),
+    started: Clock.monotonic(),
+  }
+
+  expect run(edit pool, plan) fails Problem { .. }
+  expect pool.jobs == 1
+}
+
+test "a pool that grows costs one round" {
+  var pool = FakePool { grows_at_job: 5, started: Clock.monotonic() }
+  measurement = run(edit pool, plan)
+  expect measurement.rounds.kept.size == 19 and measurement.rest.threads.size == 4
+}
