@@ -1,0 +1,111 @@
+// Finds which threads wait on the same kernel object, whatever their descriptors for it are.
+import ./procfs { Descriptor, Registration }
+import ./trials { ThreadId }
+import ./waits { Look }
+
+// One process's open descriptors, by number.
+pub type Table = Map<Int, Descriptor>
+
+pub type Object =
+  | file(mount: Int, inode: Text)
+  | eventfd(id: Int)
+  // /proc doesn't identify it, so it's only known to be shared within one process.
+  | local(process: Int, descriptor: Int)
+
+// How a thread waits, and whether an event can then wake it along with the others.
+pub table Manner | invites_a_herd: Bool {
+  own_epoll      | true   // Every epoll instance is told of each event.
+  shared_epoll   | true   // It wakes its next thread for as long as the event is ready.
+  exclusive      | false  // EPOLLEXCLUSIVE, or a shared instance with EPOLLET or EPOLLONESHOT
+  blocking       | false  // It's in read or accept itself.
+}
+
+pub data Watcher { thread: ThreadId, process: Int, descriptor: Int, manner: Manner }
+pub data Watched { object: Object, watchers: List<Watcher> }
+
+pub fn Watched.threads(self) -> List<ThreadId> { @watchers.map(watcher => watcher.thread) }
+
+const epoll_input = 0x1 | 0x2 | 0x40              // EPOLLIN, EPOLLPRI, EPOLLRDNORM
+const epoll_exclusive = 1 << 28                   // EPOLLEXCLUSIVE
+const epoll_reports_once = (1 << 30) | (1 << 31)  // EPOLLONESHOT, EPOLLET
+
+fn manner_of(events: Int, is_instance_shared: Bool) -> Manner {
+  if not is_instance_shared {
+    return if (events & epoll_exclusive) != 0 { :exclusive } else { :own_epoll }
+  }
+
+  if (events & epoll_reports_once) != 0 { :exclusive } else { :shared_epoll }
+}
+
+fn object_of(process: Int, number: Int, descriptor: Descriptor) -> Object {
+  match descriptor.kind {
+    :file => :file(descriptor.mount, descriptor.inode)
+    :eventfd(id) => :eventfd(id)
+    :epoll(_) | :anonymous => :local(process, number)
+  }
+}
+
+// A registration lasts as long as its file does, so its number may have been closed or reused. This
+// then looks for a duplicate of the descriptor.
+fn resolve(table: Table, registration: Registration) -> Int? {
+  if table.get(registration.descriptor)?.inode == registration.inode {
+    return registration.descriptor
+  }
+
+  for number, descriptor in table {
+    if descriptor.kind is :file and descriptor.inode == registration.inode { return number }
+  }
+
+  none
+}
+
+// Returns the descriptors whose input wakes an epoll instance, each with its events. It includes
+// those of the instances that are registered with this one.
+fn inputs_of(table: Table, instance: Int) -> Map<Int, Int> {
+  var inputs = Map<Int, Int>(), seen = Set.of([instance]), pending: List<Int> = [instance]
+  while pending.pop() is some(next) {
+    some(:epoll(registrations)) = table.get(next)?.kind else continue
+    for registration in registrations {
+      if (registration.events & epoll_input) == 0 { continue }
+      number = resolve(table, registration) else continue
+      if table.get(number)?.kind is not some(:epoll(_)) {
+        inputs[number] = registration.events
+      } else if not seen.has(number) {
+        seen.add(number)
+        pending.push(number)
+      }
+    }
+  }
+
+  inputs
+}
+
+// Lists every object that a thread is asleep on. Holding a descriptor isn't watching it.
+pub fn find_watched(threads: Look, tables: Map<Int, Table>) -> List<Watched> {
+  var sleepers = Map<(Int, Int), Int>()
+  for _, thread in threads {
+    if thread.wait is :epoll(instance) { sleepers.increment((thread.process, instance)) }
+  }
+
+  var by_object = Map<Object, List<Watcher>>()
+  for id, thread in threads {
+    table = tables.get(thread.process) else continue
+    inputs: List<(Int, Manner)> = match thread.wait {
+      :epoll(instance) => {
+        is_shared = sleepers.get((thread.process, instance)) != 1
+        inputs_of(table, instance).map((number, events) => (number, manner_of(events, is_shared)))
+      }
+      :input(number) => [(number, :blocking)]
+      :running | :poll | :futex | :other(_) => []
+    }
+
+    for (number, manner) in inputs {
+      object = object_of(thread.process, number, table.get(number) else continue)
+      edit watchers = by_object.get_or_insert(object, [])
+      if watchers.last()?.thread == id { continue }  // It has registered a duplicate too.
+      watchers.push(Watcher { thread: id, process: thread.process, descriptor: number, manner })
+    }
+  }
+
+  by_object.map((object, watchers) => Watched { object, watchers })
+}

@@ -1,0 +1,100 @@
+import ./waits { Thread, Wait }
+
+const pipe = Descriptor { mount: 20, inode: "700" }
+const pipe_object: Object = :file(20, "700")
+
+fn on_pipe(descriptor: Int, events: Int = 0x19) -> Registration {
+  Registration { descriptor, events, inode: "700" }
+}
+
+fn on_anonymous(descriptor: Int) -> Registration {
+  Registration { descriptor, events: 0x19, inode: "1" }
+}
+
+fn anonymous(kind: procfs.Kind) -> Descriptor { Descriptor { mount: 21, inode: "1", kind } }
+
+fn epoll(registrations: List<Registration>) -> Descriptor { anonymous(:epoll(registrations)) }
+
+// Threads are given as their process and wait, and processes as their tables. Both count from 0.
+fn watched_by(
+  threads: [(Int, Wait)],
+  tables: [List<(Int, Descriptor)>],
+) -> List<(Object, List<(ThreadId, Manner)>)> {
+  look = Map.of_pairs(
+    List.filled_by(
+      threads.size,
+      id => (id, Thread { process: threads[id].0, name: "", wait: threads[id].1 }),
+    )
+  )
+  by_process = Map.of_pairs(List.filled_by(tables.size, id => (id, Map.of_pairs(copy tables[id]))))
+  find_watched(look, by_process)
+    .map(each => (each.object, each.watchers.map(watcher => (watcher.thread, watcher.manner))))
+}
+
+test "one pipe is found behind different descriptors" {
+  expect watched_by(
+    [(0, :epoll(4)), (1, :epoll(4)), (2, :input(0))],
+    [
+      [(3, pipe), (4, epoll([on_pipe(3)]))],
+      [(9, pipe), (4, epoll([on_pipe(9, 0x1000_0019)]))],
+      [(0, pipe)],
+    ],
+  ) == [(pipe_object, [(0, :own_epoll), (1, :exclusive), (2, :blocking)])]
+}
+
+test "threads that share an epoll instance" {
+  (events, manner) = each((0x19, Manner.shared_epoll), (0x8000_0019, Manner.exclusive))
+  expect watched_by(
+    [(0, :epoll(4)), (0, :epoll(4))],
+    [[(3, pipe), (4, epoll([on_pipe(3, events)]))]],
+  ) == [(pipe_object, [(0, manner), (1, manner)])]
+}
+
+test "holding a descriptor, or waiting to write to it, isn't watching it" {
+  expect watched_by(
+    [(0, :futex), (0, :poll), (0, :epoll(5))],
+    [[(3, pipe), (4, epoll([on_pipe(3)])), (5, epoll([on_pipe(3, 0x1c)]))]],
+  ).is_empty()
+}
+
+test "eventfds and timers aren't confused, though they have one inode" {
+  table: List<(Int, Descriptor)> = [
+    (4, epoll([on_anonymous(5), on_anonymous(6)])),
+    (6, anonymous(:anonymous)),
+  ]
+
+  found = watched_by(
+    [(0, :epoll(4)), (1, :epoll(4)), (2, :input(5))],
+    [
+      table + [(5, anonymous(:eventfd(1)))],
+      table + [(5, anonymous(:eventfd(2)))],
+      [(5, anonymous(:eventfd(1)))],
+    ],
+  )
+
+  expect found.map(((object, watchers)) => (object, watchers.size))
+    == [(:eventfd(1), 2), (:local(0, 6), 1), (:eventfd(2), 1), (:local(1, 6), 1)]
+}
+
+test "nested instances are followed, and a thread is listed once" {
+  expect watched_by(
+    [(0, :epoll(4))],
+    [
+      [
+        (2, pipe),
+        (3, pipe),
+        (4, epoll([on_anonymous(5)])),
+        (5, epoll([on_pipe(2), on_pipe(3), on_anonymous(4)])),
+      ],
+    ],
+  ) == [(pipe_object, [(0, :own_epoll)])]
+}
+
+test "a registration whose number was reused isn't blamed on the new file" {
+  reused: List<(Int, Descriptor)> = [
+    (3, Descriptor { mount: 20, inode: "9" }),
+    (4, epoll([on_pipe(3)])),
+  ]
+  expect watched_by([(0, :epoll(4))], [reused]).is_empty()
+  expect watched_by([(0, :epoll(4))], [reused + [(8, pipe)]]) == [(pipe_object, [(0, :own_epoll)])]
+}
