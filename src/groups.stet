@@ -1,0 +1,118 @@
+// Finds the groups of threads that wake together, and what links each of them.
+import ./evidence
+import ./history { History }
+import ./trials { ThreadId }
+import ./waits { Look, Wait }
+import ./watchers { Object, Watched }
+
+pub table Sleep | description: Str {
+  epoll         | "in epoll_wait"
+  input         | "in read or accept"
+  poll          | "in poll or select"
+  futex         | "on futexes"
+  other         | "in other calls"
+}
+
+pub type Cause =
+  | descriptor(Watched)
+  | suspects(List<Watched>)  // Their watchers woke together, but something else could explain it.
+  | unseen(Sleep)            // No descriptor that /proc shows explains it.
+
+pub data Group { members: List<ThreadId>, cause: Cause }
+
+// What's known of a service: how its threads woke, what they wait on, and where jobs come in.
+// `threads` and `watched` have only threads that were measured.
+pub data Survey { history: History, threads: Look, watched: List<Watched>, entry: List<Object> }
+
+pub fn Survey.woke_together(self, threads: [ThreadId]) -> Bool {
+  evidence.wakes_together(@history.samples(threads))
+}
+
+pub fn Survey.is_entry(self, watched: Watched) -> Bool { @entry.has(watched.object) }
+
+fn shares_a_thread(watched: Watched, threads: Set<ThreadId>) -> Bool {
+  watched.watchers.any(watcher => threads.has(watcher.thread))
+}
+
+// Workers often share descriptors that never fire, such as a pipe that tells them to stop, and
+// /proc doesn't say which one did. So waking together isn't enough to convict one. It must also
+// be known to wake them all when a job arrives, or be the only thing that they wait on.
+fn Survey.is_convicted(self, watched: Watched) -> Bool {
+  members = Set.of(watched.threads())
+  (@is_entry(watched) and watched.watchers.count(watcher => watcher.manner.invites_a_herd) >= 2)
+    or @watched.count(other => shares_a_thread(other, members)) == 1
+}
+
+// Says that a group woke together, and that so did the watchers of any descriptor that it names.
+spec fn is_founded(survey: Survey, group: Group) -> Bool {
+  survey.woke_together(group.members) and match group.cause {
+    :descriptor(watched) => watched.threads() == group.members
+    :suspects(suspects) => every watched in suspects { survey.woke_together(watched.threads()) }
+    :unseen(_) => true
+  }
+}
+
+fn Survey.group_on(self, watched: Watched, candidates: [Watched]) -> Group {
+  proved require @woke_together(watched.threads())
+  proved require every candidate in candidates { @woke_together(candidate.threads()) }
+
+  claim is_founded(self, result)
+
+  members = watched.threads()
+  if @is_convicted(watched) { return Group { members, cause: :descriptor(watched) } }
+  member_set = Set.of(members)
+  Group { members, cause: :suspects(candidates.filter(each => shares_a_thread(each, member_set))) }
+}
+
+table sleep_of(wait: Wait) -> Sleep {
+  :epoll(_)             => :epoll
+  :input(_)             => :input
+  :poll                 => :poll
+  :futex                => :futex
+  :running or :other(_) => :other
+}
+
+// Looks for a group among the threads that sleep in one way and aren't in a group yet.
+fn Survey.unlinked_group(self, sleep: Sleep, placed: Set<ThreadId>) -> Group? {
+  claim if result is some(group) { is_founded(self, group) }
+
+  // All of them are tested first. Picking the responders first would favor threads that chance
+  // had woken in trials.
+  family = @threads.filter_map(
+    (id, thread) => if sleep_of(thread.wait) == sleep and not placed.has(id) {
+      some(id)
+    } else {
+      none
+    }
+  )
+  if not @woke_together(family) { return none }
+  members = family.filter(id => evidence.responds(@history.samples([id])))
+  if @woke_together(members) { Group { members, cause: :unseen(sleep) } } else { none }
+}
+
+pub fn Survey.find_groups(self) -> List<Group> {
+  claim every group in result { is_founded(self, group) }
+
+  // The job's own descriptor has the first claim on a thread. After that, a descriptor with fewer
+  // watchers explains more than one that the whole service shares.
+  candidates = @watched
+    .sorted_by(watched => (not @is_entry(watched), watched.watchers.size))
+    .filter(watched => @woke_together(watched.threads()))
+
+  var groups = List<Group>(), placed = Set<ThreadId>()
+  for watched in candidates {
+    invariant every group in groups { is_founded(self, group) }
+
+    if shares_a_thread(watched, placed) { continue }
+    groups.push(@group_on(watched, candidates))
+    placed.extend(watched.threads())
+  }
+
+  for sleep in Sleep.all {
+    invariant every group in groups { is_founded(self, group) }
+
+    if @unlinked_group(sleep, placed) is some(group) { groups.push(group) }
+  }
+
+  groups
+}

@@ -1,0 +1,80 @@
+import ./sample_runs { quiet_history, rounds_of, survey_of, watched }
+import ./watchers { Manner }
+
+const pool: List<Int> = [1, 2, 3, 4]
+
+test "the job's descriptor is the cause, and not another that the same workers share" {
+  survey = survey_of(quiet_history(4, (_, _) => true), [watched(1, pool), watched(0, pool)])
+  expect survey.find_groups() == [Group { members: pool, cause: :descriptor(watched(0, pool)) }]
+}
+
+test "workers that take turns aren't a group, whatever they share" {
+  history = quiet_history(4, (round, thread) => thread == round % 4 + 1)
+  expect survey_of(history, [watched(0, pool), watched(1, pool)]).find_groups().is_empty()
+}
+
+test "workers that a timer wakes together aren't a group" {
+  rounds = rounds_of(4, (round, _) => 3 + round % 2, (_, thread) => Int(thread == 1))
+  expect survey_of(History.of(rounds), [watched(0, pool)]).find_groups().is_empty()
+}
+
+test "behind a dispatcher, the only descriptor that workers wait on is the cause" {
+  survey = survey_of(quiet_history(5, (_, _) => true), [watched(0, [5]), watched(1, pool)])
+  expect survey.find_groups() == [Group { members: pool, cause: :descriptor(watched(1, pool)) }]
+}
+
+test "descriptors that can't be told apart are only suspects" {
+  everyone = watched(2, pool + [5])
+  survey =
+    survey_of(quiet_history(5, (_, _) => true), [watched(0, [5]), everyone, watched(1, pool)])
+  expect survey.find_groups()
+    == [Group { members: pool, cause: :suspects([watched(1, pool), everyone]) }]
+}
+
+test "an exclusive entry isn't the cause when something else could have woken its watchers" {
+  objects: List<Watched> = [watched(0, pool, :exclusive), watched(1, pool)]
+  expect survey_of(quiet_history(4, (_, _) => true), objects).find_groups()
+    == [Group { members: pool, cause: :suspects(objects) }]
+}
+
+test "a shared descriptor isn't the cause when each worker has one of its own too" {
+  objects = pool.map(id => watched(10 + id, [id])) + [watched(1, pool)]
+  expect survey_of(quiet_history(4, (_, _) => true), objects).find_groups()
+    == [Group { members: pool, cause: :suspects([watched(1, pool)]) }]
+}
+
+test "a group with no descriptor has only the threads that woke" {
+  (wait, sleep) = each((Wait.futex, Sleep.futex), (Wait.poll, Sleep.poll))
+  survey = survey_of(quiet_history(7, (_, thread) => thread <= 5), [watched(0, [5])], wait)
+  expect survey.find_groups() == [Group { members: pool, cause: :unseen(sleep) }]
+}
+
+type Member = Int where 1 <= it <= 6
+
+test "any service's groups are apart, and name only descriptors with two watchers that woke" (
+  woken: Set<Member>,
+  watcher_sets: List<(Set<Member>, Manner)>,
+) {
+  objects = List.filled_by(
+    watcher_sets.size,
+    id => watched(id, watcher_sets[id].0.keys().map(each => Int(each)), watcher_sets[id].1),
+  )
+  history = quiet_history(6, (_, thread) => woken.any(each => each == thread))
+  groups = survey_of(history, objects).find_groups()
+  members = groups.flat_map(group => group.members)
+  expect Set.of(members).size == members.size
+
+  for group in groups {
+    named: List<Watched> = match group.cause {
+      :descriptor(object) => [object]
+      :suspects(suspects) => suspects
+      :unseen(_) => []
+    }
+
+    for object in named { expect woken.count(id => object.threads().has(id)) >= 2 }
+  }
+
+  if objects.first() is some(entry) and woken.count(id => entry.threads().has(id)) >= 2 {
+    expect groups.first()?.members == entry.threads()
+  }
+}
