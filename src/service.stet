@@ -1,0 +1,162 @@
+// Reads a running service from /proc. It never signals or traces the service, which would wake it.
+import io
+import tasks
+import unix
+import ./problem { Problem }
+import ./procfs { Numbering }
+import ./trials { Counters, ThreadId }
+import ./waits { Look, Thread, Wait }
+import ./watchers { Table }
+
+// Some processes and all of their descendants, apart from this program.
+pub data Service { roots: List<Int>, numbering: Numbering }
+
+fn unreadable(error: io.Error) -> Problem {
+  hint = if error.reason is :denied {
+    ". Run as root, or with the right to trace the service"
+  } else {
+    ""
+  }
+
+  Problem { message: "{error.unquoted()}{hint}" }
+}
+
+fn malformed(file: Str) -> Problem {
+  Problem { message: "/proc/{file} isn't in the form that Linux 5.14 and later use" }
+}
+
+// Returns none if the file has gone. The read of one whose thread ends after it's opened fails
+// with ESRCH, which is reported as `other`.
+pub fn read_if_present(path: Path) -> Text? {
+  bytes = io.read(path) catch e {
+    if e.reason is :missing | :other { return none }
+    fail unreadable(e)
+  }
+
+  bytes.utf8_lossy()
+}
+
+// Lists the numbered entries of a folder, of which there are none if it has gone.
+fn numbers_in(folder: Path) -> List<Int> {
+  names = io.list_names(folder) catch e {
+    if e.reason is :missing | :other { return [] }
+    fail unreadable(e)
+  }
+
+  names.filter_map(name => name.parse_digits(10)).sorted()
+}
+
+fn live_status(thread: ThreadId) -> Text? {
+  status = try read_if_present("/proc/{thread}/task/{thread}/status")
+  if procfs.is_live(status) { status } else { none }
+}
+
+// Returns the children of every process that this user can see.
+fn read_children() -> Map<Int, List<Int>> {
+  var children = Map<Int, List<Int>>()
+  for process in numbers_in("/proc") {
+    stat = io.read("/proc/{process}/stat") catch e {
+      if e.reason is :missing | :other | :denied { continue }
+      fail unreadable(e)
+    }
+
+    parent = procfs.parse_parent(stat.utf8_lossy()) else fail malformed("{process}/stat")
+    children.get_or_insert(parent, []).push(process)
+  }
+
+  children
+}
+
+fn Service.processes(self) -> List<Int> {
+  children = read_children()
+  var found = Set<Int>(), pending = copy @roots
+  while pending.pop() is some(process) {
+    if process == Process.pid() or found.has(process) { continue }
+    found.add(process)
+    if children.get(process) is some(below) { pending.extend(below) }
+  }
+
+  found.keys().sorted()
+}
+
+pub fn Service.find(roots: [Int]) -> Service {
+  :ok(machine) = Process.uname(:machine)
+    else fail Problem { message: "can't identify this machine" }
+  numbering = procfs.numbering_of(machine)
+    else fail Problem { message: "the system calls of {machine} aren't known" }
+
+  running = numbers_in("/proc")
+  for root in roots {
+    if not running.has(root) { fail Problem { message: "there is no process {root}" } }
+  }
+
+  Service { roots, numbering }
+}
+
+// Returns none if the thread has ended.
+fn Service.read_wait(self, thread: ThreadId) -> Wait? {
+  syscall = read_if_present("/proc/{thread}/task/{thread}/syscall") catch problem {
+    // The files of a thread that's exiting pass to root.
+    if live_status(thread) is none { return none }
+    fail problem
+  }
+
+  procfs.parse_wait(try syscall, @numbering) else fail malformed("{thread}/syscall")
+}
+
+pub fn Service.look(self) -> Look {
+  var look = Look()
+  for process in @processes() {
+    for id in numbers_in("/proc/{process}/task") {
+      status = live_status(id) else continue
+      name = procfs.field(status, "Name") else fail malformed("{id}/status")
+      look[id] = Thread { process, name, wait: @read_wait(id) else continue }
+    }
+  }
+
+  if look.is_empty() {
+    fail Problem { message: "the service has no threads left to measure" }
+  }
+
+  // A timer's work is brief, so a thread that was caught awake gets more chances to be seen asleep.
+  for _ in 0..3 {
+    if not look.any((_, thread) => thread.wait is :running) { break }
+    _ = tasks.sleep(500us)
+    for id, edit thread in look {
+      if thread.wait is :running and @read_wait(id) is some(wait) { thread.wait = wait }
+    }
+  }
+
+  look
+}
+
+// Leaves out the threads that have ended.
+pub fn read_counters(threads: [ThreadId]) -> Map<ThreadId, Counters> {
+  var counters = Map<ThreadId, Counters>()
+  for id in threads {
+    // This comes first, so that it can only be missing for a live thread if the kernel lacks it.
+    schedstat = read_if_present("/proc/{id}/task/{id}/schedstat")
+    status = live_status(id) else continue
+    counters[id] = procfs.parse_counters(status, schedstat) else fail malformed("{id}/status")
+  }
+
+  counters
+}
+
+// Returns each process's descriptors. They're read through a live thread, since a process whose
+// first thread has ended shows none of its own.
+pub fn read_tables(look: Look) -> Map<Int, Table> {
+  var tables = Map<Int, Table>()
+  for id, thread in look {
+    if tables.has(thread.process) { continue }
+    var table = Table()
+    for number in numbers_in("/proc/{id}/fdinfo") {
+      fdinfo = read_if_present("/proc/{id}/fdinfo/{number}") else continue
+      table[number] = procfs.parse_descriptor(fdinfo) else fail malformed("{id}/fdinfo/{number}")
+    }
+
+    tables[thread.process] = table
+  }
+
+  tables
+}
