@@ -1,0 +1,268 @@
+// Puts a run's findings into words.
+import unicode
+import ./evidence
+import ./groups { Group, Survey }
+import ./projection { PoolSize }
+import ./trials { Counters, Overlap, ThreadId }
+import ./watchers { Manner, Watched }
+
+pub table Verdict | exit_code: u8 {
+  no_group        | 0
+  group_found     | 1
+  inconclusive    | 3
+}
+
+pub data Style {
+  entry_name: Text,
+  pools: List<PoolSize> = [],
+  jobs_per_second: Int = 100,
+  lists_threads: Bool = false,
+}
+
+pub data Report { verdict: Verdict, text: Text }
+
+fn hundredths(amount: Int) -> Text { (F64(amount) / 100.0).to_fixed(1) }
+
+// Writes sorted ids with their runs shortened, as in "3-6, 9".
+fn id_ranges(ids: [ThreadId]) -> Text {
+  var runs = List<(Int, Int)>()
+  for id in ids.sorted() {
+    if edit runs.last() is some(run) and run.1 + 1 == id { run.1 = id } else { runs.push((id, id)) }
+  }
+
+  runs.map(((first, last)) => if first == last { "{first}" } else { "{first}-{last}" }).join(", ")
+}
+
+fn describe(survey: Survey, watched: Watched, style: Style) -> Text {
+  name = match watched.object {
+    _ if survey.is_entry(watched) => style.entry_name
+    :file(_, inode) => "the pipe or socket with inode {inode}"
+    :eventfd(id) => "eventfd {id}"
+    :local(_, _) => "a timer or other anonymous descriptor"
+  }
+
+  first = watched.watchers[0]
+  "{name} (fd {first.descriptor} in process {first.process}, {watched.watchers.size} watchers)"
+}
+
+table advice(manner: Manner) -> Str {
+  :own_epoll    => "registered it without EPOLLEXCLUSIVE. Add that flag, or give each its own."
+  :shared_epoll => "share a level-triggered epoll instance. Try EPOLLONESHOT or EPOLLET."
+  :exclusive    => "registered it to be woken one at a time."
+  :blocking     => "block on it directly."
+}
+
+fn explain(survey: Survey, group: Group, style: Style) -> List<Text> {
+  var lines = List<Text>()
+  match group.cause {
+    :descriptor(watched) => {
+      lines.push("Cause: {describe(survey, watched, style)}")
+      for manner in Manner.all {
+        count = watched.watchers.count(watcher => watcher.manner == manner)
+        if count > 0 { lines.push("  {count} {advice(manner)}") }
+      }
+    }
+    :suspects(suspects) => {
+      lines.push("No cause is named, since /proc doesn't show which of their descriptors fired.")
+      for watched in suspects { lines.push("Suspect: {describe(survey, watched, style)}") }
+    }
+    :unseen(sleep) => {
+      lines.push("No cause is named, since /proc shows no descriptor that links them.")
+      lines.push("They sleep {sleep.description}.")
+      lines.push(
+        if sleep is :poll {
+          "Those calls register nothing, so check whether they all pass {style.entry_name}."
+        } else {
+          "If each does a stage of the job, these wakeups are needed after all."
+        }
+      )
+    }
+  }
+
+  lines
+}
+
+fn project(survey: Survey, group: Group, style: Style) -> List<Text> {
+  size = PoolSize(group.members.size)
+  woken = survey.history.woken_per_job(group.members)
+  wasted_ns = survey.history.wasted_ns_per_job(group.members)
+  var rows: List<List<Text>> = [
+    ["pool", "needless/job", "CPU us/job", "% of a core at {style.jobs_per_second} jobs/s"],
+  ]
+  for pool in projection.pool_sizes(size, style.pools) {
+    needless = projection.needless_wakeups(woken, size, pool)
+    var row: List<Text> = [
+      if pool == size { "(now) {pool}" } else { "{pool}" },
+      hundredths(needless),
+    ]
+    if wasted_ns is some(measured) {
+      micros = F64(measured) / 1000.0 * F64(pool - 1) / F64(size - 1)
+      row.append([micros.to_fixed(0), (micros * F64(style.jobs_per_second) / 10_000.0).to_fixed(1)])
+    }
+
+    rows.push(row)
+  }
+
+  unicode.format_table(rows, [:right, :right, :right, :right])
+    .trim_end()
+    .lines()
+    .map(line => copy line)
+}
+
+fn group_section(survey: Survey, number: Int, group: Group, style: Style) -> Text {
+  woken = hundredths(survey.history.woken_per_job(group.members))
+  together = survey.history.samples(group.members).count(each => each.trial - each.control > 1)
+  var lines: List<Text> = [
+    "Threads: {id_ranges(group.members)}",
+    "They woke together in {together} of {survey.history.round_count} trials.",
+  ]
+
+  lines.append(explain(survey, group, style))
+  lines.append(project(survey, group, style))
+  "Group {number}: each job wakes {woken} of {group.members.size} threads\n  {lines.join("\n  ")}\n"
+}
+
+// Lists the shared descriptors that weren't linked to any group, those with the same watchers
+// together.
+fn unblamed_section(survey: Survey, found: [Group], style: Style) -> Text {
+  named = Set.of(found.flat_map(group => match group.cause {
+    :descriptor(watched) => [watched.object].list()
+    :suspects(suspects) => suspects.map(watched => watched.object)
+    :unseen(_) => []
+  }))
+
+  unblamed = survey.watched.filter(each => each.watchers.size > 1 and not named.has(each.object))
+  if unblamed.is_empty() { return "" }
+  var text = "Shared, but not blamed:\n"
+  for threads, objects in unblamed.group_by(watched => watched.threads()) {
+    for watched in objects { text.add("  {describe(survey, watched, style)}\n") }
+    text.add(
+      if survey.woke_together(threads) {
+        "    Its watchers' wakeups are explained above.\n"
+      } else {
+        "    Its watchers weren't seen to wake together.\n"
+      }
+    )
+  }
+
+  text
+}
+
+fn mean(periods: [Counters], count: fn(Counters) -> Int) -> Text {
+  (F64(periods.sum(count)) / F64(periods.size)).to_fixed(2)
+}
+
+fn threads_section(survey: Survey) -> Text {
+  var rows: List<List<Text>> = [
+    ["thread", "process", "name", "trial", "control", "allowance", "preempted"],
+  ]
+  for id, thread in survey.threads {
+    track = survey.history.tracks.get(id) else panic("a survey has only measured threads")
+    rows.push([
+      "{id}",
+      "{thread.process}",
+      thread.name,
+      mean(track.trials, each => each.voluntary),
+      mean(track.controls, each => each.voluntary),
+      "{track.allowance}",
+      "{mean(track.trials, each => each.involuntary)}/{mean(track.controls, each => each.involuntary)}",
+    ])
+  }
+
+  "Mean context switches in a period:\n"
+    + unicode.format_table(rows, [:right, :right, :left, :right, :right, :right, :right])
+}
+
+fn trials_section(kept: Int, discarded: [Overlap]) -> Text {
+  var text = "Kept {kept} of {kept + discarded.size} trials, each with a control period.\n"
+  for overlap in Overlap.all {
+    count = discarded.count(each => each == overlap)
+    if count > 0 {
+      text.add("  Discarded {count} because {overlap.description}.\n")
+    }
+  }
+
+  text
+}
+
+// Says why finding no group doesn't clear the service, or returns none if it does.
+fn doubt(survey: Survey) -> Str? {
+  listeners = Set.of(
+    survey.watched.filter(each => survey.is_entry(each)).flat_map(each => each.threads())
+  ).keys()
+  everyone = survey.threads.keys()
+  history = survey.history
+  if not (evidence.responds(history.samples(listeners))
+      or evidence.responds(history.samples(everyone))) {
+    "jobs woke nobody, as far as the background shows. Check the job, or try more --trials."
+  } else if history.woken_per_job(listeners) >= 150 {
+    "jobs seem to wake several watchers, but that could be chance. Try more --trials."
+  } else {
+    none
+  }
+}
+
+fn caveats(survey: Survey, unmeasured: Int) -> Text {
+  var text = ""
+  noisy = survey.history.tracks.count((_, track) => track.allowance > 0)
+  if noisy > 0 {
+    text.add(
+      "Note: {noisy.with_noun("thread", "threads")} woke in most control periods. "
+        + "That can hide some of a job's wakeups.\n"
+    )
+  }
+
+  restless = survey.threads.count((_, thread) => thread.wait is :running)
+  if restless > 0 {
+    text.add(
+      "Note: {restless.with_noun("thread", "threads")} never settled into one wait. "
+        + "Descriptors and unfinished jobs there can't be seen.\n"
+    )
+  }
+
+  if unmeasured > 0 {
+    text.add(
+      "Note: left out {unmeasured.with_noun("thread", "threads")} that came or went during the run.\n"
+    )
+  }
+
+  text
+}
+
+// `unmeasured` is the number of threads that lived through only part of the run.
+pub fn write(survey: Survey, discarded: [Overlap], unmeasured: Int, style: Style) -> Report {
+  var sections: List<Text> = [trials_section(survey.history.round_count, discarded)]
+  if survey.history.round_count < evidence.min_samples {
+    sections.push(
+      "Inconclusive: it takes {evidence.min_samples} trials. "
+        + "Stop any other traffic, and make --window longer than a job.\n"
+    )
+    return Report { verdict: :inconclusive, text: sections.join("\n") }
+  }
+
+  woken = hundredths(survey.history.woken_per_job(survey.threads.keys()))
+  sections[0].add(
+    "Each job wakes about {woken} of {survey.threads.size.with_noun("thread", "threads")}, "
+      + "allowing for the background.\n"
+  )
+
+  found = survey.find_groups()
+  for index, group in found {
+    sections.push(group_section(survey, index + 1, group, style))
+  }
+
+  verdict: Verdict = if not found.is_empty() {
+    :group_found
+  } else if doubt(survey) is some(reason) {
+    sections.push("Inconclusive: {reason}\n")
+    :inconclusive
+  } else {
+    sections.push("No group of threads woke together.\n")
+    :no_group
+  }
+
+  sections.push(unblamed_section(survey, found, style))
+  if style.lists_threads { sections.push(threads_section(survey)) }
+  sections.push(caveats(survey, unmeasured))
+  Report { verdict, text: sections.filter(section => not section.is_empty()).join("\n") }
+}
