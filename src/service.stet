@@ -80,15 +80,15 @@ fn Service.processes(self) -> List<Int> {
 }
 
 pub fn Service.find(roots: [Int]) -> Service {
-  :ok(machine) = Process.uname(:machine)
-    else fail Problem { message: "can't identify this machine" }
-  numbering = procfs.numbering_of(machine)
-    else fail Problem { message: "the system calls of {machine} aren't known" }
-
   running = numbers_in("/proc")
   for root in roots {
     if not running.has(root) { fail Problem { message: "there is no process {root}" } }
   }
+
+  :ok(machine) = Process.uname(:machine)
+    else fail Problem { message: "can't identify this machine" }
+  numbering = procfs.numbering_of(machine)
+    else fail Problem { message: "the system calls of {machine} aren't known" }
 
   Service { roots, numbering }
 }

@@ -38,6 +38,11 @@ pub fn Rounds.add(edit self, take round: Round) {
   }
 }
 
+// Returns every thread that lived through a trial that was kept.
+pub fn Rounds.threads_seen(self) -> Set<ThreadId> {
+  Set.of(@kept.flat_map(round => round.trial.activity.keys()))
+}
+
 // Returns none if a counter went down, which means that a new thread has been given the same id.
 fn Counters.since(self, before: Counters) -> Counters? {
   Counters {

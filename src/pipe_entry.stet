@@ -1,0 +1,54 @@
+// Sends jobs through a named pipe.
+import exec
+import io
+import net
+import system { FileTime }
+import ./endpoints { Holdings }
+import ./problem { Problem }
+import ./watchers { Object }
+
+// The pipe stays open for the whole run, since the last writer's close wakes every reader.
+pub type PipeEntry {
+  pub readonly objects: List<Object>,
+  path: Path,
+  writer: net.Conn,
+  // Every write sets a named pipe's modification time, which is how other people's jobs show.
+  last_write: FileTime,
+  had_stranger: Bool = false,
+}
+
+fn stat_pipe(path: Path) -> io.Stat {
+  stat = io.stat(path) catch e { fail Problem { message: e.unquoted() } }
+  if stat is some(found) and found.kind is :pipe { return found }
+  fail Problem { message: "{path} isn't a named pipe" }
+}
+
+pub fn PipeEntry.open(path: Path, holdings: Holdings) -> PipeEntry {
+  stat = stat_pipe(path)
+  objects = holdings.pipe(stat.device, stat.inode)
+    else fail Problem { message: "the service doesn't have {path} open" }
+
+  match take Exec.open_stream(path, :writes) {
+    :ok(writer) => PipeEntry { objects, path, writer, last_write: stat.modified }
+    :failed(:closed) => fail Problem { message: "nobody is reading {path}" }
+    :failed(reason) => fail Problem { message: io.error(path, reason).unquoted() }
+  }
+}
+
+pub fn PipeEntry.start_watching_traffic(edit self) {
+  @last_write = stat_pipe(@path).modified
+  @had_stranger = false
+}
+
+pub fn PipeEntry.saw_other_traffic(self) -> Bool {
+  @had_stranger or stat_pipe(@path).modified != @last_write
+}
+
+pub fn PipeEntry.send_job(edit self, job: [u8]) {
+  @had_stranger = @saw_other_traffic()
+  @writer.add(job) catch e {
+    fail Problem { message: "couldn't write a job to {@path}: {e}" }
+  }
+
+  @last_write = stat_pipe(@path).modified
+}

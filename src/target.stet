@@ -1,0 +1,64 @@
+// The real service that's measured, and the way in for its jobs.
+import tasks
+import unix
+import ./endpoints { Holdings }
+import ./measure { Subject }
+import ./pipe_entry { PipeEntry }
+import ./service { Service }
+import ./trials { Counters, ThreadId }
+import ./waits { Look }
+import ./watchers { Object }
+
+pub type Entry = pipe(PipeEntry)
+
+pub fn Entry.objects(self) -> List<Object> {
+  match self {
+    :pipe(pipe) => pipe.objects
+  }
+}
+
+pub fn read_holdings(running: Service) -> Holdings {
+  tables = service.read_tables(running.look())
+
+  // Mount ids are unique across namespaces. This program's own list covers a service in a chroot.
+  var mountinfo = ""
+  for process in running.roots + [Process.pid()] {
+    if service.read_if_present("/proc/{process}/mountinfo") is some(text) { mountinfo.add(text) }
+  }
+
+  Holdings { tables, mounts: endpoints.parse_mounts(mountinfo) }
+}
+
+pub data Target { service: Service, entry: Entry, job: List<u8>, patience: Duration }
+
+pub Target is Subject {
+  fn look(self) -> Look { @service.look() }
+
+  fn read_counters(self, threads: [ThreadId]) -> Map<ThreadId, Counters> {
+    service.read_counters(threads)
+  }
+
+  fn send_job(edit self) {
+    tasks.limit_waits(@patience, () => match edit @entry {
+      :pipe(pipe) => pipe.send_job(@job)
+    })
+  }
+
+  fn await_job(edit self, _deadline: MonotonicTime) -> Bool {
+    match edit @entry {
+      :pipe(_) => true
+    }
+  }
+
+  fn start_watching_traffic(edit self) {
+    match edit @entry {
+      :pipe(pipe) => pipe.start_watching_traffic()
+    }
+  }
+
+  fn saw_other_traffic(self) -> Bool {
+    match @entry {
+      :pipe(pipe) => pipe.saw_other_traffic()
+    }
+  }
+}

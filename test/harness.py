@@ -1,0 +1,63 @@
+"""Starts test/pool.py, and runs the built program, $PROGRAM, against it."""
+import contextlib
+import os
+import re
+import subprocess
+import sys
+import threading
+import time
+
+
+def is_asleep(process):
+    """Whether all of a process's threads and children are asleep."""
+    for thread in os.listdir(f"/proc/{process}/task"):
+        with open(f"/proc/{process}/task/{thread}/stat") as stat:
+            if stat.read().rpartition(")")[2].split()[0] != "S":
+                return False
+    with open(f"/proc/{process}/task/{process}/children") as children:
+        return all(is_asleep(child) for child in children.read().split())
+
+
+@contextlib.contextmanager
+def pool(*arguments):
+    script = os.path.join(os.path.dirname(__file__), "pool.py")
+    process = subprocess.Popen([sys.executable, script, *map(str, arguments)], stdout=subprocess.PIPE)
+    try:
+        assert process.stdout.readline() == b"ready\n"
+        while not is_asleep(process.pid):
+            time.sleep(0.05)
+        yield process.pid
+    finally:
+        process.kill()
+        process.wait()
+
+
+@contextlib.contextmanager
+def stranger(send_job):
+    """Sends a job of its own every 10 ms."""
+    is_done = threading.Event()
+
+    def keep_sending():
+        while not is_done.wait(0.01):
+            send_job()
+
+    thread = threading.Thread(target=keep_sending)
+    thread.start()
+    try:
+        yield
+    finally:
+        is_done.set()
+        thread.join()
+
+
+def herd(*arguments, code, has=(), lacks=()):
+    """Checks the exit code and the patterns, and returns all that was printed."""
+    command = [os.environ["PROGRAM"], *map(str, arguments)]
+    run = subprocess.run(command, capture_output=True, text=True, timeout=100)
+    output = run.stdout + run.stderr
+    assert run.returncode == code, f"{arguments}: exit code {run.returncode}\n{output}"
+    for pattern in has:
+        assert re.search(pattern, output), f"{arguments}: expected {pattern}\n{output}"
+    for pattern in lacks:
+        assert not re.search(pattern, output), f"{arguments}: didn't expect {pattern}\n{output}"
+    return output

@@ -1,0 +1,124 @@
+"""A small service to measure: python3 test/pool.py STYLE WORKERS WHERE [options]
+
+WHERE is a path for a named pipe. It prints "ready", and exits with all of its workers when it's
+killed or its --lifetime is over.
+"""
+import argparse
+import ctypes
+import os
+import select
+import signal
+import threading
+import time
+
+STYLES = {
+    "epoll": "processes that each register the entry with an epoll instance",
+    "exclusive": "the same, with EPOLLEXCLUSIVE",
+    "blocking": "processes that block on the entry",
+    "select": "processes that wait in select",
+    "relay": "a dispatcher that tells threads of each job through one eventfd",
+    "notify": "a dispatcher that notifies every thread of a condition",
+}
+
+parser = argparse.ArgumentParser(description=__doc__)
+parser.add_argument("style", choices=STYLES)
+parser.add_argument("workers", type=int)
+parser.add_argument("where")
+parser.add_argument("--tick", type=float, help="wake every worker together, this often")
+parser.add_argument("--work", type=float, default=0, help="how long every other job sleeps")
+parser.add_argument("--lifetime", type=float, default=120)
+options = parser.parse_args()
+jobs_done = 0
+
+
+def work():
+    global jobs_done
+    jobs_done += 1
+    if options.work and jobs_done % 2 == 0:
+        time.sleep(options.work)
+
+
+def open_entry():
+    """Returns the entry's descriptor, and a function that takes one job from it."""
+    os.mkfifo(options.where)
+    pipe = os.open(options.where, os.O_RDWR)
+
+    def read_job():
+        os.read(pipe, 4096)
+        work()
+
+    return pipe, read_job
+
+
+def until_tick():
+    return options.tick - time.monotonic() % options.tick if options.tick else None
+
+
+def serve(wait, take):
+    while True:
+        if wait():
+            try:
+                take()
+            except BlockingIOError:
+                pass
+
+
+def epoll_on(*registrations):
+    instance = select.epoll()
+    for descriptor, flags in registrations:
+        instance.register(descriptor, select.EPOLLIN | flags)
+    return lambda: instance.poll(until_tick())
+
+
+def start_process(body):
+    if os.fork() == 0:
+        set_up_process()
+        body()
+
+
+def start_thread(body):
+    threading.Thread(target=body, daemon=True).start()
+
+
+def set_up_process():
+    libc = ctypes.CDLL(None)
+    libc.prctl(1, signal.SIGKILL)  # PR_SET_PDEATHSIG
+    libc.prctl(0x59616D61, ctypes.c_long(-1))  # PR_SET_PTRACER_ANY, so herd needn't be root
+
+
+def start_dispatcher(take, tell_workers):
+    start_thread(lambda: serve(lambda: True, lambda: (take(), tell_workers())))
+
+
+set_up_process()
+entry, take_job = open_entry()
+stop_pipe, _ = os.pipe()  # Shared by every worker, and never written.
+
+if options.style == "relay":
+    bell = os.eventfd(0, os.EFD_NONBLOCK)
+    start_dispatcher(take_job, lambda: os.eventfd_write(bell, 1))
+    for _ in range(options.workers):
+        start_thread(lambda: serve(epoll_on((bell, 0)), lambda: os.eventfd_read(bell)))
+elif options.style == "notify":
+    condition = threading.Condition()
+
+    def with_condition(method):
+        with condition:
+            method()
+
+    start_dispatcher(take_job, lambda: with_condition(condition.notify_all))
+    for _ in range(options.workers):
+        start_thread(lambda: serve(lambda: with_condition(condition.wait), None))
+else:
+    os.set_blocking(entry, options.style == "blocking")
+    make_wait = {
+        "epoll": lambda: epoll_on((entry, 0), (stop_pipe, 0)),
+        "exclusive": lambda: epoll_on((entry, select.EPOLLEXCLUSIVE), (stop_pipe, 0)),
+        "blocking": lambda: lambda: True,
+        "select": lambda: lambda: select.select([entry], [], [], until_tick())[0],
+    }[options.style]
+    for _ in range(options.workers):
+        start_process(lambda: serve(make_wait(), take_job))
+
+print("ready", flush=True)
+time.sleep(options.lifetime)
