@@ -1,8 +1,9 @@
-// herd PID... --pipe PATH
+// herd PID... (--pipe PATH | --unix PATH | --port N)
 //
 // Sends single jobs to a running service, and reports the threads that wake together for them.
 import cli
 import io
+import net
 import system
 import ./evidence
 import ./groups { Survey }
@@ -13,6 +14,7 @@ import ./problem { Problem }
 import ./projection { PoolSize }
 import ./report { Report, Style }
 import ./service { Service }
+import ./socket_entry { SocketEntry }
 import ./target { Entry, Target }
 import ./watchers { Object }
 
@@ -25,7 +27,10 @@ type Timespan = Duration where it > 0s, "has to be more than 0s"
 // service, and name its processes. Their descendants are included.
 data Options {
   processes: Processes,
-  pipe: cli.File,           // send jobs through this named pipe
+  pipe: cli.File?,          // send jobs through this named pipe
+  unix: cli.File?,          // send jobs through this Unix stream socket
+  port: net.Port?,          // send jobs to this TCP port on loopback
+  no_reply: Bool,           // hang up once a job is sent, without waiting for a reply to begin
   job: Text?,               // the job, as one line (default: job)
   job_file: cli.File?,      // the job, as a file of exact bytes
   trials: TrialCount = 40,  // how many jobs to measure
@@ -34,11 +39,15 @@ data Options {
   pools: List<PoolSize>,    // a pool size to project (default: four doublings)
   rate: Rate = 100,         // the jobs per second to project
   threads: Bool,            // also list every thread's context switches
-} where job is none or job_file is none, "give only one of --job and --job-file"
+}
+  where Int(pipe is not none) + Int(unix is not none) + Int(port is not none) == 1,
+    "give one of --pipe, --unix and --port",
+    job is none or job_file is none, "give only one of --job and --job-file"
 
 Options is cli.Cli {
   processes as "PID"
   pipe as "--pipe PATH"
+  unix as "--unix PATH"
   job as "--job TEXT"
   pools as "--pool N"
 }
@@ -51,7 +60,18 @@ fn read_job(options: Options) -> List<u8> {
 // Returns the way in for jobs, and what the report calls it.
 fn open_entry(options: Options, running: Service) -> (Entry, Text) {
   holdings = target.read_holdings(running)
-  (:pipe(PipeEntry.open(options.pipe.path(), holdings)), "the pipe {options.pipe.path()}")
+  if options.pipe is some(pipe) {
+    return (:pipe(PipeEntry.open(pipe.path(), holdings)), "the pipe {pipe.path()}")
+  }
+
+  expects_reply = not options.no_reply
+  if options.unix is some(socket) {
+    entry = SocketEntry.at_path(socket.path(), expects_reply, holdings)
+    return (:socket(entry), "the socket {socket.path()}")
+  }
+
+  port = options.port else panic("the options have one entry")
+  (:socket(SocketEntry.at_port(port, expects_reply, holdings)), "the listener on port {port}")
 }
 
 // Links the threads that were measured to what they wait on.

@@ -11,7 +11,8 @@ fn complaint(arguments: Str) -> Text {
 test "command lines that are refused" with scenarios {
   scenarios.run(main, autostart: false, files: [("/proc/7/stat", "7 (a) S 1")], () => {
     expect complaint("--pipe p").contains("PID")
-    expect complaint("7").contains("--pipe")
+    expect complaint("7").contains("give one of --pipe")
+    expect complaint("7 --pipe p --port 80").contains("give one of --pipe")
     expect complaint("7 --pipe p --trials 9").contains("--trials")
     expect complaint("7 --pipe p --window 0s").contains("more than 0s")
     expect complaint("7 --pipe p --pool 1").contains("--pool")

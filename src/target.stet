@@ -5,15 +5,17 @@ import ./endpoints { Holdings }
 import ./measure { Subject }
 import ./pipe_entry { PipeEntry }
 import ./service { Service }
+import ./socket_entry { SocketEntry }
 import ./trials { Counters, ThreadId }
 import ./waits { Look }
 import ./watchers { Object }
 
-pub type Entry = pipe(PipeEntry)
+pub type Entry = pipe(PipeEntry) | socket(SocketEntry)
 
 pub fn Entry.objects(self) -> List<Object> {
   match self {
     :pipe(pipe) => pipe.objects
+    :socket(socket) => socket.objects
   }
 }
 
@@ -41,24 +43,28 @@ pub Target is Subject {
   fn send_job(edit self) {
     tasks.limit_waits(@patience, () => match edit @entry {
       :pipe(pipe) => pipe.send_job(@job)
+      :socket(socket) => socket.send_job(@job)
     })
   }
 
-  fn await_job(edit self, _deadline: MonotonicTime) -> Bool {
+  fn await_job(edit self, deadline: MonotonicTime) -> Bool {
     match edit @entry {
       :pipe(_) => true
+      :socket(socket) => socket.await_job(deadline)
     }
   }
 
   fn start_watching_traffic(edit self) {
     match edit @entry {
       :pipe(pipe) => pipe.start_watching_traffic()
+      :socket(socket) => socket.start_watching_traffic()
     }
   }
 
   fn saw_other_traffic(self) -> Bool {
     match @entry {
       :pipe(pipe) => pipe.saw_other_traffic()
+      :socket(socket) => socket.saw_other_traffic()
     }
   }
 }

@@ -1,13 +1,15 @@
 """A small service to measure: python3 test/pool.py STYLE WORKERS WHERE [options]
 
-WHERE is a path for a named pipe. It prints "ready", and exits with all of its workers when it's
-killed or its --lifetime is over.
+WHERE is a loopback port, a path that ends in .sock for a Unix socket, or a path for a named pipe.
+It prints "ready", and exits with all of its workers when it's killed or its --lifetime is over.
 """
 import argparse
+import contextlib
 import ctypes
 import os
 import select
 import signal
+import socket
 import threading
 import time
 
@@ -26,6 +28,8 @@ parser.add_argument("workers", type=int)
 parser.add_argument("where")
 parser.add_argument("--tick", type=float, help="wake every worker together, this often")
 parser.add_argument("--work", type=float, default=0, help="how long every other job sleeps")
+parser.add_argument("--mute", action="store_true", help="never reply on a socket")
+parser.add_argument("--host", default="127.0.0.1", help="or ::1, for IPv6")
 parser.add_argument("--lifetime", type=float, default=120)
 options = parser.parse_args()
 jobs_done = 0
@@ -38,8 +42,27 @@ def work():
         time.sleep(options.work)
 
 
+def open_listener(family, address):
+    listener = socket.create_server(address, family=family, reuse_port=family != socket.AF_UNIX)
+
+    def answer_job():
+        with listener.accept()[0] as connection, contextlib.suppress(ConnectionError):
+            while connection.recv(4096):
+                work()
+                if not options.mute:
+                    connection.sendall(b"done\n")
+
+    return listener.fileno(), answer_job
+
+
 def open_entry():
     """Returns the entry's descriptor, and a function that takes one job from it."""
+    if options.where.isdigit():
+        family = socket.AF_INET6 if ":" in options.host else socket.AF_INET
+        return open_listener(family, (options.host, int(options.where)))
+    if options.where.endswith(".sock"):
+        return open_listener(socket.AF_UNIX, options.where)
+
     os.mkfifo(options.where)
     pipe = os.open(options.where, os.O_RDWR)
 
