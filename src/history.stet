@@ -35,9 +35,13 @@ pub fn History.of(rounds: Rounds) -> History {
   History { round_count: rounds.kept.size, tracks: Map.of_pairs(tracks) }
 }
 
-pub fn Track.woke_in_trial(self, round: Int) -> Bool { @trials[round].voluntary > @allowance }
+fn Track.woke_in_trial(self, round: Int) -> Bool { @trials[round].voluntary > @allowance }
 
 fn Track.woke_in_control(self, round: Int) -> Bool { @controls[round].voluntary > @allowance }
+
+fn Track.ever_woke(self) -> Bool {
+  (@trials + @controls).any(period => period.voluntary > @allowance)
+}
 
 fn History.track(self, thread: ThreadId) -> read Track {
   @tracks.get(thread) else panic("only measured threads are asked about")
@@ -53,7 +57,9 @@ pub fn History.samples(self, threads: [ThreadId]) -> List<Sample> {
 
 // Estimates how many of the threads a job wakes, in hundredths of a thread.
 pub fn History.woken_per_job(self, threads: [ThreadId]) -> Int {
-  evidence.woken_per_job(@samples(threads), ThreadCount(threads.size))
+  // Threads that never woke would water down the correction for the background.
+  active = threads.filter(thread => @track(thread).ever_woke())
+  evidence.woken_per_job(@samples(active), ThreadCount(active.size))
 }
 
 // Estimates the processor time, in nanoseconds, that a job costs the threads that didn't do it. In

@@ -16,6 +16,13 @@ test "a rare background wakeup doesn't hide the job's" {
   expect history.woken_per_job(pool) == 400
 }
 
+test "threads that never wake don't change the estimate" {
+  rounds =
+    rounds_of(9, (round, thread) => Int(thread <= 4 and round < 8), (_, thread) => Int(thread <= 4))
+
+  expect History.of(rounds).woken_per_job([1, 2, 3, 4, 5, 6, 7, 8, 9]) == 400
+}
+
 test "a thread that sleeps many times for one job counts once" {
   history = History.of(rounds_of(4, (_, _) => 0, (_, thread) => if thread == 2 { 9 } else { 0 }))
   expect history.woken_per_job(pool) == 100
