@@ -89,11 +89,14 @@ fn run_period(edit subject: any Subject, edit rest: Rest, plan: Plan, has_job: B
   before = subject.read_counters(threads)
   end = Clock.monotonic() + plan.window
   if has_job { send_job_at_rest(edit subject, rest, look) }
+
+  // A send that blocked has made the trial longer than its control period.
+  is_on_time = not has_job or Clock.monotonic() <= end
   is_answered = subject.await_job(end)
   pause(end - Clock.monotonic())
   after = subject.read_counters(threads)
 
-  is_over = is_answered and rest.is_idle(subject.look())
+  is_over = is_on_time and is_answered and rest.is_idle(subject.look())
   overlap: Overlap? = if subject.saw_other_traffic() {
     :other_traffic
   } else if is_over {

@@ -5,6 +5,7 @@ type FakePool {
   job_times: List<Duration> = [1ms],  // Jobs take these times in turn.
   is_answered: Bool = false,          // Only the connection shows a job, as with an event loop.
   stranger_every: Duration? = none,   // Somebody else sends jobs, this often.
+  time_to_send: Duration = 0s,
   workers: Int = 3,
   grows_at_job: Int? = none,
   started: MonotonicTime,
@@ -36,6 +37,7 @@ FakePool is Subject {
     if @is_busy() { @jobs_sent_while_busy += 1 }
     @busy_until = Clock.monotonic() + @job_times[@jobs % @job_times.size]
     @jobs += 1
+    pause(@time_to_send)
     if @grows_at_job == @jobs { @workers += 1 }
   }
 
@@ -76,6 +78,11 @@ test "a job that outlasts its trial is discarded, and the next waits for it" {
   rounds = run(edit pool, plan).rounds
   expect rounds.kept.size == 10 and rounds.discarded == List.filled(10, Overlap.still_busy)
   expect pool.jobs_sent_while_busy == 0
+}
+
+test "a job that takes longer than a trial to send is discarded" {
+  var pool = FakePool { time_to_send: 80ms, started: Clock.monotonic() }
+  expect run(edit pool, plan).rounds.discarded == List.filled(20, Overlap.still_busy)
 }
 
 test "somebody else's job discards the round" {
