@@ -118,6 +118,7 @@ fn group_section(survey: Survey, number: Int, group: Group, style: Style) -> Tex
   ]
 
   lines.append(explain(survey, group, style))
+  lines.push("Waste, if the workers are idle and the same share of them wakes:")
   lines.append(project(survey, group, style))
   "Group {number}: each job wakes {woken} of {group.members.size} threads\n  {lines.join("\n  ")}\n"
 }

@@ -24,6 +24,7 @@ test "a herd on the job's descriptor" {
       They woke together in 20 of 20 trials.
       Cause: port 80 (fd 5 in process 100, 4 watchers)
         4 registered it without EPOLLEXCLUSIVE. Add that flag, or give each its own.
+      Waste, if the workers are idle and the same share of them wakes:
          pool  needless/job  CPU us/job  % of a core at 500 jobs/s
       (now) 4           3.0          30                        1.5
           101         100.0        1000                       50.0
