@@ -13,10 +13,12 @@ pub const min_samples = 10
 //
 // A trial and its control period run in random order, so if jobs add only the margin, each excess
 // is as likely to be negative as positive. Their sum then has a standard deviation of the root of
-// the sum of their squares, however the background is distributed. It has to be over three of
-// those, which happens by chance about once in a thousand tests.
-fn exceeds(samples: [Sample], margin: ThreadCount) -> Bool {
-  claim result == is_significant(total_excess(samples, margin), squared_excess(samples, margin))
+// the sum of their squares, however the background is distributed. It has to be over `deviations`
+// of those. Chance passes three about once in a thousand tests, and two about once in forty.
+fn exceeds(samples: [Sample], margin: ThreadCount, deviations: Int = 3) -> Bool {
+  claim if deviations == 3 {
+    result == is_significant(total_excess(samples, margin), squared_excess(samples, margin))
+  }
 
   var total = 0, squares = 0
   for at, sample in samples {
@@ -28,11 +30,22 @@ fn exceeds(samples: [Sample], margin: ThreadCount) -> Bool {
     squares += excess * excess
   }
 
-  total > 0 and total * total > 9 * squares
+  total > 0 and total * total > deviations * deviations * squares
 }
 
-// Whether jobs wake any thread of the set.
-pub fn responds(samples: [Sample]) -> Bool { exceeds(samples, 0) }
+// Whether jobs wake any thread of the set. It only asks which period of each round woke more, since
+// a timer that now and then wakes them all would drown out a job that wakes one.
+pub fn responds(samples: [Sample]) -> Bool {
+  winners = samples.map(each => Sample {
+    trial: Int(each.trial > each.control),
+    control: Int(each.control > each.trial),
+  })
+
+  exceeds(winners, 0)
+}
+
+// Whether the set seems to wake together, though perhaps not clearly enough to blame it.
+pub fn may_wake_together(samples: [Sample]) -> Bool { exceeds(samples, 1, deviations: 2) }
 
 // Whether a job wakes more of the set than the one thread that it needs.
 pub fn wakes_together(samples: [Sample]) -> Bool {

@@ -27,6 +27,12 @@ test "a few large bursts that land in trials aren't evidence" {
   expect not wakes_together(repeated(37, 1, 0) + repeated(3, 1000, 0))
 }
 
+test "one worker's response shows through a timer that sometimes wakes them all" {
+  samples = repeated(46, 1, 0) + repeated(9, 8, 0) + repeated(5, 1, 8)
+  expect responds(samples)
+  expect not may_wake_together(samples)
+}
+
 test "no samples show nothing" {
   expect not responds([])
   expect woken_per_job([], 8) == 0

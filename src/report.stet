@@ -196,7 +196,7 @@ fn doubt(survey: Survey) -> Str? {
   if not (evidence.responds(history.samples(listeners))
       or evidence.responds(history.samples(everyone))) {
     "jobs woke nobody, as far as the background shows. Check the job, or try more --trials."
-  } else if history.woken_per_job(listeners) >= 150 {
+  } else if evidence.may_wake_together(history.samples(listeners)) {
     "jobs seem to wake several watchers, but that could be chance. Try more --trials."
   } else {
     none
