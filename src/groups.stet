@@ -86,8 +86,12 @@ fn Survey.unlinked_group(self, sleep: Sleep, placed: Set<ThreadId>) -> Group? {
     }
   )
   if not @woke_together(family) { return none }
-  members = family.filter(id => evidence.responds(@history.samples([id])))
-  if @woke_together(members) { Group { members, cause: :unseen(sleep) } } else { none }
+  regulars = family.filter(id => evidence.responds(@history.samples([id])))
+  if @woke_together(regulars) { return Group { members: regulars, cause: :unseen(sleep) } }
+
+  // If each job wakes a different few of a large pool, none of them stands out by itself.
+  members = family.filter(id => @history.woken_per_job([id]) > 0)
+  Group { members: if @woke_together(members) { members } else { family }, cause: :unseen(sleep) }
 }
 
 pub fn Survey.find_groups(self) -> List<Group> {

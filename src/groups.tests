@@ -49,6 +49,12 @@ test "a group with no descriptor has only the threads that woke" {
   expect survey.find_groups() == [Group { members: pool, cause: :unseen(sleep) }]
 }
 
+test "a pool in which each job wakes a different few is a group" {
+  history = quiet_history(21, (round, thread) => (thread - 1) / 2 == round % 10)
+  expect survey_of(history, []).find_groups()
+    == [Group { members: List.filled_by(20, index => index + 1), cause: :unseen(:futex) }]
+}
+
 type Member = Int where 1 <= it <= 6
 
 test "any service's groups are apart, and name only descriptors with two watchers that woke" (

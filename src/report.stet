@@ -196,7 +196,9 @@ fn doubt(survey: Survey) -> Str? {
   if not (evidence.responds(history.samples(listeners))
       or evidence.responds(history.samples(everyone))) {
     "jobs woke nobody, as far as the background shows. Check the job, or try more --trials."
-  } else if evidence.may_wake_together(history.samples(listeners)) {
+  } else if survey.watched.any(
+    each => evidence.may_wake_together(history.samples(each.threads()))
+  ) {
     "jobs seem to wake several watchers, but that could be chance. Try more --trials."
   } else {
     none

@@ -80,7 +80,7 @@ test "a service isn't cleared without evidence" {
   expect report_on(survey_of(unresponsive, [watched(0, pool)])).verdict == :inconclusive
 
   occasional = quiet_history(4, (round, thread) => thread == 1 or round < 6)
-  expect report_on(survey_of(occasional, [watched(0, pool)])).verdict == :inconclusive
+  expect report_on(survey_of(occasional, [watched(each(0, 1), pool)])).verdict == :inconclusive
 }
 
 test "any run can be reported" (switches: [u8; 16], watchers: Set<u8>) {
