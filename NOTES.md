@@ -15,3 +15,23 @@
 4. A pool that wakes for every job is found, and no thread is counted in two groups.
 5. A projection agrees with what was measured, and never wastes more workers than the pool has.
 6. Jobs go only to a local pipe or socket that the named service holds.
+
+## Other rules
+- One job is sent before the trials and isn't counted.
+- Fewer than ten kept trials are inconclusive. So is a run that finds no group, if its jobs woke
+  nobody, or if some descriptor's watchers passed two standard deviations but not three.
+- If the service isn't back at rest within `--patience`, the run stops. But if it has only gained or
+  lost idle threads, its rest is learned again. A new thread on a futex counts as idle.
+- Only threads that lived through every kept round are measured.
+- A thread with no usual wait is measured, but isn't a watcher and can't make the service look busy.
+- A thread that could be in several groups goes to the entry's, and then to the descriptor with the
+  fewest watchers.
+- Each job on a socket has a new connection. It's half-closed when the reply begins, or at once with
+  `--no-reply`, and the job is over when the service closes it.
+- The service has to be in this program's network namespace, and hold every listener that a job
+  could reach. A Unix socket that was bound by a relative path or through a link is matched by its
+  file name.
+- A named pipe is opened once, so a reader with no other writer sees its end when the run finishes.
+- An epoll instance that's shared by a fork looks like one for each process, which only affects the
+  advice and whether the entry is the cause or a suspect.
+- Processor time is left out of a projection if the kernel has no schedstat.
