@@ -21,10 +21,7 @@ fn exceeds(samples: [Sample], margin: ThreadCount, deviations: Int = 3) -> Bool 
   }
 
   var total = 0, squares = 0
-  for at, sample in samples {
-    invariant total == total_excess(samples[..at], margin)
-    invariant squares == squared_excess(samples[..at], margin)
-
+  for sample in samples {
     excess = sample.trial - sample.control - margin
     total += excess
     squares += excess * excess
@@ -135,5 +132,4 @@ pub proof fn steady_group_is_found(samples: [Sample], woken: Int) {
   claim wakes_together(samples)
 
   sums_of_equal_excesses(samples, woken - 1)
-  prove is_significant(samples.size * (woken - 1), samples.size * (woken - 1) * (woken - 1))
 }

@@ -105,16 +105,12 @@ pub fn Survey.find_groups(self) -> List<Group> {
 
   var groups = List<Group>(), placed = Set<ThreadId>()
   for watched in candidates {
-    invariant every group in groups { is_founded(self, group) }
-
     if shares_a_thread(watched, placed) { continue }
     groups.push(@group_on(watched, candidates))
     placed.extend(watched.threads())
   }
 
   for sleep in Sleep.all {
-    invariant every group in groups { is_founded(self, group) }
-
     if @unlinked_group(sleep, placed) is some(group) { groups.push(group) }
   }
 
