@@ -65,7 +65,7 @@ was inconclusive.
 
 Proved:
 - A trial or control period that's marked as overlapping is never kept, and every other round is.
-- A job is sent only after a look at the service that matched its rest.
+- The step that sends a job is reached only with a look at the service that was judged idle.
 - Every group passed the test of waking together, and so did the watchers of every descriptor that's
   given as its cause or as a suspect.
 - Passing takes at least ten trials that each woke two or more threads beyond their control period,
@@ -74,8 +74,8 @@ Proved:
 - Projected needless wakeups match the estimate at today's size, never fall as the pool grows, and
   never exceed the pool less one.
 
-Only tested, mostly against real pools of up to 2,000 threads as well: reading /proc, noticing an
-overlap, each thread's allowance and the counting of who woke, finding the watchers, that a set which
-passes is reported and no thread is in two groups, the estimates, and the report's text. That the
-service holds the pipe or socket is checked at the start of each run. The system call numbers for
-processors other than x86-64 haven't been tried on a real machine.
+Only tested: reading /proc, judging the service idle, noticing an overlap, each thread's allowance
+and the counting of who woke, finding the watchers, that a herd is reported with no thread in two
+groups, the estimates, and the report's text. The scripts in test/ measure real pools of up to 2,000
+threads. That the service holds the pipe or socket is checked at the start of each run. The system
+call numbers for processors other than x86-64 haven't been tried on a real machine.
