@@ -83,6 +83,11 @@ test "a service isn't cleared without evidence" {
   expect report_on(survey_of(occasional, [watched(each(0, 1), pool)])).verdict == :inconclusive
 }
 
+test "two workers that wake for every job aren't cleared when a timer wakes them too" {
+  rounds = rounds_of(2, (round, _) => round % 2, (_, _) => 1)
+  expect report_on(survey_of(History.of(rounds), [watched(0, [1, 2])])).verdict is not :no_group
+}
+
 test "any run can be reported" (switches: [u8; 16], watchers: Set<u8>) {
   rounds = rounds_of(
     4,

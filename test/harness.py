@@ -51,11 +51,12 @@ def stranger(send_job):
 
 
 def herd(*arguments, code, has=(), lacks=()):
-    """Checks the exit code and the patterns, and returns all that was printed."""
+    """Checks the exit code, or a set of them, and the patterns. Returns all that was printed."""
     command = [os.environ["PROGRAM"], *map(str, arguments)]
     run = subprocess.run(command, capture_output=True, text=True, timeout=100)
     output = run.stdout + run.stderr
-    assert run.returncode == code, f"{arguments}: exit code {run.returncode}\n{output}"
+    codes = code if isinstance(code, set) else {code}
+    assert run.returncode in codes, f"{arguments}: exit code {run.returncode}\n{output}"
     for pattern in has:
         assert re.search(pattern, output), f"{arguments}: expected {pattern}\n{output}"
     for pattern in lacks:

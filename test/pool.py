@@ -6,7 +6,9 @@ It prints "ready", and exits with all of its workers when it's killed or its --l
 import argparse
 import contextlib
 import ctypes
+import itertools
 import os
+import random
 import select
 import signal
 import socket
@@ -18,8 +20,11 @@ STYLES = {
     "exclusive": "the same, with EPOLLEXCLUSIVE",
     "blocking": "processes that block on the entry",
     "select": "processes that wait in select",
+    "threads": "threads that each register the entry with an epoll instance",
     "relay": "a dispatcher that tells threads of each job through one eventfd",
     "notify": "a dispatcher that notifies every thread of a condition",
+    "notify-one": "a dispatcher that notifies one thread of a condition",
+    "bells": "a dispatcher that tells threads in turn, each through an eventfd of its own",
 }
 
 parser = argparse.ArgumentParser(description=__doc__)
@@ -27,6 +32,7 @@ parser.add_argument("style", choices=STYLES)
 parser.add_argument("workers", type=int)
 parser.add_argument("where")
 parser.add_argument("--tick", type=float, help="wake every worker together, this often")
+parser.add_argument("--random-timeout", type=float, help="or time out each wait, with this mean")
 parser.add_argument("--work", type=float, default=0, help="how long every other job sleeps")
 parser.add_argument("--mute", action="store_true", help="never reply on a socket")
 parser.add_argument("--host", default="127.0.0.1", help="or ::1, for IPv6")
@@ -74,6 +80,8 @@ def open_entry():
 
 
 def until_tick():
+    if options.random_timeout:
+        return random.expovariate(1 / options.random_timeout)
     return options.tick - time.monotonic() % options.tick if options.tick else None
 
 
@@ -122,26 +130,35 @@ if options.style == "relay":
     start_dispatcher(take_job, lambda: os.eventfd_write(bell, 1))
     for _ in range(options.workers):
         start_thread(lambda: serve(epoll_on((bell, 0)), lambda: os.eventfd_read(bell)))
-elif options.style == "notify":
+elif options.style == "bells":
+    bells = [os.eventfd(0, os.EFD_NONBLOCK) for _ in range(options.workers)]
+    turns = itertools.cycle(bells)
+    start_dispatcher(take_job, lambda: os.eventfd_write(next(turns), 1))
+    for bell in bells:
+        start_thread(lambda own=bell: serve(epoll_on((own, 0)), lambda: os.eventfd_read(own)))
+elif options.style in ("notify", "notify-one"):
     condition = threading.Condition()
 
     def with_condition(method):
         with condition:
             method()
 
-    start_dispatcher(take_job, lambda: with_condition(condition.notify_all))
+    notify = condition.notify_all if options.style == "notify" else condition.notify
+    start_dispatcher(take_job, lambda: with_condition(notify))
     for _ in range(options.workers):
-        start_thread(lambda: serve(lambda: with_condition(condition.wait), None))
+        start_thread(lambda: serve(lambda: with_condition(lambda: condition.wait(until_tick())), None))
 else:
     os.set_blocking(entry, options.style == "blocking")
     make_wait = {
         "epoll": lambda: epoll_on((entry, 0), (stop_pipe, 0)),
+        "threads": lambda: epoll_on((entry, 0)),
         "exclusive": lambda: epoll_on((entry, select.EPOLLEXCLUSIVE), (stop_pipe, 0)),
         "blocking": lambda: lambda: True,
         "select": lambda: lambda: select.select([entry], [], [], until_tick())[0],
     }[options.style]
+    start_worker = start_thread if options.style == "threads" else start_process
     for _ in range(options.workers):
-        start_process(lambda: serve(make_wait(), take_job))
+        start_worker(lambda: serve(make_wait(), take_job))
 
 print("ready", flush=True)
 time.sleep(options.lifetime)
