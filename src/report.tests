@@ -1,5 +1,6 @@
+import random
 import ./history { History }
-import ./sample_runs { quiet_history, rounds_of, survey_of, watched }
+import ./sample_runs { Layout, Pool, Timer, Wakes, quiet_history, rounds_of, survey_of, watched }
 import ./trials { Rounds }
 
 const pool: List<Int> = [1, 2, 3, 4]
@@ -99,4 +100,75 @@ test "any run can be reported" (switches: [u8; 16], watchers: Set<u8>) {
   objects: List<Watched> = if threads.is_empty() { [] } else { [watched(0, threads)] }
   report = report_on(survey_of(History.of(rounds), objects))
   expect (report.verdict is :group_found) == report.text.contains("Group 1")
+}
+
+// Counts the runs of a pool that get a verdict.
+fn runs_with(verdict: Verdict, subject: Pool, trials: Int, runs: Int = 20) -> Int {
+  var rng = random.new(1), count = 0
+  for _ in 0..runs {
+    count += Int(report_on(subject.draw(trials, edit rng)).verdict == verdict)
+  }
+
+  count
+}
+
+const timers: List<Timer> = [
+  :together(1000),
+  :together(100),
+  :together(60),
+  :together(33),
+  :together(20),
+  :apart(250),
+  :apart(100),
+  :staggered(100),
+  :staggered(20),
+  :restarted(100),
+  :restarted(30),
+  :random(100),
+  :random(30),
+  :random(5),
+]
+
+test "whatever its timers, a pool that wakes for every job isn't cleared" {
+  timer = each(timers)
+  for layout in Layout.all {
+    for (workers, bystanders, job_sleeps) in [
+      (2, 0, 1),
+      (2, 0, 3),
+      (2, 3, 1),
+      (4, 0, 1),
+      (8, 0, 3),
+    ] {
+      subject = Pool { workers, wakes: :all, timer, layout, job_sleeps, bystanders }
+      for trials in [10, 20, 40, 200] {
+        expect (subject, trials, runs_with(:no_group, subject, trials)) == (subject, trials, 0)
+      }
+    }
+  }
+}
+
+test "nor is one in which each job wakes a different two" {
+  subject = Pool {
+    workers: each(3, 8),
+    wakes: :in_turn(2),
+    timer: each(timers),
+    layout: :dispatched,
+  }
+
+  expect runs_with(:no_group, subject, each(40, 200)) == 0
+}
+
+test "whatever its timers, a pool that wakes one worker for each job isn't blamed" {
+  timer = each(timers)
+  var blamed = 0
+  for wakes in [Wakes.first, :in_turn(1), :latest] {
+    for layout in [Layout.epoll, :dispatched] {
+      for (workers, job_sleeps) in [(2, 1), (2, 2), (3, 5), (8, 1), (8, 2)] {
+        subject = Pool { workers, wakes, timer, layout, job_sleeps }
+        for trials in [40, 200] { blamed += runs_with(:group_found, subject, trials) }
+      }
+    }
+  }
+
+  expect blamed <= 3  // That's of 1,200 runs, and chance blames about one in a thousand.
 }

@@ -1,4 +1,5 @@
 // Builds measurements for tests.
+import random
 import ./groups { Survey }
 import ./history { History }
 import ./trials { Counters, Period, Round, Rounds }
@@ -53,4 +54,105 @@ pub fn survey_of(history: History, objects: List<Watched>, wait: Wait = :futex) 
   })
 
   Survey { history, threads, watched: objects, entry: [:eventfd(0)] }
+}
+
+// What wakes a worker when there's no job. Each has a period in milliseconds.
+pub type Timer =
+  | quiet
+  | together(Int)   // All the workers' timers fire at once.
+  | apart(Int)      // Each has a phase of its own.
+  | staggered(Int)  // Their phases are evenly spread.
+  | restarted(Int)  // A timeout, which a job's wakeup starts again.
+  | random(Int)     // Each wait has an exponential timeout with this mean.
+
+// Whom a job wakes. The first of them does it.
+pub type Wakes =
+  | all
+  | first
+  | in_turn(Int)  // This many, and the next job wakes the ones after them.
+  | latest        // The one whose timer fired last, as with a shared epoll instance.
+
+// How the workers hear of a job.
+pub type Layout =
+  | epoll       // They watch the entry.
+  | select      // They watch the entry, but /proc doesn't show it.
+  | dispatched  // They sleep on futexes, and one more thread watches the entry.
+
+pub data Pool {
+  workers: Int,
+  wakes: Wakes,
+  timer: Timer,
+  layout: Layout = :epoll,
+  job_sleeps: Size = 1,  // How often the worker that does a job goes to sleep.
+  bystanders: Int = 0,   // Threads that sleep like the workers and have timers, but take no jobs.
+}
+
+const window_ms = 50.5  // A real period runs a little over.
+
+// Returns how long each thread's timer has to go, at a moment that's picked at random.
+fn Pool.times_to_go(self, phases: [F64], edit rng: random.Rng) -> List<F64> {
+  now = rng.float()
+  List.filled_by(phases.size, index => {
+    (ms, phase) = match @timer {
+      :quiet => return F64.infinity()
+      :random(mean) => return -F64(mean) * (1.0 - rng.float()).ln()
+      :together(ms) => (ms, now)
+      :apart(ms) | :restarted(ms) => (ms, now + phases[index])
+      :staggered(ms) => (ms, now + F64(index) / F64(phases.size))
+    }
+
+    F64(ms) * (phase - phase.floor())
+  })
+}
+
+fn Timer.firings(self, first_ms: F64, edit rng: random.Rng) -> Size {
+  var count: Size = 0, at = first_ms
+  while at < window_ms {
+    count += 1
+    at += match self {
+      :quiet => F64.infinity()
+      :random(mean) => -F64(mean) * (1.0 - rng.float()).ln()
+      :together(ms) | :apart(ms) | :staggered(ms) | :restarted(ms) => F64(ms)
+    }
+  }
+
+  count
+}
+
+// `job` is the number of the period's job, if it has one.
+fn Pool.draw_period(self, job: Int?, phases: [F64], edit rng: random.Rng) -> Period {
+  to_go = @times_to_go(phases, edit rng)
+  woken: List<Int> = match (job, @wakes) {
+    (none, _) => []
+    (some(_), :all) => List.filled_by(@workers, index => index)
+    (some(_), :first) => [0]
+    (some(number), :in_turn(few)) => List.filled_by(few, at => (number * few + at) % @workers)
+    (some(_), :latest) => [to_go[..@workers].find_max_by(ms => ms) else panic("a pool has workers")]
+  }
+
+  period(to_go.size + Int(@layout is :dispatched), thread => {
+    index = thread - 1
+    if index == to_go.size { return Int(job is not none) }
+    if not woken.has(index) { return @timer.firings(to_go[index], edit rng) }
+    first_ms = if @timer is :restarted(ms) { F64(ms) } else { to_go[index] }
+    @timer.firings(first_ms, edit rng) + if index == woken[0] { @job_sleeps } else { 1 }
+  })
+}
+
+// Draws a run. The workers are numbered from 1, and then come the bystanders and any dispatcher.
+pub fn Pool.draw(self, trials: Int, edit rng: random.Rng) -> Survey {
+  phases = List.filled_by(@workers + @bystanders, _ => rng.float())
+  var rounds = Rounds.new()
+  for round in 0..trials {
+    trial = @draw_period(round, phases, edit rng)
+    rounds.add(Round { trial, control: @draw_period(none, phases, edit rng) })
+  }
+
+  history = History.of(rounds)
+  manner: Manner = if @wakes is :all { :own_epoll } else { :exclusive }
+  match @layout {
+    :epoll => survey_of(history, [watched(0, List.filled_by(@workers, index => index + 1), manner)])
+    :select => survey_of(history, [], :poll)
+    :dispatched => survey_of(history, [watched(0, [phases.size + 1], :blocking)])
+  }
 }
