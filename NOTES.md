@@ -15,15 +15,18 @@
 4. A pool that wakes for every job is found, and no thread is counted in two groups.
 5. A projection agrees with what was measured, and never wastes more workers than the pool has.
 6. Jobs go only to a local pipe or socket that the named service holds.
+7. A service is never cleared just because its background made the jobs hard to see.
 
 ## Other rules
 - One job is sent before the trials and isn't counted.
 - Fewer than ten kept trials are inconclusive. So is a run that finds no group, if its jobs woke
-  nobody, or if some descriptor's watchers passed two standard deviations but not three.
+  nobody, or if any set of watchers or of threads that sleep alike lacks evidence against a group.
+  A set lacks it if its jobs seem to wake more than one thread, by two standard deviations.
 - If the service isn't back at rest within `--patience`, the run stops. But if it has only gained or
   lost idle threads, its rest is learned again. A new thread on a futex counts as idle.
 - Only threads that lived through every kept round are measured.
 - A thread with no usual wait is measured, but isn't a watcher and can't make the service look busy.
+  Before a service is cleared, that thread is tested along with the sleepers of each kind.
 - A thread that could be in several groups goes to the entry's, and then to the descriptor with the
   fewest watchers.
 - Each job on a socket has a new connection. It's half-closed when the reply begins, or at once with

@@ -58,6 +58,32 @@ pub fn wakes_together(samples: [Sample]) -> Bool {
   exceeds(samples, 1)
 }
 
+// The test of `exceeds`, for amounts that aren't whole threads.
+fn stands_out(amounts: [F64], deviations: F64) -> Bool {
+  amounts.sum() > deviations * amounts.sum(amount => amount * amount).sqrt()
+}
+
+// What one round says against a group. A thread's floor is the count of switches that it seldom
+// goes under in a control period, which is 0 if it sleeps through a tenth of them.
+pub data Sighting {
+  is_lone: Bool,  // The trial took at most one thread of the set above its floor.
+  has_dip: Bool,  // Some thread was under its floor in the control period.
+  woken: F64,     // An estimate of how many threads the job woke.
+}
+
+// Whether the trials show that a job doesn't wake two threads of the set.
+//
+// If it did, a trial could only be lone when the background had left one of the two under its
+// floor, so there would be no more lone trials than dips. Many separate timers leave no trial lone,
+// and then it takes the estimate, which needs more trials.
+pub fn rules_out_a_group(sightings: [Sighting]) -> Bool {
+  // Some jobs may wake a group though others don't.
+  if stands_out(sightings.map(each => each.woken - 1.0), 2.0) { return false }
+
+  lone = sightings.map(each => Sample { trial: Int(each.is_lone), control: Int(each.has_dip) })
+  exceeds(lone, 0) or stands_out(sightings.map(each => 2.0 - each.woken), 3.0)
+}
+
 // Estimates how many of the set's `size` threads a job wakes, in hundredths of a thread.
 //
 // A thread that the background woke can't be seen to wake for the job as well. So this takes the

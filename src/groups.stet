@@ -116,3 +116,19 @@ pub fn Survey.find_groups(self) -> List<Group> {
 
   groups
 }
+
+// Returns the threads that may sleep in one way. A timer with much to do can leave a worker with no
+// usual wait, so it could belong with any of the others.
+pub fn Survey.possible_sleepers(self, sleep: Sleep) -> List<ThreadId> {
+  @threads.filter_map((id, thread) => if thread.wait is :running or sleep_of(thread.wait) == sleep {
+    some(id)
+  } else {
+    none
+  })
+}
+
+// Whether there's evidence against a group in every set of threads where one is looked for.
+pub fn Survey.rules_out_groups(self) -> Bool {
+  @watched.all(watched => @history.rules_out_a_group(watched.threads()))
+    and Sleep.all.all(sleep => @history.rules_out_a_group(@possible_sleepers(sleep)))
+}

@@ -1,5 +1,5 @@
 // Compares each thread's context switches with its own background.
-import ./evidence { Sample, ThreadCount }
+import ./evidence { Sample, Sighting, ThreadCount }
 import ./trials { Counters, Rounds, ThreadId }
 
 // One thread's counters, with an item in each list for each round that was kept.
@@ -7,6 +7,7 @@ pub data Track {
   trials: List<Counters>,
   controls: List<Counters>,
   allowance: Size,  // The thread counts as woken only in a period with more switches than this.
+  floor: Size,      // It has fewer switches than this in under a tenth of the control periods.
 }
 
 // The tracks of the threads that lived through every round that was kept.
@@ -19,6 +20,13 @@ fn usual_switches(switches: [Size]) -> Size {
   switches.sorted()[(switches.size - 1) / 2]
 }
 
+// Returns a thread's floor. A timer that fires in half of the periods can raise the median, and a
+// job's wakeup would then pass for none. The least would let one late timer spoil a steady count.
+fn floor_of(switches: [Size]) -> Size {
+  if switches.is_empty() { return 0 }
+  switches.sorted()[(switches.size - 1) / 10]
+}
+
 fn track_of(rounds: Rounds, thread: ThreadId) -> Track? {
   var trials = List<Counters>(), controls = List<Counters>()
   for round in rounds.kept {
@@ -26,7 +34,8 @@ fn track_of(rounds: Rounds, thread: ThreadId) -> Track? {
     controls.push(try round.control.activity.get(thread))
   }
 
-  Track { trials, controls, allowance: usual_switches(controls.map(each => each.voluntary)) }
+  background = controls.map(each => each.voluntary)
+  Track { trials, controls, allowance: usual_switches(background), floor: floor_of(background) }
 }
 
 pub fn History.of(rounds: Rounds) -> History {
@@ -53,6 +62,49 @@ pub fn History.samples(self, threads: [ThreadId]) -> List<Sample> {
     trial: threads.count(thread => @track(thread).woke_in_trial(round)),
     control: threads.count(thread => @track(thread).woke_in_control(round)),
   })
+}
+
+// Whether the thread woke in every trial, though it slept through some control period.
+pub fn History.slept_only_without_jobs(self, thread: ThreadId) -> Bool {
+  track = @track(thread)
+  track.trials.all(period => period.voluntary > 0)
+    and track.controls.any(period => period.voluntary == 0)
+}
+
+fn History.sightings(self, threads: [ThreadId]) -> List<Sighting> {
+  var sightings = List.filled_by(@round_count, round => Sighting {
+    is_lone: threads.count(id => @track(id).trials[round].voluntary > @track(id).floor) <= 1,
+    has_dip: threads.any(id => @track(id).controls[round].voluntary < @track(id).floor),
+    woken: 0.0,
+  })
+
+  for thread in threads {
+    // A wakeup only shows when it lifts a thread off its floor, so the less often the thread is
+    // there, the more wakeups each one stands for. Going by the control periods alone would let
+    // chance lower the estimate more than it raises it.
+    track = @track(thread)
+    at_floor = max(
+      track.trials.count(period => period.voluntary == track.floor),
+      track.controls.count(period => period.voluntary == track.floor),
+    )
+
+    for round, edit sighting in sightings {
+      lift = Int(track.trials[round].voluntary > track.floor)
+        - Int(track.controls[round].voluntary > track.floor)
+      sighting.woken += F64(lift * @round_count) / F64(at_floor)
+    }
+  }
+
+  sightings
+}
+
+// Whether the trials gave evidence that jobs don't wake these threads together.
+pub fn History.rules_out_a_group(self, threads: [ThreadId]) -> Bool {
+  if threads.size < 2 { return true }
+
+  // A job's wakeup can take the place of a timeout's, and then it hardly shows in the counts.
+  threads.count(thread => @slept_only_without_jobs(thread)) < 2
+    and evidence.rules_out_a_group(@sightings(threads))
 }
 
 // Estimates how many of the threads a job wakes, in hundredths of a thread.

@@ -2,6 +2,7 @@ import random
 import ./history { History }
 import ./sample_runs { Layout, Pool, Timer, Wakes, quiet_history, rounds_of, survey_of, watched }
 import ./trials { Rounds }
+import ./waits { Thread, Wait }
 
 const pool: List<Int> = [1, 2, 3, 4]
 
@@ -89,6 +90,27 @@ test "two workers that wake for every job aren't cleared when a timer wakes them
   expect report_on(survey_of(History.of(rounds), [watched(0, [1, 2])])).verdict is not :no_group
 }
 
+test "too little evidence either way says what to try" {
+  // A timer wakes them all in 12 of the 20 rounds, and only the other 8 show anything.
+  rounds = rounds_of(
+    4,
+    (round, _) => if round < 12 { 1 + round % 3 } else { 0 },
+    (_, thread) => 9 * Int(thread == 1),
+  )
+  report = report_on(survey_of(History.of(rounds), [], each(Wait.poll, :futex, :other(230))))
+  expect report.verdict == :inconclusive and not report.text.contains("No group")
+  expect report.text.contains(
+    "Inconclusive: there's too little evidence for or against a group. "
+      + "Try more --trials, or a shorter --window.\n"
+  )
+}
+
+test "a worker whose timer leaves it with no usual wait still counts with its pool" {
+  var survey = survey_of(quiet_history(2, (_, _) => true), [], :poll)
+  survey.threads[2] = Thread { process: 100, name: "worker", wait: :running }
+  expect report_on(survey).verdict == :inconclusive
+}
+
 test "any run can be reported" (switches: [u8; 16], watchers: Set<u8>) {
   rounds = rounds_of(
     4,
@@ -171,4 +193,39 @@ test "whatever its timers, a pool that wakes one worker for each job isn't blame
   }
 
   expect blamed <= 3  // That's of 1,200 runs, and chance blames about one in a thousand.
+}
+
+test "nor is a pair whose jobs mostly take the place of a timeout" {
+  subject = Pool {
+    workers: 2,
+    wakes: :all,
+    timer: :restarted(60),
+    layout: each(Layout.all),
+    job_sleeps: 2,
+  }
+
+  expect runs_with(:no_group, subject, 40, runs: 100) == 0
+}
+
+test "nor is a pair that wakes together for only half of the jobs" {
+  var rounds =
+    rounds_of(2, (round, _) => round % 2, (round, thread) => Int(thread == 1 or round % 4 < 2))
+  for _ in 0..2 {
+    for round in copy rounds.kept { rounds.add(round) }
+  }
+
+  expect report_on(survey_of(History.of(rounds), [watched(0, [1, 2])])).verdict is not :no_group
+}
+
+test "a pool that wakes one worker for each job is cleared when quiet, and usually with a timer" {
+  (wakes, layout) = each((Wakes.first, Layout.epoll), (Wakes.in_turn(1), Layout.dispatched))
+  subject = Pool { workers: each(2, 8), wakes, timer: :quiet, layout, job_sleeps: each(1, 3) }
+  expect runs_with(:no_group, subject, 10) == 20
+  for timer in [Timer.together(1000), :together(250), :together(25), :apart(1000)] {
+    expect runs_with(:no_group, Pool { ..subject, timer }, 40) >= 15
+  }
+
+  for timer in [Timer.together(100), :together(60), :apart(250), :staggered(100)] {
+    expect runs_with(:no_group, Pool { ..subject, timer }, 200) >= 15
+  }
 }

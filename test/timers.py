@@ -1,18 +1,19 @@
 #!/usr/bin/env python3
 """Measures real pools whose timers make the jobs hard to see, and the same pools when quiet."""
+import itertools
 import os
-import tempfile
 from concurrent.futures import ThreadPoolExecutor
 
 from harness import herd, pool
 
 CLEARED = "No group of threads woke together."
 port = int(os.environ["PORT"])
+numbers = itertools.count()
 
 
 def measure(service, *options, entry="--pipe", where=None, **expected):
     style, workers, *timer = service.split()
-    where = where or tempfile.mkdtemp(dir=".") + ("/jobs.sock" if entry == "--unix" else "/jobs")
+    where = where or f"{next(numbers)}.{'sock' if entry == '--unix' else 'fifo'}"
     with pool(style, workers, where, *timer) as pid:
         return herd(pid, entry, where, *options, **expected)
 
