@@ -90,6 +90,19 @@ test "two workers that wake for every job aren't cleared when a timer wakes them
   expect report_on(survey_of(History.of(rounds), [watched(0, [1, 2])])).verdict is not :no_group
 }
 
+test "with more trials, those two workers are found" {
+  var rounds = rounds_of(2, (round, _) => round % 2, (_, _) => 1)
+  for round in copy rounds.kept { rounds.add(round) }
+  report = report_on(survey_of(History.of(rounds), [watched(0, [1, 2])]))
+  expect report.verdict == :group_found
+  expect report.text.contains("""
+    Group 1: each job wakes 2.0 of 2 threads
+      Threads: 1-2
+      They woke together in 40 of 40 trials.
+      Cause: port 80 (fd 5 in process 100, 2 watchers)
+    """)
+}
+
 test "too little evidence either way says what to try" {
   // A timer wakes them all in 12 of the 20 rounds, and only the other 8 show anything.
   rounds = rounds_of(

@@ -26,6 +26,10 @@ with ThreadPoolExecutor(4) as executor:
         return runs[-1]
 
     # Every job wakes every worker.
+    start("epoll 2 --tick 0.1", "--trials", 200, code=1, has=[
+        r"Group 1: each job wakes (1\.9|2\.0) of 2 threads",
+        r"Cause: the pipe \d+\.fifo \(fd \d+ in process \d+, 2 watchers\)",
+    ], lacks=["Group 2"])
     not_cleared = {"code": {1, 3}, "lacks": [CLEARED]}
     start("select 4 --tick 0.1", **not_cleared)
     start("epoll 2 --tick 0.1", **not_cleared)
