@@ -242,3 +242,21 @@ test "a pool that wakes one worker for each job is cleared when quiet, and usual
     expect runs_with(:no_group, Pool { ..subject, timer }, 200) >= 15
   }
 }
+
+test "with enough trials, a pool that wakes for every job is found, even a pool of two" {
+  timer = each(timers.filter(timer => timer != :random(5)) + [Timer.restarted(60)])
+  var rng = random.new(1)
+  for layout in Layout.all {
+    // Behind a dispatcher, these timers make a pair look just like one worker that sleeps twice.
+    is_masked = layout is :dispatched and timer is :staggered(_) | :apart(100)
+    for (workers, bystanders) in [(2, 0), (2, 3), (8, 0)] {
+      if is_masked and workers == 2 { continue }
+      subject = Pool { workers, wakes: :all, timer, layout, bystanders }
+      survey = subject.draw(1000, edit rng)
+      pool_ids = List.filled_by(workers, index => index + 1)
+      expect (subject, survey.find_groups().map(group => group.members)) == (subject, [pool_ids])
+      expect survey.history.woken_per_job(pool_ids) >= 90 * workers
+      expect report_on(survey).verdict == :group_found
+    }
+  }
+}

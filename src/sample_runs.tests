@@ -97,6 +97,8 @@ fn Pool.times_to_go(self, phases: [F64], edit rng: random.Rng) -> List<F64> {
       :quiet => return F64.infinity()
       :random(mean) => return -F64(mean) * (1.0 - rng.float()).ln()
       :together(ms) => (ms, now)
+      // A job that wakes them all lines their timeouts up.
+      :restarted(ms) if @wakes is :all and index < @workers => (ms, now)
       :apart(ms) | :restarted(ms) => (ms, now + phases[index])
       :staggered(ms) => (ms, now + F64(index) / F64(phases.size))
     }
