@@ -27,6 +27,8 @@
 - Only threads that lived through every kept round are measured.
 - A thread with no usual wait is measured, but isn't a watcher and can't make the service look busy.
   Before a service is cleared, that thread is tested along with the sleepers of each kind.
+- A group's estimate, and its count of trials that woke it together, are the larger of what the two
+  tests in README.md see.
 - A thread that could be in several groups goes to the entry's, and then to the descriptor with the
   fewest watchers.
 - Each job on a socket has a new connection. It's half-closed when the reply begins, or at once with

@@ -20,6 +20,10 @@ fn exceeds(samples: [Sample], margin: ThreadCount, deviations: Int = 3) -> Bool 
     result == is_significant(total_excess(samples, margin), squared_excess(samples, margin))
   }
 
+  claim if result and deviations >= 3 {
+    is_significant(total_excess(samples, margin), squared_excess(samples, margin))
+  }
+
   var total = 0, squares = 0
   for sample in samples {
     excess = sample.trial - sample.control - margin
@@ -56,6 +60,34 @@ pub fn wakes_together(samples: [Sample]) -> Bool {
 
   proof needs_ten_samples(samples, 1)
   exceeds(samples, 1)
+}
+
+// Whether one thread wakes for over half of the jobs, which shows as its sleeping through trials
+// less than half as often as through control periods. The background only slows this test down.
+//
+// Each of the service's `thread_count` threads takes it, so it's strict. Chance passes four
+// deviations for about one idle thread in a million, and five for one in five hundred million.
+pub fn wakes_for_most_jobs(samples: [Sample], thread_count: Int) -> Bool {
+  claim if result {
+    2 * samples.sum(each => 1 - each.trial) < samples.sum(each => 1 - each.control)
+  }
+
+  doubled = samples.map(each => Sample { trial: 2 * each.trial, control: each.control })
+  exceeds(doubled, 1, deviations: if thread_count <= 16 { 4 } else { 5 })
+}
+
+// Like `wakes_together`, for `size` threads that each wake for most jobs. It doesn't hold it
+// against them that a job can add nothing when the background has woken them all.
+pub fn regulars_wake_together(samples: [Sample], size: ThreadCount) -> Bool {
+  require size >= 2, samples.all(sample => sample.trial <= size)
+
+  claim if result {
+    samples.count(sample => sample.trial - sample.control > 1) >= min_samples
+  }
+
+  capped = samples.map(each => Sample { trial: each.trial, control: min(each.control, size - 1) })
+  proof needs_ten_samples(capped, 1)
+  exceeds(capped, 1, deviations: 4)
 }
 
 // The test of `exceeds`, for amounts that aren't whole threads.

@@ -44,6 +44,22 @@ test "the estimate allows for threads that the background had already woken" {
   expect woken_per_job(repeated(30, 1, 0) + repeated(10, 8, 8), 8) == 100
 }
 
+test "a thread wakes for most jobs only if it's seen to sleep without them" {
+  expect wakes_for_most_jobs(repeated(17, 1, 0) + repeated(100, 1, 1), 16)
+  expect not wakes_for_most_jobs(repeated(16, 1, 0) + repeated(100, 1, 1), 16)
+  expect not wakes_for_most_jobs(repeated(500, 1, 0) + repeated(500, 0, 0), 16)
+  expect not wakes_for_most_jobs([], 16)
+
+  // Among many threads, chance would pass one sooner.
+  expect wakes_for_most_jobs(repeated(26, 1, 0), 2000)
+  expect not wakes_for_most_jobs(repeated(25, 1, 0), 2000)
+}
+
+test "regulars wake together only if the background sometimes leaves two of them asleep" {
+  expect regulars_wake_together(repeated(17, 2, 0) + repeated(500, 2, 2), 2)
+  expect not regulars_wake_together(repeated(500, 2, 1), 2)
+}
+
 // Counts the runs, of 1,000, that find a group among 64 workers. One timer wakes them all in 40% of
 // the periods.
 fn runs_with_a_group(woken_by_job: ThreadCount) -> Int {

@@ -1,5 +1,5 @@
 // Finds the groups of threads that wake together, and what links each of them.
-import ./evidence
+import ./evidence { ThreadCount }
 import ./history { History }
 import ./trials { ThreadId }
 import ./waits { Look, Wait }
@@ -25,7 +25,28 @@ pub data Group { members: List<ThreadId>, cause: Cause }
 pub data Survey { history: History, threads: Look, watched: List<Watched>, entry: List<Object> }
 
 pub fn Survey.woke_together(self, threads: [ThreadId]) -> Bool {
-  evidence.wakes_together(@history.samples(threads))
+  if evidence.wakes_together(@history.samples(threads)) { return true }
+
+  // A background can hide a small group from that test, however many trials there are. But two
+  // threads that each wake for most jobs have to share some.
+  regulars = threads.filter(thread => @history.is_regular(thread))
+  if regulars.size < 2 { return false }
+
+  // If each job goes to the one whose timer fired last, which would have slept through the trial,
+  // they only seem to wake for most jobs. That has to be ruled out, unless nothing picks one.
+  evidence.regulars_wake_together(@history.regulars_samples(regulars), ThreadCount(regulars.size))
+    or @told_of_every_job().intersection(Set.of(regulars)).size >= 2
+}
+
+// Returns the threads that the kernel tells of each job without picking one. If nobody's seen to
+// watch the entry, those in poll or select are taken to.
+fn Survey.told_of_every_job(self) -> Set<ThreadId> {
+  watchers = @watched.filter(each => @is_entry(each)).flat_map(each => each.watchers)
+  if watchers.is_empty() {
+    return Set.of(@threads.keys().filter(id => @threads.get(id)?.wait == :poll))
+  }
+
+  Set.of(watchers.filter(each => each.manner is :own_epoll).map(each => each.thread))
 }
 
 pub fn Survey.is_entry(self, watched: Watched) -> Bool { @entry.has(watched.object) }
@@ -86,8 +107,9 @@ fn Survey.unlinked_group(self, sleep: Sleep, placed: Set<ThreadId>) -> Group? {
     }
   )
   if not @woke_together(family) { return none }
-  regulars = family.filter(id => evidence.responds(@history.samples([id])))
-  if @woke_together(regulars) { return Group { members: regulars, cause: :unseen(sleep) } }
+  responders =
+    family.filter(id => @history.is_regular(id) or evidence.responds(@history.samples([id])))
+  if @woke_together(responders) { return Group { members: responders, cause: :unseen(sleep) } }
 
   // If each job wakes a different few of a large pool, none of them stands out by itself.
   members = family.filter(id => @history.woken_per_job([id]) > 0)

@@ -8,6 +8,7 @@ pub data Track {
   controls: List<Counters>,
   allowance: Size,  // The thread counts as woken only in a period with more switches than this.
   floor: Size,      // It has fewer switches than this in under a tenth of the control periods.
+  baseline: Size?,  // The least count that most jobs take it above. A thread with one is a regular.
 }
 
 // The tracks of the threads that lived through every round that was kept.
@@ -27,7 +28,20 @@ fn floor_of(switches: [Size]) -> Size {
   switches.sorted()[(switches.size - 1) / 10]
 }
 
-fn track_of(rounds: Rounds, thread: ThreadId) -> Track? {
+fn baseline_of(trials: [Counters], controls: [Counters], thread_count: Int) -> Size? {
+  for level in Set.of(controls.map(each => each.voluntary)).keys().sorted() {
+    samples = List.filled_by(trials.size, round => Sample {
+      trial: Int(trials[round].voluntary > level),
+      control: Int(controls[round].voluntary > level),
+    })
+
+    if evidence.wakes_for_most_jobs(samples, thread_count) { return level }
+  }
+
+  none
+}
+
+fn track_of(rounds: Rounds, thread: ThreadId, thread_count: Int) -> Track? {
   var trials = List<Counters>(), controls = List<Counters>()
   for round in rounds.kept {
     trials.push(try round.trial.activity.get(thread))
@@ -35,12 +49,20 @@ fn track_of(rounds: Rounds, thread: ThreadId) -> Track? {
   }
 
   background = controls.map(each => each.voluntary)
-  Track { trials, controls, allowance: usual_switches(background), floor: floor_of(background) }
+  baseline = baseline_of(trials, controls, thread_count)
+  Track {
+    trials,
+    controls,
+    allowance: usual_switches(background),
+    floor: floor_of(background),
+    baseline,
+  }
 }
 
 pub fn History.of(rounds: Rounds) -> History {
   threads = if rounds.kept.first() is some(first) { first.trial.activity.keys() } else { [] }
-  tracks = threads.sorted().filter_map(thread => (thread, try track_of(rounds, thread)))
+  tracks =
+    threads.sorted().filter_map(thread => (thread, try track_of(rounds, thread, threads.size)))
   History { round_count: rounds.kept.size, tracks: Map.of_pairs(tracks) }
 }
 
@@ -61,6 +83,21 @@ pub fn History.samples(self, threads: [ThreadId]) -> List<Sample> {
   List.filled_by(@round_count, round => Sample {
     trial: threads.count(thread => @track(thread).woke_in_trial(round)),
     control: threads.count(thread => @track(thread).woke_in_control(round)),
+  })
+}
+
+// Whether the thread wakes for most jobs.
+pub fn History.is_regular(self, thread: ThreadId) -> Bool { @track(thread).baseline is not none }
+
+fn Track.is_above_baseline(self, period: Counters) -> Bool {
+  @baseline is some(level) and period.voluntary > level
+}
+
+// Counts how many of the regulars among the threads woke in each round's two periods.
+pub fn History.regulars_samples(self, threads: [ThreadId]) -> List<Sample> {
+  List.filled_by(@round_count, round => Sample {
+    trial: threads.count(id => @track(id).is_above_baseline(@track(id).trials[round])),
+    control: threads.count(id => @track(id).is_above_baseline(@track(id).controls[round])),
   })
 }
 
@@ -111,7 +148,13 @@ pub fn History.rules_out_a_group(self, threads: [ThreadId]) -> Bool {
 pub fn History.woken_per_job(self, threads: [ThreadId]) -> Int {
   // Threads that never woke would water down the correction for the background.
   active = threads.filter(thread => @track(thread).ever_woke())
-  evidence.woken_per_job(@samples(active), ThreadCount(active.size))
+  regulars = threads.filter(thread => @is_regular(thread))
+
+  // Both can only miss wakeups. The first does if a timer has raised the allowances.
+  max(
+    evidence.woken_per_job(@samples(active), ThreadCount(active.size)),
+    evidence.woken_per_job(@regulars_samples(regulars), ThreadCount(regulars.size)),
+  )
 }
 
 // Estimates the processor time, in nanoseconds, that a job costs the threads that didn't do it. In

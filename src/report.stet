@@ -45,11 +45,14 @@ fn describe(survey: Survey, watched: Watched, style: Style) -> Text {
   "{name} (fd {first.descriptor} in process {first.process}, {watched.watchers.size} watchers)"
 }
 
-table advice(manner: Manner) -> Str {
-  :own_epoll    => "registered it without EPOLLEXCLUSIVE. Add that flag, or give each its own."
-  :shared_epoll => "share a level-triggered epoll instance. Try EPOLLONESHOT or EPOLLET."
-  :exclusive    => "registered it to be woken one at a time."
-  :blocking     => "block on it directly."
+fn advice(manner: Manner) -> Str {
+  match manner {
+    :own_epoll | :own_edge_epoll =>
+      "registered it without EPOLLEXCLUSIVE. Add that flag, or give each its own."
+    :shared_epoll => "share a level-triggered epoll instance. Try EPOLLONESHOT or EPOLLET."
+    :exclusive => "registered it to be woken one at a time."
+    :blocking => "block on it directly."
+  }
 }
 
 fn explain(survey: Survey, group: Group, style: Style) -> List<Text> {
@@ -111,7 +114,10 @@ fn project(survey: Survey, group: Group, style: Style) -> List<Text> {
 
 fn group_section(survey: Survey, number: Int, group: Group, style: Style) -> Text {
   woken = hundredths(survey.history.woken_per_job(group.members))
-  together = survey.history.samples(group.members).count(each => each.trial - each.control > 1)
+  together = max(
+    survey.history.samples(group.members).count(each => each.trial - each.control > 1),
+    survey.history.regulars_samples(group.members).count(each => each.trial > 1),
+  )
   var lines: List<Text> = [
     "Threads: {id_ranges(group.members)}",
     "They woke together in {together} of {survey.history.round_count} trials.",
@@ -194,7 +200,8 @@ fn doubt(survey: Survey) -> Str? {
   everyone = survey.threads.keys()
   history = survey.history
   if not (evidence.responds(history.samples(listeners))
-      or evidence.responds(history.samples(everyone))) {
+      or evidence.responds(history.samples(everyone))
+      or everyone.any(thread => history.is_regular(thread))) {
     "jobs woke nobody, as far as the background shows. Check the job, or try more --trials."
   } else if survey.watched.any(
     each => evidence.may_wake_together(history.samples(each.threads()))

@@ -260,3 +260,8 @@ test "with enough trials, a pool that wakes for every job is found, even a pool 
     }
   }
 }
+
+test "workers that take turns in select aren't blamed, however long the run" {
+  subject = Pool { workers: each(2, 3), wakes: :in_turn(1), timer: each(timers), layout: :select }
+  expect runs_with(:group_found, subject, 1000, runs: 2) == 0
+}

@@ -70,7 +70,7 @@ pub type Wakes =
   | all
   | first
   | in_turn(Int)  // This many, and the next job wakes the ones after them.
-  | latest        // The one whose timer fired last, as with a shared epoll instance.
+  | latest        // The one whose timer fired last, as with an epoll instance that a fork shares.
 
 // How the workers hear of a job.
 pub type Layout =
@@ -151,7 +151,12 @@ pub fn Pool.draw(self, trials: Int, edit rng: random.Rng) -> Survey {
   }
 
   history = History.of(rounds)
-  manner: Manner = if @wakes is :all { :own_epoll } else { :exclusive }
+  manner: Manner = match @wakes {
+    :all => :own_epoll
+    :latest => :own_edge_epoll
+    :first | :in_turn(_) => :exclusive
+  }
+
   match @layout {
     :epoll => survey_of(history, [watched(0, List.filled_by(@workers, index => index + 1), manner)])
     :select => survey_of(history, [], :poll)

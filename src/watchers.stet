@@ -15,6 +15,7 @@ pub type Object =
 // How a thread waits, and whether an event can then wake it along with the others.
 pub table Manner | invites_a_herd: Bool {
   own_epoll      | true   // Every epoll instance is told of each event.
+  own_edge_epoll | true   // With EPOLLET or EPOLLONESHOT. If a fork shares it, it wakes just one.
   shared_epoll   | true   // It wakes its next thread for as long as the event is ready.
   exclusive      | false  // EPOLLEXCLUSIVE, or a shared instance with EPOLLET or EPOLLONESHOT
   blocking       | false  // It's in read or accept itself.
@@ -31,7 +32,8 @@ const epoll_reports_once = (1 << 30) | (1 << 31)  // EPOLLONESHOT, EPOLLET
 
 fn manner_of(events: Int, is_instance_shared: Bool) -> Manner {
   if not is_instance_shared {
-    return if (events & epoll_exclusive) != 0 { :exclusive } else { :own_epoll }
+    if (events & epoll_exclusive) != 0 { return :exclusive }
+    return if (events & epoll_reports_once) != 0 { :own_edge_epoll } else { :own_epoll }
   }
 
   if (events & epoll_reports_once) != 0 { :exclusive } else { :shared_epoll }

@@ -42,6 +42,12 @@ test "one pipe is found behind different descriptors" {
   ) == [(pipe_object, [(0, :own_epoll), (1, :exclusive), (2, :blocking)])]
 }
 
+test "an instance that reports each event once is told apart, since a fork may share it" {
+  events = each(0x8000_0019, 0x4000_0019)
+  expect watched_by([(0, :epoll(4))], [[(3, pipe), (4, epoll([on_pipe(3, events)]))]])
+    == [(pipe_object, [(0, :own_edge_epoll)])]
+}
+
 test "threads that share an epoll instance" {
   (events, manner) = each((0x19, Manner.shared_epoll), (0x8000_0019, Manner.exclusive))
   expect watched_by(
