@@ -193,21 +193,6 @@ test "nor is one in which each job wakes a different two" {
   expect runs_with(:no_group, subject, each(40, 200)) == 0
 }
 
-test "whatever its timers, a pool that wakes one worker for each job isn't blamed" {
-  timer = each(timers)
-  var blamed = 0
-  for wakes in [Wakes.first, :in_turn(1), :latest] {
-    for layout in [Layout.epoll, :dispatched] {
-      for (workers, job_sleeps) in [(2, 1), (2, 2), (3, 5), (8, 1), (8, 2)] {
-        subject = Pool { workers, wakes, timer, layout, job_sleeps }
-        for trials in [40, 200] { blamed += runs_with(:group_found, subject, trials) }
-      }
-    }
-  }
-
-  expect blamed <= 3  // That's of 1,200 runs, and chance blames about one in a thousand.
-}
-
 test "nor is a pair whose jobs mostly take the place of a timeout" {
   subject = Pool {
     workers: 2,
@@ -228,6 +213,21 @@ test "nor is a pair that wakes together for only half of the jobs" {
   }
 
   expect report_on(survey_of(History.of(rounds), [watched(0, [1, 2])])).verdict is not :no_group
+}
+
+test "whatever its timers, a pool that wakes one worker for each job isn't blamed" {
+  timer = each(timers)
+  var blamed = 0
+  for wakes in [Wakes.first, :in_turn(1), :latest] {
+    for layout in [Layout.epoll, :dispatched] {
+      for (workers, job_sleeps) in [(2, 1), (2, 2), (3, 5), (8, 1), (8, 2)] {
+        subject = Pool { workers, wakes, timer, layout, job_sleeps }
+        for trials in [40, 200] { blamed += runs_with(:group_found, subject, trials) }
+      }
+    }
+  }
+
+  expect blamed <= 3  // That's of 1,200 runs, and chance blames about one in a thousand.
 }
 
 test "a pool that wakes one worker for each job is cleared when quiet, and usually with a timer" {
