@@ -1,23 +1,27 @@
 # Notes
 
 ## Open questions about the spec
-- **Which wakeup is needed?** The spec doesn't say. One thread of each group is taken to be needed
-  for a job, and the rest are needless. A service that means to tell every worker of every job is
-  reported too.
-- **What is an overlapping job?** Here it's a job that's still running when its period ends, or one
-  that somebody else sent during a period. Either discards the trial along with its control period.
-- **What is a local socket?** A Unix stream socket, or a TCP port on the loopback address.
+- **May a pool that wakes for every job stay inconclusive in a long run?** A pair behind a dispatcher,
+  or in edge-triggered epoll, whose timers take turns gives the same counts as an innocent pair in
+  which the job goes to whichever woke last and makes it sleep twice. Rules 1 and 4 clash there.
+  Rule 1 is kept, so the pair is neither blamed nor cleared.
 
 ## Rules that must always hold
 1. Nobody is blamed for wakeups that would have happened without the job.
 2. A trial in which jobs overlapped never counts, and no job is sent while the last is running.
 3. A descriptor is named as the cause only when its watchers really did wake together.
-4. A pool that wakes for every job is found, and no thread is counted in two groups.
+4. Given enough trials, a pool that wakes for every job is found, even a pool of two, unless that
+   would break rule 1. No thread is counted in two groups.
 5. A projection agrees with what was measured, and never wastes more workers than the pool has.
 6. Jobs go only to a local pipe or socket that the named service holds.
 7. A service is never cleared just because its background made the jobs hard to see.
 
 ## Other rules
+- One thread of each group is taken to be needed for a job, and the rest are needless. A service that
+  means to tell every worker of every job is reported too.
+- An overlapping job is one that's still running when its period ends, or one that somebody else sent
+  during a period. Either discards the trial along with its control period.
+- A local socket is a Unix stream socket, or a TCP port on the loopback address.
 - One job is sent before the trials and isn't counted.
 - Fewer than ten kept trials are inconclusive. So is a run that finds no group, if its jobs woke
   nobody, or if any set of watchers or of threads that sleep alike lacks evidence against a group.
@@ -37,6 +41,7 @@
   could reach. A Unix socket that was bound by a relative path or through a link is matched by its
   file name.
 - A named pipe is opened once, so a reader with no other writer sees its end when the run finishes.
-- An epoll instance that's shared by a fork looks like one for each process, which only affects the
-  advice and whether the entry is the cause or a suspect.
+- An epoll instance that's shared by a fork looks like one for each process, which affects the advice
+  and whether the entry is the cause or a suspect. So with EPOLLET or EPOLLONESHOT, a thread with an
+  instance of its own isn't taken to be told of every job.
 - Processor time is left out of a projection if the kernel has no schedstat.

@@ -37,8 +37,8 @@ are included, and one way in: `--pipe PATH`, `--unix PATH` or `--port N`. The jo
 (`--job`) or exact bytes (`--job-file`), such as an HTTP request. `--window` has to be longer than a
 job takes. `--threads` lists every thread's context switches, and `--help` has the rest.
 
-It exits with 0 if no group woke together, 1 if one did, 2 if it couldn't measure, and 3 if the run
-was inconclusive.
+It exits with 0 if the trials gave evidence against a group, 1 if a group woke together, and 2 if it
+couldn't measure. With too little evidence either way it exits with 3, and says what to try.
 
 ## How it works
 
@@ -48,9 +48,35 @@ was inconclusive.
 3. A thread woke if it went to sleep more often than in its median control period. A set of threads
    wakes together if trials wake over one more of them than control periods do, by three standard
    deviations. Chance does that to an innocent set about once in a thousand runs.
-4. Epoll registrations, and blocking reads and accepts, say who watches each object. One whose
+4. A timer can hide a small pool from that test, so a second asks which threads each wake for over
+   half of the jobs. Two or more of those are a group if they're seen to wake together, or if the
+   kernel tells them all of every job. It takes four or five deviations, so chance hardly ever
+   passes it. A pair with a timer every 100 ms needs 40 to 300 trials.
+5. Epoll registrations, and blocking reads and accepts, say who watches each object. One whose
    watchers woke together is the **cause** if jobs come in through it and it's registered to wake
    them all, or if they wait on nothing else. Otherwise it's a **suspect**.
+6. A service is cleared only on evidence that jobs don't wake two threads, among the watchers of each
+   object and among the threads that sleep in each way. Either enough trials left all but one of
+   them as quiet as in their quieter control periods, or the estimate is under two. Both take three
+   standard deviations.
+
+## How far to trust exit 0
+
+Chance clears a pool that wakes for every job about once in a thousand runs, or less. If it has
+timers and each job wakes a different two of its workers, that can rise to five in a thousand. These
+rates come from simulated pools. Two things can still hide a group more often than that:
+
+- **A timeout that starts again at each wakeup,** if the window is just short of a whole number of
+  them, as the default is for 51 to 60 ms or for 26 ms. A job's wakeup then takes the place of a
+  timeout's. A pair with a 60 ms timeout was cleared in one simulated run of six with 10 trials, and
+  in one of a thousand with 40. Use a `--window` that's well under the timeout.
+- **A pool that wakes together for only some jobs,** since a job then wakes under two on average.
+
+Other backgrounds make a run inconclusive, and more `--trials` or a shorter `--window` usually
+settles it. An innocent pool with separate timers of 100 ms or less takes about 200 trials to clear.
+Some pools need the shorter window, or their timers slowed: those with random timeouts of a few
+milliseconds, those that give each job to the worker that woke last, and a pair behind a dispatcher
+whose timers take turns.
 
 ## What /proc can't show
 
@@ -66,16 +92,23 @@ was inconclusive.
 Proved:
 - A trial or control period that's marked as overlapping is never kept, and every other round is.
 - The step that sends a job is reached only with a look at the service that was judged idle.
-- Every group passed the test of waking together, and so did the watchers of every descriptor that's
-  given as its cause or as a suspect.
-- Passing takes at least ten trials that each woke two or more threads beyond their control period,
-  and more than one extra thread for each job over the whole run. Ten or more trials that each woke
-  the same number of extra threads, two or more, always pass.
+- Every group passed one of the two tests of waking together, and so did the watchers of every
+  descriptor that's given as its cause or as a suspect.
+- Passing the first takes at least ten trials that each woke two or more threads beyond their control
+  period, and more than one extra thread for each job over the whole run. Ten or more trials that
+  each woke the same number of extra threads, two or more, always pass.
+- In the second, a thread wakes for most jobs only if it was quiet in under half as many trials as
+  control periods. Being seen to wake together takes ten trials that each woke two or more such
+  threads beyond their control period. Which threads the kernel tells of every job is only tested.
+- Whatever the background, a service isn't cleared if two threads that watch one descriptor, or sleep
+  in the same way, woke in every trial and each slept through some control period.
 - Projected needless wakeups match the estimate at today's size, never fall as the pool grows, and
   never exceed the pool less one.
 
 Only tested: reading /proc, judging the service idle, noticing an overlap, each thread's allowance
 and the counting of who woke, finding the watchers, that a herd is reported with no thread in two
-groups, the estimates, and the report's text. The scripts in test/ measure real pools of up to 2,000
-threads. That the service holds the pipe or socket is checked at the start of each run. The system
-call numbers for processors other than x86-64 haven't been tried on a real machine.
+groups, the rest of the evidence against a group, that an innocent pool is cleared, how often chance
+blames or clears a pool, the estimates, and the report's text. The tests draw runs of pools with many
+kinds of timer, and the scripts in test/ measure real pools of up to 2,000 threads. That the service
+holds the pipe or socket is checked at the start of each run. The system call numbers for processors
+other than x86-64 haven't been tried on a real machine.
