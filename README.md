@@ -101,7 +101,8 @@ Proved:
   control periods. Being seen to wake together takes ten trials that each woke two or more such
   threads beyond their control period. Which threads the kernel tells of every job is only tested.
 - Whatever the background, a service isn't cleared if two threads that watch one descriptor, or sleep
-  in the same way, woke in every trial and each slept through some control period.
+  in the same way, woke in every trial and each slept through some control period. Picking those
+  threads out of the counts is only tested.
 - Projected needless wakeups match the estimate at today's size, never fall as the pool grows, and
   never exceed the pool less one.
 
