@@ -28,8 +28,16 @@ pub fn Rounds.new() -> Rounds { Rounds {} }
 
 pub fn Rounds.add(edit self, take round: Round) {
   spec is_clean = (old round).trial.overlap is none and (old round).control.overlap is none
-  claim @kept.size == old @kept.size + if is_clean { 1 } else { 0 }
-  claim @discarded.size == old @discarded.size + if is_clean { 0 } else { 1 }
+
+  // The round is kept as it was given, or else one of its overlaps is noted. Nothing else changes.
+  claim if is_clean {
+    identical(@kept, old @kept + [old round]) and @discarded == old @discarded
+  } else {
+    identical(@kept, old @kept) and any overlap: Overlap {
+      @discarded == old @discarded + [overlap]
+        and ((old round).trial.overlap == overlap or (old round).control.overlap == overlap)
+    }
+  }
 
   if (round.trial.overlap else round.control.overlap) is some(overlap) {
     @discarded.push(overlap)
@@ -61,5 +69,12 @@ pub fn activity_between(
   before: Map<ThreadId, Counters>,
   after: Map<ThreadId, Counters>,
 ) -> Map<ThreadId, Counters> {
+  // A thread is charged with just the sleeps between its own two readings.
+  claim every thread, counters in result {
+    before.get(thread) is some(start)
+      and after.get(thread) is some(end)
+      and counters.voluntary == end.voluntary - start.voluntary
+  }
+
   Map.of_pairs(after.filter_map((thread, end) => (thread, try end.since(try before.get(thread)))))
 }
