@@ -13,10 +13,45 @@ pub data Track {
 
 // The tracks of the threads that lived through every round that was kept.
 pub type History { pub readonly round_count: Size, pub readonly tracks: Map<ThreadId, Track> }
+  claim every _, track in @tracks { is_sound(track, @round_count) }
+
+// Says that a track has every round, and that its allowance is its usual background.
+spec fn is_sound(track: Track, round_count: Int) -> Bool {
+  track.trials.size == round_count
+    and track.controls.size == round_count
+    and 2 * count_up_to(track.controls, track.allowance) >= round_count
+    and (round_count == 0 or any period in track.controls { period.voluntary == track.allowance })
+}
+
+// The number of periods in which a thread went to sleep no more than `level` times.
+pub spec fn count_up_to(periods: [Counters], level: Int) -> Int {
+  periods.count(period => period.voluntary <= level)
+}
+
+// Says that a track has just what the thread did in each round that was kept.
+pub spec fn is_record_of(track: Track, rounds: Rounds, thread: ThreadId) -> Bool {
+  track.trials.size == rounds.kept.size
+    and track.controls.size == rounds.kept.size
+    and every at, round in rounds.kept {
+      round.trial.activity.get(thread) == track.trials[at]
+        and round.control.activity.get(thread) == track.controls[at]
+    }
+}
+
+pub spec fn lived_through(rounds: Rounds, thread: ThreadId) -> Bool {
+  every round in rounds.kept {
+    round.trial.activity.has(thread) and round.control.activity.has(thread)
+  }
+}
 
 // Returns a thread's usual number of switches in a control period, which is the lower median. The
 // largest would let one stray wakeup hide a thread that every job wakes once.
 fn usual_switches(switches: [Size]) -> Size {
+  claim 2 * switches.count(each => each <= result) >= switches.size
+  claim if not switches.is_empty() {
+    switches.has(result) and 2 * switches.count(each => each < result) < switches.size
+  }
+
   if switches.is_empty() { return 0 }
   switches.sorted()[(switches.size - 1) / 2]
 }
@@ -42,6 +77,11 @@ fn baseline_of(trials: [Counters], controls: [Counters], thread_count: Int) -> S
 }
 
 fn track_of(rounds: Rounds, thread: ThreadId, thread_count: Int) -> Track? {
+  claim (result is not none) == lived_through(rounds, thread)
+  claim if result is some(track) {
+    is_record_of(track, rounds, thread) and is_sound(track, rounds.kept.size)
+  }
+
   var trials = List<Counters>(), controls = List<Counters>()
   for round in rounds.kept {
     trials.push(try round.trial.activity.get(thread))
@@ -60,9 +100,22 @@ fn track_of(rounds: Rounds, thread: ThreadId, thread_count: Int) -> Track? {
 }
 
 pub fn History.of(rounds: Rounds) -> History {
+  claim result.round_count == rounds.kept.size
+  claim every thread, track in result.tracks { is_record_of(track, rounds, thread) }
+  claim every thread: ThreadId {
+    result.tracks.has(thread) == (not rounds.kept.is_empty() and lived_through(rounds, thread))
+  }
+
   threads = if rounds.kept.first() is some(first) { first.trial.activity.keys() } else { [] }
   tracks =
     threads.sorted().filter_map(thread => (thread, try track_of(rounds, thread, threads.size)))
+  prove every thread in threads { threads.sorted().has(thread) }
+  prove every thread in threads.sorted() {
+    if lived_through(rounds, thread) {
+      any pair in tracks { pair.0 == thread }
+    }
+  }
+
   History { round_count: rounds.kept.size, tracks: Map.of_pairs(tracks) }
 }
 
