@@ -2,7 +2,7 @@
 import ./evidence { ThreadCount }
 import ./history { History }
 import ./trials { ThreadId }
-import ./waits { Look, Wait }
+import ./waits { Look, Thread, Wait }
 import ./watchers { Object, Watched }
 
 pub table Sleep | description: Str {
@@ -85,7 +85,7 @@ fn Survey.group_on(self, watched: Watched, candidates: [Watched]) -> Group {
   Group { members, cause: :suspects(candidates.filter(each => shares_a_thread(each, member_set))) }
 }
 
-table sleep_of(wait: Wait) -> Sleep {
+pub table sleep_of(wait: Wait) -> Sleep {
   :epoll(_)             => :epoll
   :input(_)             => :input
   :poll                 => :poll
@@ -139,9 +139,27 @@ pub fn Survey.find_groups(self) -> List<Group> {
   groups
 }
 
+spec fn may_sleep(thread: Thread, sleep: Sleep) -> Bool {
+  thread.wait is :running or sleep_of(thread.wait) == sleep
+}
+
+// Says that two threads which share a descriptor, or may sleep in the same way, woke in every trial
+// but not in every control period.
+pub spec fn Survey.has_two_that_always_woke(self) -> Bool {
+  (any watched in @watched {
+    watched.watchers.count(watcher => @history.always_woke(watcher.thread, 1)) >= 2
+  })
+    or any sleep: Sleep {
+      @threads.count((id, thread) => may_sleep(thread, sleep) and @history.always_woke(id, 1)) >= 2
+    }
+}
+
 // Returns the threads that may sleep in one way. A timer with much to do can leave a worker with no
 // usual wait, so it could belong with any of the others.
-pub fn Survey.possible_sleepers(self, sleep: Sleep) -> List<ThreadId> {
+fn Survey.possible_sleepers(self, sleep: Sleep) -> List<ThreadId> {
+  claim result.count(id => @history.always_woke(id, 1))
+    == @threads.count((id, thread) => may_sleep(thread, sleep) and @history.always_woke(id, 1))
+
   @threads.filter_map((id, thread) => if thread.wait is :running or sleep_of(thread.wait) == sleep {
     some(id)
   } else {
@@ -151,6 +169,8 @@ pub fn Survey.possible_sleepers(self, sleep: Sleep) -> List<ThreadId> {
 
 // Whether there's evidence against a group in every set of threads where one is looked for.
 pub fn Survey.rules_out_groups(self) -> Bool {
+  claim if result { not @has_two_that_always_woke() }
+
   @watched.all(watched => @history.rules_out_a_group(watched.threads()))
     and Sleep.all.all(sleep => @history.rules_out_a_group(@possible_sleepers(sleep)))
 }

@@ -154,8 +154,18 @@ pub fn History.regulars_samples(self, threads: [ThreadId]) -> List<Sample> {
   })
 }
 
+// Says that the thread woke in every trial, though it slept through `quiet` control periods or
+// more.
+pub spec fn History.always_woke(self, thread: ThreadId, quiet: Int) -> Bool {
+  @tracks.get(thread) is some(track)
+    and count_up_to(track.trials, 0) == 0
+    and count_up_to(track.controls, 0) >= quiet
+}
+
 // Whether the thread woke in every trial, though it slept through some control period.
-pub fn History.slept_only_without_jobs(self, thread: ThreadId) -> Bool {
+fn History.slept_only_without_jobs(self, thread: ThreadId) -> Bool {
+  claim result == @always_woke(thread, 1)
+
   track = @track(thread)
   track.trials.all(period => period.voluntary > 0)
     and track.controls.any(period => period.voluntary == 0)
@@ -190,6 +200,8 @@ fn History.sightings(self, threads: [ThreadId]) -> List<Sighting> {
 
 // Whether the trials gave evidence that jobs don't wake these threads together.
 pub fn History.rules_out_a_group(self, threads: [ThreadId]) -> Bool {
+  claim if result { threads.count(thread => @always_woke(thread, 1)) < 2 }
+
   if threads.size < 2 { return true }
 
   // A job's wakeup can take the place of a timeout's, and then it hardly shows in the counts.

@@ -1,7 +1,7 @@
 // Puts a run's findings into words.
 import unicode
 import ./evidence
-import ./groups { Group, Sleep, Survey }
+import ./groups { Group, Survey }
 import ./projection { PoolSize }
 import ./trials { Counters, Overlap, ThreadId }
 import ./watchers { Manner, Watched }
@@ -241,23 +241,11 @@ fn caveats(survey: Survey, unmeasured: Int) -> Text {
   text
 }
 
-spec fn has_two_that_always_woke(survey: Survey, threads: [ThreadId]) -> Bool {
-  threads.count(thread => survey.history.slept_only_without_jobs(thread)) >= 2
-}
-
 // `unmeasured` is the number of threads that lived through only part of the run.
 pub fn write(survey: Survey, discarded: [Overlap], unmeasured: Int, style: Style) -> Report {
   // Whatever the background, a service isn't cleared if two threads that share a descriptor, or
   // sleep in the same way, woke in every trial but not in every control period.
-  claim if result.verdict is :no_group {
-    every watched in survey.watched { not has_two_that_always_woke(survey, watched.threads()) }
-  }
-
-  claim if result.verdict is :no_group {
-    every sleep: Sleep {
-      not has_two_that_always_woke(survey, survey.possible_sleepers(sleep))
-    }
-  }
+  claim if survey.has_two_that_always_woke() { result.verdict is not :no_group }
 
   var sections: List<Text> = [trials_section(survey.history.round_count, discarded)]
   if survey.history.round_count < evidence.min_samples {
