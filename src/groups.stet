@@ -24,7 +24,36 @@ pub data Group { members: List<ThreadId>, cause: Cause }
 // `threads` and `watched` have only threads that were measured.
 pub data Survey { history: History, threads: Look, watched: List<Watched>, entry: List<Object> }
 
+// Says that the kernel tells the thread of every job, or is taken to.
+spec fn Survey.hears_of_every_job(self, id: ThreadId) -> Bool {
+  if (any watched in @watched {
+    @entry.has(watched.object) and not watched.watchers.is_empty()
+  }) {
+    any watched in @watched {
+      @entry.has(watched.object) and any watcher in watched.watchers {
+        watcher.thread == id and watcher.manner is :own_epoll
+      }
+    }
+  } else {
+    @threads.get(id)?.wait == :poll
+  }
+}
+
+// What the counts have to show before any threads are blamed.
+spec fn Survey.shows_a_herd(self, threads: [ThreadId]) -> Bool {
+  @history.trials_that_woke_two(threads) >= 10 or any first in threads {
+    any second in threads {
+      first != second
+        and @hears_of_every_job(first)
+        and @hears_of_every_job(second)
+        and @history.woke_for_one_job(first, second)
+    }
+  }
+}
+
 pub fn Survey.woke_together(self, threads: [ThreadId]) -> Bool {
+  claim if result { @shows_a_herd(threads) }
+
   if evidence.wakes_together(@history.samples(threads)) { return true }
 
   // A background can hide a small group from that test, however many trials there are. But two
@@ -32,15 +61,34 @@ pub fn Survey.woke_together(self, threads: [ThreadId]) -> Bool {
   regulars = threads.filter(thread => @history.is_regular(thread))
   if regulars.size < 2 { return false }
 
+  prove @history.trials_that_woke_two(regulars) <= @history.trials_that_woke_two(threads) by {
+    prove every round in 0..@history.round_count {
+      regulars.count(thread => @history.woke_more_in_trial(thread, round))
+        <= threads.count(thread => @history.woke_more_in_trial(thread, round))
+    }
+  }
+
   // If each job goes to the one whose timer fired last, which would have slept through the trial,
   // they only seem to wake for most jobs. That has to be ruled out, unless nothing picks one.
-  evidence.regulars_wake_together(@history.regulars_samples(regulars), ThreadCount(regulars.size))
-    or @told_of_every_job().intersection(Set.of(regulars)).size >= 2
+  samples = @history.regulars_samples(regulars)
+  if evidence.regulars_wake_together(samples, ThreadCount(regulars.size)) { return true }
+
+  told = @told_of_every_job().intersection(Set.of(regulars))
+  if told.size < 2 { return false }
+  spec first = told.keys()[0]
+  spec second = told.keys()[1]
+  prove first != second and regulars.has(first) and regulars.has(second)
+  prove threads.has(first) and threads.has(second)
+  prove @hears_of_every_job(first) and @hears_of_every_job(second)
+  proof history.regulars_share_a_job(@history, first, second)
+  true
 }
 
 // Returns the threads that the kernel tells of each job without picking one. If nobody's seen to
 // watch the entry, those in poll or select are taken to.
 fn Survey.told_of_every_job(self) -> Set<ThreadId> {
+  claim every id: ThreadId { result.has(id) == @hears_of_every_job(id) }
+
   watchers = @watched.filter(each => @is_entry(each)).flat_map(each => each.watchers)
   if watchers.is_empty() {
     return Set.of(@threads.keys().filter(id => @threads.get(id)?.wait == :poll))

@@ -21,6 +21,13 @@ spec fn is_sound(track: Track, round_count: Int) -> Bool {
     and track.controls.size == round_count
     and 2 * count_up_to(track.controls, track.allowance) >= round_count
     and (round_count == 0 or any period in track.controls { period.voluntary == track.allowance })
+    and if track.baseline is some(level) { is_mostly_above(track, level) }
+}
+
+// Says that a thread stayed at or under a level in less than half as many trials as control
+// periods.
+pub spec fn is_mostly_above(track: Track, level: Int) -> Bool {
+  2 * count_up_to(track.trials, level) < count_up_to(track.controls, level)
 }
 
 // The number of periods in which a thread went to sleep no more than `level` times.
@@ -64,6 +71,12 @@ fn floor_of(switches: [Size]) -> Size {
 }
 
 fn baseline_of(trials: [Counters], controls: [Counters], thread_count: Int) -> Size? {
+  proved require trials.size == controls.size
+
+  claim if result is some(level) {
+    2 * count_up_to(trials, level) < count_up_to(controls, level)
+  }
+
   for level in Set.of(controls.map(each => each.voluntary)).keys().sorted() {
     samples = List.filled_by(trials.size, round => Sample {
       trial: Int(trials[round].voluntary > level),
@@ -131,8 +144,28 @@ fn History.track(self, thread: ThreadId) -> read Track {
   @tracks.get(thread) else panic("only measured threads are asked about")
 }
 
+// Says that the thread slept more often in a round's trial than in its control period.
+pub spec fn History.woke_more_in_trial(self, thread: ThreadId, round: Int) -> Bool {
+  @tracks.get(thread) is some(track)
+    and 0 <= round < @round_count
+    and track.trials[round].voluntary > track.controls[round].voluntary
+}
+
+// The number of trials that woke two or more of the threads beyond their control period.
+pub spec fn History.trials_that_woke_two(self, threads: [ThreadId]) -> Int {
+  range_list(0, @round_count)
+    .count(round => threads.count(thread => @woke_more_in_trial(thread, round)) >= 2)
+}
+
 // Counts how many of the threads woke in each round's two periods.
 pub fn History.samples(self, threads: [ThreadId]) -> List<Sample> {
+  claim result.size == @round_count
+  claim every round, sample in result {
+    sample.trial - sample.control <= threads.count(thread => @woke_more_in_trial(thread, round))
+  }
+
+  claim result.count(sample => sample.trial - sample.control > 1) <= @trials_that_woke_two(threads)
+
   List.filled_by(@round_count, round => Sample {
     trial: threads.count(thread => @track(thread).woke_in_trial(round)),
     control: threads.count(thread => @track(thread).woke_in_control(round)),
@@ -142,12 +175,61 @@ pub fn History.samples(self, threads: [ThreadId]) -> List<Sample> {
 // Whether the thread wakes for most jobs.
 pub fn History.is_regular(self, thread: ThreadId) -> Bool { @track(thread).baseline is not none }
 
+// Says that each of two threads has a level that most jobs take it above, and that some trial took
+// both of them above theirs.
+pub spec fn History.woke_for_one_job(self, first: ThreadId, second: ThreadId) -> Bool {
+  @tracks.get(first) is some(a)
+    and a.baseline is some(a_level)
+    and is_mostly_above(a, a_level)
+    and @tracks.get(second) is some(b)
+    and b.baseline is some(b_level)
+    and is_mostly_above(b, b_level)
+    and any round in 0..@round_count {
+      a.trials[round].voluntary > a_level and b.trials[round].voluntary > b_level
+    }
+}
+
+// Two threads that each wake for over half of the jobs have to share one.
+pub proof fn regulars_share_a_job(history: History, first: ThreadId, second: ThreadId) {
+  require history.tracks.get(first)?.baseline is not none
+  require history.tracks.get(second)?.baseline is not none
+
+  claim history.woke_for_one_job(first, second)
+
+  if history.tracks.get(first) is some(a)
+      and a.baseline is some(a_level)
+      and history.tracks.get(second) is some(b)
+      and b.baseline is some(b_level) {
+    share_a_round(a.trials, a_level, b.trials, b_level)
+  }
+}
+
+proof fn share_a_round(a: [Counters], a_level: Int, b: [Counters], b_level: Int) {
+  require a.size == b.size, count_up_to(a, a_level) + count_up_to(b, b_level) < a.size
+
+  claim any round in 0..a.size {
+    a[round].voluntary > a_level and b[round].voluntary > b_level
+  }
+
+  last = a.size - 1
+  if a[last].voluntary <= a_level or b[last].voluntary <= b_level {
+    share_a_round(a[..last], a_level, b[..last], b_level)
+  }
+}
+
 fn Track.is_above_baseline(self, period: Counters) -> Bool {
   @baseline is some(level) and period.voluntary > level
 }
 
 // Counts how many of the regulars among the threads woke in each round's two periods.
 pub fn History.regulars_samples(self, threads: [ThreadId]) -> List<Sample> {
+  claim result.size == @round_count
+  claim every round, sample in result {
+    sample.trial - sample.control <= threads.count(thread => @woke_more_in_trial(thread, round))
+  }
+
+  claim result.count(sample => sample.trial - sample.control > 1) <= @trials_that_woke_two(threads)
+
   List.filled_by(@round_count, round => Sample {
     trial: threads.count(id => @track(id).is_above_baseline(@track(id).trials[round])),
     control: threads.count(id => @track(id).is_above_baseline(@track(id).controls[round])),
