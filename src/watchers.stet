@@ -82,15 +82,36 @@ fn inputs_of(table: Table, instance: Int) -> Map<Int, Int> {
   inputs
 }
 
+// Says that there are some watchers, and that each is a different thread that's asleep on input.
+pub spec fn is_well_listed(watchers: [Watcher], threads: Look) -> Bool {
+  watchers.size > 0
+    and watchers.all_distinct(watcher => watcher.thread)
+    and every watcher in watchers {
+      threads.get(watcher.thread)?.wait is some(:epoll(_) | :input(_))
+    }
+}
+
 // Lists every object that a thread is asleep on. Holding a descriptor isn't watching it.
 pub fn find_watched(threads: Look, tables: Map<Int, Table>) -> List<Watched> {
+  // No thread watches an object twice, or it could pass for a group by itself.
+  claim every watched in result { is_well_listed(watched.watchers, threads) }
+
   var sleepers = Map<(Int, Int), Int>()
   for _, thread in threads {
     if thread.wait is :epoll(instance) { sleepers.increment((thread.process, instance)) }
   }
 
   var by_object = Map<Object, List<Watcher>>()
+  spec var done = List<ThreadId>()
   for id, thread in threads {
+    invariant every _, watchers in by_object {
+      is_well_listed(watchers, threads) and every watcher in watchers { done.has(watcher.thread) }
+    }
+
+    invariant every each in done { not _rest.has(each) }
+
+    spec earlier = done
+    spec done = done + [id]
     table = tables.get(thread.process) else continue
     inputs: List<(Int, Manner)> = match thread.wait {
       :epoll(instance) => {
@@ -102,6 +123,12 @@ pub fn find_watched(threads: Look, tables: Map<Int, Table>) -> List<Watched> {
     }
 
     for (number, manner) in inputs {
+      invariant every _, watchers in by_object {
+        is_well_listed(watchers, threads) and every at, watcher in watchers {
+          if watcher.thread == id { at == watchers.size - 1 } else { earlier.has(watcher.thread) }
+        }
+      }
+
       object = object_of(thread.process, number, table.get(number) else continue)
       edit watchers = by_object.get_or_insert(object, [])
       if watchers.last()?.thread == id { continue }  // It has registered a duplicate too.
