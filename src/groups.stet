@@ -52,7 +52,7 @@ spec fn Survey.shows_a_herd(self, threads: [ThreadId]) -> Bool {
 }
 
 pub fn Survey.woke_together(self, threads: [ThreadId]) -> Bool {
-  claim if result { @shows_a_herd(threads) }
+  claim if result { threads.size >= 2 and @shows_a_herd(threads) }
 
   if evidence.wakes_together(@history.samples(threads)) { return true }
 
@@ -125,7 +125,7 @@ fn Survey.group_on(self, watched: Watched, candidates: [Watched]) -> Group {
   proved require @woke_together(watched.threads())
   proved require every candidate in candidates { @woke_together(candidate.threads()) }
 
-  claim is_founded(self, result)
+  claim is_founded(self, result) and result.members == watched.threads()
 
   members = watched.threads()
   if @is_convicted(watched) { return Group { members, cause: :descriptor(watched) } }
@@ -141,31 +141,74 @@ pub table sleep_of(wait: Wait) -> Sleep {
   :running or :other(_) => :other
 }
 
+// Returns the threads whose usual sleep this is.
+fn Survey.sleepers(self, sleep: Sleep) -> List<ThreadId> {
+  claim result.all_distinct(id => id)
+  claim every id: ThreadId {
+    result.has(id) == (@threads.get(id) is some(thread) and sleep_of(thread.wait) == sleep)
+  }
+
+  @threads.filter_map((id, thread) => if sleep_of(thread.wait) == sleep { some(id) } else { none })
+}
+
 // Looks for a group among the threads that sleep in one way and aren't in a group yet.
 fn Survey.unlinked_group(self, sleep: Sleep, placed: Set<ThreadId>) -> Group? {
-  claim if result is some(group) { is_founded(self, group) }
+  claim if result is some(group) {
+    is_founded(self, group)
+      and group.members.size >= 2
+      and group.members.all_distinct(id => id)
+      and every id in group.members { @sleepers(sleep).has(id) and not placed.has(id) }
+  }
+
+  claim if result is none and @woke_together(@sleepers(sleep)) {
+    any id in @sleepers(sleep) { placed.has(id) }
+  }
 
   // All of them are tested first. Picking the responders first would favor threads that chance
   // had woken in trials.
-  family = @threads.filter_map(
-    (id, thread) => if sleep_of(thread.wait) == sleep and not placed.has(id) {
-      some(id)
-    } else {
-      none
-    }
-  )
+  family = @sleepers(sleep).filter(id => not placed.has(id))
   if not @woke_together(family) { return none }
+  prove family.all_distinct(id => id)
   responders =
     family.filter(id => @history.is_regular(id) or evidence.responds(@history.samples([id])))
   if @woke_together(responders) { return Group { members: responders, cause: :unseen(sleep) } }
 
   // If each job wakes a different few of a large pool, none of them stands out by itself.
   members = family.filter(id => @history.woken_per_job([id]) > 0)
+  prove members.all_distinct(id => id)
   Group { members: if @woke_together(members) { members } else { family }, cause: :unseen(sleep) }
+}
+
+spec fn is_in_a_group(id: ThreadId, groups: [Group]) -> Bool {
+  any group in groups { group.members.has(id) }
+}
+
+spec fn are_apart(groups: [Group]) -> Bool {
+  every at, group in groups {
+    every earlier in 0..at {
+      every id in group.members { not groups[earlier].members.has(id) }
+    }
+  }
+}
+
+spec fn reaches(groups: [Group], threads: [ThreadId]) -> Bool {
+  any id in threads { is_in_a_group(id, groups) }
 }
 
 pub fn Survey.find_groups(self) -> List<Group> {
   claim every group in result { is_founded(self, group) }
+
+  // No thread is in two groups.
+  claim are_apart(result)
+
+  // Watchers or sleepers that woke together are never passed over. They may be split among groups.
+  claim every watched in @watched {
+    if @woke_together(watched.threads()) { reaches(result, watched.threads()) }
+  }
+
+  claim every sleep: Sleep {
+    if @woke_together(@sleepers(sleep)) { reaches(result, @sleepers(sleep)) }
+  }
 
   // The job's own descriptor has the first claim on a thread. After that, a descriptor with fewer
   // watchers explains more than one that the whole service shares.
@@ -174,14 +217,46 @@ pub fn Survey.find_groups(self) -> List<Group> {
     .filter(watched => @woke_together(watched.threads()))
 
   var groups = List<Group>(), placed = Set<ThreadId>()
-  for watched in candidates {
+  for at, watched in candidates {
+    invariant every group in groups { is_founded(self, group) }
+    invariant are_apart(groups)
+    invariant every id: ThreadId { placed.has(id) == is_in_a_group(id, groups) }
+    invariant every done in candidates[..at] { reaches(groups, done.threads()) }
+
     if shares_a_thread(watched, placed) { continue }
     groups.push(@group_on(watched, candidates))
     placed.extend(watched.threads())
   }
 
-  for sleep in Sleep.all {
-    if @unlinked_group(sleep, placed) is some(group) { groups.push(group) }
+  spec linked = groups
+  for at, sleep in Sleep.all {
+    invariant every group in groups { is_founded(self, group) }
+    invariant are_apart(groups) and linked.size <= groups.size
+    invariant every id: ThreadId {
+      if is_in_a_group(id, linked) { is_in_a_group(id, groups) }
+    }
+
+    invariant every group in groups {
+      every id in group.members {
+        placed.has(id) or (@threads.get(id) is some(thread) and Int(sleep_of(thread.wait)) < at)
+      }
+    }
+
+    invariant every done: Sleep {
+      if Int(done) < at and @woke_together(@sleepers(done)) { reaches(groups, @sleepers(done)) }
+    }
+
+    spec earlier = groups
+    if @unlinked_group(sleep, placed) is some(group) {
+      spec member = group.members[0]
+      groups.push(group)
+      prove is_in_a_group(member, groups) and @sleepers(sleep).has(member)
+      prove every id: ThreadId {
+        if is_in_a_group(id, earlier) { is_in_a_group(id, groups) }
+      }
+    }
+
+    prove if @woke_together(@sleepers(sleep)) { reaches(groups, @sleepers(sleep)) }
   }
 
   groups
