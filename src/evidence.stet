@@ -37,11 +37,16 @@ fn exceeds(samples: [Sample], margin: ThreadCount, deviations: Int = 3) -> Bool 
 // Whether jobs wake any thread of the set. It only asks which period of each round woke more, since
 // a timer that now and then wakes them all would drown out a job that wakes one.
 pub fn responds(samples: [Sample]) -> Bool {
+  claim if result {
+    any sample in samples { sample.trial > sample.control }
+  }
+
   winners = samples.map(each => Sample {
     trial: Int(each.trial > each.control),
     control: Int(each.control > each.trial),
   })
 
+  proof needs_ten_samples(winners, 0)
   exceeds(winners, 0)
 }
 

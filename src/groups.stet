@@ -169,8 +169,7 @@ fn Survey.unlinked_group(self, sleep: Sleep, placed: Set<ThreadId>) -> Group? {
   family = @sleepers(sleep).filter(id => not placed.has(id))
   if not @woke_together(family) { return none }
   prove family.all_distinct(id => id)
-  responders =
-    family.filter(id => @history.is_regular(id) or evidence.responds(@history.samples([id])))
+  responders = family.filter(id => @history.is_regular(id) or @history.responds([id]))
   if @woke_together(responders) { return Group { members: responders, cause: :unseen(sleep) } }
 
   // If each job wakes a different few of a large pool, none of them stands out by itself.

@@ -151,6 +151,10 @@ pub spec fn History.woke_more_in_trial(self, thread: ThreadId, round: Int) -> Bo
     and track.trials[round].voluntary > track.controls[round].voluntary
 }
 
+pub spec fn History.ever_woke_more_in_trial(self, thread: ThreadId) -> Bool {
+  any round in 0..@round_count { @woke_more_in_trial(thread, round) }
+}
+
 // The number of trials that woke two or more of the threads beyond their control period.
 pub spec fn History.trials_that_woke_two(self, threads: [ThreadId]) -> Int {
   range_list(0, @round_count)
@@ -172,8 +176,35 @@ pub fn History.samples(self, threads: [ThreadId]) -> List<Sample> {
   })
 }
 
+// Whether jobs wake any of the threads.
+pub fn History.responds(self, threads: [ThreadId]) -> Bool {
+  claim if result {
+    any thread in threads { @ever_woke_more_in_trial(thread) }
+  }
+
+  evidence.responds(@samples(threads))
+}
+
 // Whether the thread wakes for most jobs.
-pub fn History.is_regular(self, thread: ThreadId) -> Bool { @track(thread).baseline is not none }
+pub fn History.is_regular(self, thread: ThreadId) -> Bool {
+  claim if result { @ever_woke_more_in_trial(thread) }
+
+  track = @track(thread)
+  level = track.baseline else return false
+  proof differ_in_a_round(track.trials, track.controls, level)
+  true
+}
+
+proof fn differ_in_a_round(trials: [Counters], controls: [Counters], level: Int) {
+  require trials.size == controls.size, count_up_to(trials, level) < count_up_to(controls, level)
+
+  claim any round in 0..trials.size { trials[round].voluntary > controls[round].voluntary }
+
+  last = trials.size - 1
+  if trials[last].voluntary <= controls[last].voluntary {
+    differ_in_a_round(trials[..last], controls[..last], level)
+  }
+}
 
 // Says that each of two threads has a level that most jobs take it above, and that some trial took
 // both of them above theirs.

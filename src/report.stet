@@ -192,16 +192,25 @@ fn trials_section(kept: Int, discarded: [Overlap]) -> Text {
   text
 }
 
-// Says why finding no group doesn't clear the service, or returns none if it does.
-fn doubt(survey: Survey) -> Str? {
+fn jobs_woke_somebody(survey: Survey) -> Bool {
+  claim if result {
+    any thread, _ in survey.history.tracks { survey.history.ever_woke_more_in_trial(thread) }
+  }
+
   listeners = Set.of(
     survey.watched.filter(each => survey.is_entry(each)).flat_map(each => each.threads())
   ).keys()
   everyone = survey.threads.keys()
   history = survey.history
-  if not (evidence.responds(history.samples(listeners))
-      or evidence.responds(history.samples(everyone))
-      or everyone.any(thread => history.is_regular(thread))) {
+  history.responds(listeners)
+    or history.responds(everyone)
+    or everyone.any(thread => history.is_regular(thread))
+}
+
+// Says why finding no group doesn't clear the service, or returns none if it does.
+fn doubt(survey: Survey) -> Str? {
+  history = survey.history
+  if not jobs_woke_somebody(survey) {
     "jobs woke nobody, as far as the background shows. Check the job, or try more --trials."
   } else if survey.watched.any(
     each => evidence.may_wake_together(history.samples(each.threads()))
@@ -243,6 +252,18 @@ fn caveats(survey: Survey, unmeasured: Int) -> Text {
 
 // `unmeasured` is the number of threads that lived through only part of the run.
 pub fn write(survey: Survey, discarded: [Overlap], unmeasured: Int, style: Style) -> Report {
+  claim if survey.history.round_count < 10 {
+    result.verdict is :inconclusive
+  } else {
+    (result.verdict is :group_found) == not survey.find_groups().is_empty()
+  }
+
+  // Clearing a service takes evidence, and a sign that the jobs reached it.
+  claim if result.verdict is :no_group {
+    survey.rules_out_groups()
+      and any thread, _ in survey.history.tracks { survey.history.ever_woke_more_in_trial(thread) }
+  }
+
   // Whatever the background, a service isn't cleared if two threads that share a descriptor, or
   // sleep in the same way, woke in every trial but not in every control period.
   claim if survey.has_two_that_always_woke() { result.verdict is not :no_group }

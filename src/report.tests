@@ -8,6 +8,9 @@ const pool: List<Int> = [1, 2, 3, 4]
 
 fn report_on(survey: Survey) -> Report { write(survey, [], 0, Style { entry_name: "port 80" }) }
 
+expect Verdict.all.map(verdict => (verdict, verdict.exit_code))
+  == [(:no_group, 0), (:group_found, 1), (:inconclusive, 3)]
+
 expect id_ranges([9, 3, 4, 5, 11, 12]) == "3-5, 9, 11-12"
 
 test "a herd on the job's descriptor" {
