@@ -16,6 +16,11 @@ pub const min_samples = 10
 // the sum of their squares, however the background is distributed. It has to be over `deviations`
 // of those. Chance passes three about once in a thousand tests, and two about once in forty.
 fn exceeds(samples: [Sample], margin: ThreadCount, deviations: Int = 3) -> Bool {
+  spec total_of_all = total_excess(samples, margin)
+  spec squares_of_all = squared_excess(samples, margin)
+  claim result
+    == (total_of_all > 0 and total_of_all * total_of_all > deviations * deviations * squares_of_all)
+
   claim if deviations == 3 {
     result == is_significant(total_excess(samples, margin), squared_excess(samples, margin))
   }
@@ -77,7 +82,17 @@ pub fn wakes_for_most_jobs(samples: [Sample], thread_count: Int) -> Bool {
     2 * samples.sum(each => 1 - each.trial) < samples.sum(each => 1 - each.control)
   }
 
+  claim if samples.all(each => each.trial == 1 and each.control <= 1)
+      and samples.count(each => each.control == 0) >= 26 {
+    result
+  }
+
   doubled = samples.map(each => Sample { trial: 2 * each.trial, control: each.control })
+  prove if samples.all(each => each.trial == 1 and each.control <= 1) {
+    total_excess(doubled, 1) == samples.count(each => each.control == 0)
+      and squared_excess(doubled, 1) == samples.count(each => each.control == 0)
+  }
+
   exceeds(doubled, 1, deviations: if thread_count <= 16 { 4 } else { 5 })
 }
 
@@ -178,21 +193,33 @@ proof fn needs_ten_samples(samples: [Sample], margin: Int) {
   }
 }
 
-proof fn sums_of_equal_excesses(samples: [Sample], excess: Int) {
-  require every sample in samples { excess_of(sample, 1) == excess }
+proof fn sums_of_bounded_excesses(samples: [Sample], least: Int, most: Int) {
+  require least >= 0, every sample in samples { least <= excess_of(sample, 1) <= most }
 
-  claim total_excess(samples, 1) == samples.size * excess
-  claim squared_excess(samples, 1) == samples.size * excess * excess
+  claim total_excess(samples, 1) >= samples.size * least
+  claim squared_excess(samples, 1) <= total_excess(samples, 1) * most
 
-  if samples.size > 0 { sums_of_equal_excesses(samples[..samples.size - 1], excess) }
+  if samples.last() is some(last) {
+    sums_of_bounded_excesses(samples[..samples.size - 1], least, most)
+    prove excess_of(last, 1) * excess_of(last, 1) <= excess_of(last, 1) * most
+  }
 }
 
-// If every job wakes the same number of threads, two or more, beyond the background, that's found.
-pub proof fn steady_group_is_found(samples: [Sample], woken: Int) {
-  require samples.size >= min_samples, woken >= 2
-  require every sample in samples { sample.trial == sample.control + woken }
+// Says that a run is long enough to find a group of which each job wakes from `fewest` to `most`.
+// If that's always the same number, ten trials are enough.
+pub spec fn are_enough_trials(trials: Int, fewest: Int, most: Int) -> Bool {
+  2 <= fewest <= most and trials * (fewest - 1) > 9 * (most - 1)
+}
+
+// If every job wakes two or more threads beyond the background, enough trials find that.
+pub proof fn group_is_found(samples: [Sample], fewest: Int, most: Int) {
+  require are_enough_trials(samples.size, fewest, most)
+  require every sample in samples { fewest <= sample.trial - sample.control <= most }
 
   claim wakes_together(samples)
 
-  sums_of_equal_excesses(samples, woken - 1)
+  sums_of_bounded_excesses(samples, fewest - 1, most - 1)
+  total = total_excess(samples, 1)
+  prove total > 9 * (most - 1)
+  prove total * total > 9 * (total * (most - 1))
 }

@@ -1,4 +1,6 @@
 // Finds the groups of threads that wake together, and what links each of them.
+part rules
+
 import ./evidence { ThreadCount }
 import ./history { History }
 import ./trials { ThreadId }

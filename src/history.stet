@@ -21,7 +21,10 @@ spec fn is_sound(track: Track, round_count: Int) -> Bool {
     and track.controls.size == round_count
     and 2 * count_up_to(track.controls, track.allowance) >= round_count
     and (round_count == 0 or any period in track.controls { period.voluntary == track.allowance })
-    and if track.baseline is some(level) { is_mostly_above(track, level) }
+    and match track.baseline {
+      some(level) => is_mostly_above(track, level)
+      none => count_up_to(track.trials, 0) > 0 or count_up_to(track.controls, 0) < 26
+    }
 }
 
 // Says that a thread stayed at or under a level in less than half as many trials as control
@@ -77,11 +80,23 @@ fn baseline_of(trials: [Counters], controls: [Counters], thread_count: Int) -> S
     2 * count_up_to(trials, level) < count_up_to(controls, level)
   }
 
-  for level in Set.of(controls.map(each => each.voluntary)).keys().sorted() {
+  claim if count_up_to(trials, 0) == 0 and count_up_to(controls, 0) >= 26 { result is not none }
+
+  spec always_woke = count_up_to(trials, 0) == 0 and count_up_to(controls, 0) >= 26
+  levels = Set.of(controls.map(each => each.voluntary)).keys().sorted()
+  prove if always_woke { levels.has(0) }
+  for at, level in levels {
+    invariant if always_woke { not levels[..at].has(0) }
+
     samples = List.filled_by(trials.size, round => Sample {
       trial: Int(trials[round].voluntary > level),
       control: Int(controls[round].voluntary > level),
     })
+
+    prove if always_woke and level == 0 {
+      samples.all(each => each.trial == 1 and each.control <= 1)
+        and samples.count(each => each.control == 0) == count_up_to(controls, 0)
+    }
 
     if evidence.wakes_for_most_jobs(samples, thread_count) { return level }
   }
@@ -155,6 +170,12 @@ pub spec fn History.ever_woke_more_in_trial(self, thread: ThreadId) -> Bool {
   any round in 0..@round_count { @woke_more_in_trial(thread, round) }
 }
 
+// Says that the thread slept equally often in every control period, as one with no timer does.
+pub spec fn History.is_steady(self, thread: ThreadId) -> Bool {
+  @tracks.get(thread) is some(track)
+    and every period in track.controls { period.voluntary == track.controls[0].voluntary }
+}
+
 // The number of trials that woke two or more of the threads beyond their control period.
 pub spec fn History.trials_that_woke_two(self, threads: [ThreadId]) -> Int {
   range_list(0, @round_count)
@@ -163,6 +184,14 @@ pub spec fn History.trials_that_woke_two(self, threads: [ThreadId]) -> Int {
 
 // Counts how many of the threads woke in each round's two periods.
 pub fn History.samples(self, threads: [ThreadId]) -> List<Sample> {
+  // A steady background hides nothing.
+  claim if every thread in threads { @is_steady(thread) } {
+    every round, sample in result {
+      sample.control == 0
+        and sample.trial == threads.count(thread => @woke_more_in_trial(thread, round))
+    }
+  }
+
   claim result.size == @round_count
   claim every round, sample in result {
     sample.trial - sample.control <= threads.count(thread => @woke_more_in_trial(thread, round))
