@@ -41,6 +41,10 @@ spec fn Survey.hears_of_every_job(self, id: ThreadId) -> Bool {
   }
 }
 
+spec fn Survey.is_told_regular(self, id: ThreadId) -> Bool {
+  @hears_of_every_job(id) and @history.tracks.get(id)?.baseline is not none
+}
+
 // What the counts have to show before any threads are blamed.
 spec fn Survey.shows_a_herd(self, threads: [ThreadId]) -> Bool {
   @history.trials_that_woke_two(threads) >= 10 or any first in threads {
@@ -55,12 +59,21 @@ spec fn Survey.shows_a_herd(self, threads: [ThreadId]) -> Bool {
 
 pub fn Survey.woke_together(self, threads: [ThreadId]) -> Bool {
   claim if result { threads.size >= 2 and @shows_a_herd(threads) }
+  claim result or every first in threads {
+    every second in threads {
+      first == second or not @is_told_regular(first) or not @is_told_regular(second)
+    }
+  }
 
   if evidence.wakes_together(@history.samples(threads)) { return true }
 
   // A background can hide a small group from that test, however many trials there are. But two
   // threads that each wake for most jobs have to share some.
   regulars = threads.filter(thread => @history.is_regular(thread))
+  prove every id in threads {
+    if @is_told_regular(id) { regulars.has(id) }
+  }
+
   if regulars.size < 2 { return false }
 
   prove @history.trials_that_woke_two(regulars) <= @history.trials_that_woke_two(threads) by {
@@ -76,6 +89,10 @@ pub fn Survey.woke_together(self, threads: [ThreadId]) -> Bool {
   if evidence.regulars_wake_together(samples, ThreadCount(regulars.size)) { return true }
 
   told = @told_of_every_job().intersection(Set.of(regulars))
+  prove every id in threads {
+    if @is_told_regular(id) { told.has(id) }
+  }
+
   if told.size < 2 { return false }
   spec first = told.keys()[0]
   spec second = told.keys()[1]

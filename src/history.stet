@@ -218,10 +218,18 @@ pub fn History.responds(self, threads: [ThreadId]) -> Bool {
 pub fn History.is_regular(self, thread: ThreadId) -> Bool {
   claim if result { @ever_woke_more_in_trial(thread) }
 
-  track = @track(thread)
-  level = track.baseline else return false
-  proof differ_in_a_round(track.trials, track.controls, level)
-  true
+  proof regular_woke_more(self, thread)
+  @track(thread).baseline is not none
+}
+
+pub proof fn regular_woke_more(history: History, thread: ThreadId) {
+  claim if history.tracks.get(thread)?.baseline is not none {
+    history.ever_woke_more_in_trial(thread)
+  }
+
+  if history.tracks.get(thread) is some(track) and track.baseline is some(level) {
+    differ_in_a_round(track.trials, track.controls, level)
+  }
 }
 
 proof fn differ_in_a_round(trials: [Counters], controls: [Counters], level: Int) {
