@@ -372,25 +372,66 @@ pub fn History.woken_per_job(self, threads: [ThreadId]) -> Int {
   )
 }
 
-// Estimates the processor time, in nanoseconds, that a job costs the threads that didn't do it. In
-// each trial the busiest thread is taken to have done it. Returns none if the kernel didn't say.
-pub fn History.wasted_ns_per_job(self, threads: [ThreadId]) -> Int? {
-  require @round_count > 0
+// The processor time of a thread's trial, and of its control period.
+spec fn History.trial_ns(self, thread: ThreadId, round: Int) -> Int? {
+  @tracks.get(thread)?.trials.get(round)?.cpu_ns.map(ns => Int(ns))
+}
 
-  var total = 0
-  for round in 0..@round_count {
-    var costs = List<(Size, Size)>()
-    for thread in threads {
-      track = @track(thread)
-      costs.push((try track.trials[round].cpu_ns, try track.controls[round].cpu_ns))
+spec fn History.control_ns(self, thread: ThreadId, round: Int) -> Int? {
+  @tracks.get(thread)?.controls.get(round)?.cpu_ns.map(ns => Int(ns))
+}
+
+spec fn History.has_times(self, threads: [ThreadId], round: Int) -> Bool {
+  threads.size > 0 and every thread in threads {
+    @trial_ns(thread, round) is not none and @control_ns(thread, round) is not none
+  }
+}
+
+spec fn History.extra_ns(self, thread: ThreadId, round: Int) -> Int {
+  (@trial_ns(thread, round) else 0) - (@control_ns(thread, round) else 0)
+}
+
+// What a trial cost beyond its control period, apart from the thread that was busiest in it.
+spec fn History.needless_ns(self, threads: [ThreadId], round: Int) -> Int {
+  busiest = threads.find_max_by(thread => @trial_ns(thread, round) else 0) else return 0
+  threads.sum(thread => @extra_ns(thread, round)) - @extra_ns(threads[busiest], round)
+}
+
+fn History.wasted_ns_in(self, threads: [ThreadId], round: Int) -> Int? {
+  require 0 <= round < @round_count
+
+  claim (result is not none) == @has_times(threads, round)
+  claim if result is some(ns) { ns == @needless_ns(threads, round) }
+
+  var costs = List<(Size, Size)>()
+  for at, thread in threads {
+    invariant costs.size == at and every index, cost in costs {
+      @trial_ns(threads[index], round) == cost.0 and @control_ns(threads[index], round) == cost.1
     }
 
-    worker = try costs.find_max_by(((in_trial, _)) => in_trial)
-    for index, (in_trial, in_control) in costs {
-      if index != worker { total += in_trial - in_control }
-    }
+    track = @track(thread)
+    costs.push((try track.trials[round].cpu_ns, try track.controls[round].cpu_ns))
   }
 
+  (in_trial, in_control) = try costs.max_by(cost => cost.0)
+  costs.sum(cost => cost.0 - cost.1) - (in_trial - in_control)
+}
+
+// Estimates the processor time, in nanoseconds, that a job costs the threads that didn't do it. In
+// each trial the busiest thread is taken to have done it. Returns none if the kernel didn't say.
+pub fn History.wasted_ns_per_job(self, threads: [ThreadId]) -> Size? {
+  require @round_count > 0
+
+  claim (result is not none) == every round in 0..@round_count { @has_times(threads, round) }
+  claim if result is some(ns) {
+    ns
+      == max(range_list(0, @round_count).sum(round => @needless_ns(threads, round)), 0)
+        / @round_count
+  }
+
+  var total = 0
+  for round in 0..@round_count { total += try @wasted_ns_in(threads, round) }
+
   // Noise can make the control periods cost more than the trials did.
-  max(total, 0) / @round_count
+  Size(max(total, 0) / @round_count)
 }
