@@ -1,4 +1,6 @@
 // Projects a group's waste onto pools of other sizes.
+import ./history { History }
+import ./trials { ThreadId }
 
 // A pool needs two workers to waste anything. The most is four doublings of the most threads that
 // Linux can have, which is the largest pool that's projected by default.
@@ -17,8 +19,20 @@ pub fn needless_wakeups(woken: Int, measured: PoolSize, projected: PoolSize) -> 
   (woken - 100) * (projected - 1) / (measured - 1)
 }
 
+// Returns the processor time that a job wastes in a pool of `projected` idle workers, given that it
+// wasted `wasted_ns` in one of `measured`. Each worker but one is taken to cost as much as those
+// did.
+pub fn needless_ns(wasted_ns: Size, measured: PoolSize, projected: PoolSize) -> i128 {
+  claim never panics
+  claim if projected == measured { result == wasted_ns }
+  claim 0 <= wasted_ns * (projected - 1) - result * (measured - 1) < measured - 1
+
+  i128(wasted_ns) * (projected - 1) / (measured - 1)
+}
+
 pub proof fn larger_pools_waste_no_less(
   woken: Int,
+  wasted_ns: Size,
   measured: PoolSize,
   smaller: PoolSize,
   larger: PoolSize,
@@ -26,11 +40,14 @@ pub proof fn larger_pools_waste_no_less(
   require 100 <= woken <= 100 * measured, smaller <= larger
 
   claim needless_wakeups(woken, measured, smaller) <= needless_wakeups(woken, measured, larger)
+  claim needless_ns(wasted_ns, measured, smaller) <= needless_ns(wasted_ns, measured, larger)
 }
 
 // Returns the sizes to show, in order: the measured one, and those asked for or else four
 // doublings.
 pub fn pool_sizes(measured: PoolSize, asked: [PoolSize]) -> List<PoolSize> {
+  claim result.has(measured) and every size in asked { result.has(size) }
+
   var sizes: List<PoolSize> = [measured]
   sizes.extend(asked)
   if asked.is_empty() {
@@ -42,6 +59,36 @@ pub fn pool_sizes(measured: PoolSize, asked: [PoolSize]) -> List<PoolSize> {
   sizes
 }
 
+// What each job wastes in one pool. `wakeups` is in hundredths.
+pub data Waste { pool: PoolSize, wakeups: Int, cpu_ns: i128? }
+
+// Projects what was measured of a group onto each of the sizes to show.
+pub fn project(history: History, group: [ThreadId], asked: [PoolSize]) -> List<Waste> {
+  claim any waste in result { waste.pool == group.size }
+  claim every size in asked {
+    any waste in result { waste.pool == size }
+  }
+
+  claim every waste in result {
+    waste.wakeups
+        == needless_wakeups(history.woken_per_job(group), PoolSize(group.size), waste.pool)
+      and match history.wasted_ns_per_job(group) {
+        some(ns) => waste.cpu_ns == needless_ns(ns, PoolSize(group.size), waste.pool)
+        none => waste.cpu_ns is none
+      }
+  }
+
+  size = PoolSize(group.size)
+  woken = history.woken_per_job(group)
+  wasted_ns = history.wasted_ns_per_job(group)
+  pool_sizes(size, asked).map(pool => Waste {
+    pool,
+    wakeups: needless_wakeups(woken, size, pool),
+    cpu_ns: wasted_ns.map(ns => needless_ns(ns, size, pool)),
+  })
+}
+
+expect needless_ns(30_000, 4, 101) == 1_000_000
 expect needless_wakeups(800, 8, 64) == 6300
 expect needless_wakeups(300, 5, 9) == 400
 expect pool_sizes(3, []) == [3, 6, 12, 24, 48]

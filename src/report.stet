@@ -86,20 +86,16 @@ fn explain(survey: Survey, group: Group, style: Style) -> List<Text> {
 }
 
 fn project(survey: Survey, group: Group, style: Style) -> List<Text> {
-  size = PoolSize(group.members.size)
-  woken = survey.history.woken_per_job(group.members)
-  wasted_ns = survey.history.wasted_ns_per_job(group.members)
   var rows: List<List<Text>> = [
     ["pool", "needless/job", "CPU us/job", "% of a core at {style.jobs_per_second} jobs/s"],
   ]
-  for pool in projection.pool_sizes(size, style.pools) {
-    needless = projection.needless_wakeups(woken, size, pool)
+  for waste in projection.project(survey.history, group.members, style.pools) {
     var row: List<Text> = [
-      if pool == size { "(now) {pool}" } else { "{pool}" },
-      hundredths(needless),
+      if waste.pool == group.members.size { "(now) {waste.pool}" } else { "{waste.pool}" },
+      hundredths(waste.wakeups),
     ]
-    if wasted_ns is some(measured) {
-      micros = F64(measured) / 1000.0 * F64(pool - 1) / F64(size - 1)
+    if waste.cpu_ns is some(ns) {
+      micros = F64(ns) / 1000.0
       row.append([micros.to_fixed(0), (micros * F64(style.jobs_per_second) / 10_000.0).to_fixed(1)])
     }
 

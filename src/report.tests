@@ -1,7 +1,7 @@
 import random
 import ./history { History }
 import ./sample_runs { Layout, Pool, Timer, Wakes, quiet_history, rounds_of, survey_of, watched }
-import ./trials { Rounds }
+import ./trials { Period, Round, Rounds }
 import ./waits { Thread, Wait }
 
 const pool: List<Int> = [1, 2, 3, 4]
@@ -39,6 +39,21 @@ test "a herd on the job's descriptor" {
         Its watchers' wakeups are explained above.
 
     """
+}
+
+test "without processor times, only the wakeups are projected" {
+  var rounds = Rounds.new()
+  for _ in 0..10 {
+    rounds.add(Round {
+      trial: Period { activity: Map.of(pool, id => (id, Counters { voluntary: 1 })) },
+      control: Period { activity: Map.of(pool, id => (id, Counters {})) },
+    })
+  }
+
+  lines = report_on(survey_of(History.of(rounds), [watched(0, pool)])).text
+    .lines()
+    .map(line => line.words().list().join(" "))
+  expect lines.last_items(5) == ["(now) 4 3.0", "8 7.0", "16 15.0", "32 31.0", "64 63.0"]
 }
 
 test "a pool that takes turns, with a timer" {
