@@ -66,7 +66,9 @@ pub fn wakes_together(samples: [Sample]) -> Bool {
   }
 
   // And over the whole run, jobs must have added more than one thread each to the background.
-  claim if result { total_excess(samples, 1) > 0 }
+  claim if result {
+    samples.sum(sample => sample.trial) - samples.sum(sample => sample.control) > samples.size
+  }
 
   proof needs_ten_samples(samples, 1)
   exceeds(samples, 1)
@@ -145,11 +147,23 @@ pub fn woken_per_job(samples: [Sample], size: ThreadCount) -> Int {
 
   claim 0 <= result <= 100 * size
 
+  // It's at least one thread if jobs added more than one each, or woke over half of two or more.
+  spec added = samples.sum(sample => sample.trial) - samples.sum(sample => sample.control)
+  spec asleep = size * samples.size - samples.sum(sample => sample.control)
+  claim if added > samples.size or (size >= 2 and 2 * added > asleep) { result >= 100 }
+
   in_trials: Int = samples.sum(sample => sample.trial)
   in_controls: Int = samples.sum(sample => sample.control)
   if in_trials <= in_controls { return 0 }
   left_asleep = size * samples.size - in_controls
-  100 * size * (in_trials - in_controls) / left_asleep
+  prove in_trials - in_controls <= left_asleep
+  prove if added > samples.size or (size >= 2 and 2 * added > asleep) {
+    size * (in_trials - in_controls) >= left_asleep
+  }
+
+  hundredths = 100 * size * (in_trials - in_controls)
+  prove if hundredths >= 100 * left_asleep { hundredths / left_asleep >= 100 }
+  hundredths / left_asleep
 }
 
 spec fn excess_of(sample: Sample, margin: Int) -> Int { sample.trial - sample.control - margin }

@@ -59,6 +59,13 @@ spec fn Survey.shows_a_herd(self, threads: [ThreadId]) -> Bool {
 
 pub fn Survey.woke_together(self, threads: [ThreadId]) -> Bool {
   claim if result { threads.size >= 2 and @shows_a_herd(threads) }
+
+  // A group's estimate is at least the one thread that a job needs, so its waste can be projected.
+  claim if result {
+    if @history.woken_per_job(threads) returns woken { woken >= 100 }
+  }
+
+  // Two regulars that are told of every job are enough.
   claim result or every first in threads {
     every second in threads {
       first == second or not @is_told_regular(first) or not @is_told_regular(second)
@@ -74,6 +81,7 @@ pub fn Survey.woke_together(self, threads: [ThreadId]) -> Bool {
     if @is_told_regular(id) { regulars.has(id) }
   }
 
+  prove regulars.size == threads.count(id => @history.tracks.get(id)?.baseline is not none)
   if regulars.size < 2 { return false }
 
   prove @history.trials_that_woke_two(regulars) <= @history.trials_that_woke_two(threads) by {

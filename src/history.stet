@@ -1,4 +1,6 @@
 // Compares each thread's context switches with its own background.
+part history_lemmas
+
 import ./evidence { Sample, Sighting, ThreadCount }
 import ./trials { Counters, Rounds, ThreadId }
 
@@ -152,7 +154,8 @@ fn Track.woke_in_trial(self, round: Int) -> Bool { @trials[round].voluntary > @a
 fn Track.woke_in_control(self, round: Int) -> Bool { @controls[round].voluntary > @allowance }
 
 fn Track.ever_woke(self) -> Bool {
-  (@trials + @controls).any(period => period.voluntary > @allowance)
+  @trials.any(period => period.voluntary > @allowance)
+    or @controls.any(period => period.voluntary > @allowance)
 }
 
 fn History.track(self, thread: ThreadId) -> read Track {
@@ -184,6 +187,13 @@ pub spec fn History.trials_that_woke_two(self, threads: [ThreadId]) -> Int {
 
 // Counts how many of the threads woke in each round's two periods.
 pub fn History.samples(self, threads: [ThreadId]) -> List<Sample> {
+  claim every round, sample in result {
+    sample.trial == threads.count(id => @is_above_allowance(id, round, in_trial: true))
+      and sample.control == threads.count(id => @is_above_allowance(id, round, in_trial: false))
+  }
+
+  claim result.sum(each => each.trial) - result.sum(each => each.control) == @wakeups_added(threads)
+
   // A steady background hides nothing.
   claim if every thread in threads { @is_steady(thread) } {
     every round, sample in result {
@@ -291,6 +301,11 @@ fn Track.is_above_baseline(self, period: Counters) -> Bool {
 
 // Counts how many of the regulars among the threads woke in each round's two periods.
 pub fn History.regulars_samples(self, threads: [ThreadId]) -> List<Sample> {
+  claim every round, sample in result {
+    sample.trial == threads.count(id => @is_lifted(id, round, in_trial: true))
+      and sample.control == threads.count(id => @is_lifted(id, round, in_trial: false))
+  }
+
   claim result.size == @round_count
   claim every round, sample in result {
     sample.trial - sample.control <= threads.count(thread => @woke_more_in_trial(thread, round))
@@ -361,14 +376,23 @@ pub fn History.rules_out_a_group(self, threads: [ThreadId]) -> Bool {
 
 // Estimates how many of the threads a job wakes, in hundredths of a thread.
 pub fn History.woken_per_job(self, threads: [ThreadId]) -> Int {
+  claim 0 <= result <= 100 * threads.size
+  claim if threads.count(thread => @tracks.get(thread)?.baseline is not none) >= 2 { result >= 100 }
+  claim if @wakeups_added(threads) > @round_count { result >= 100 }
+
   // Threads that never woke would water down the correction for the background.
   active = threads.filter(thread => @track(thread).ever_woke())
   regulars = threads.filter(thread => @is_regular(thread))
 
+  regulars_samples = @regulars_samples(regulars)
+  proof active_threads_count_alike(self, threads, active)
+  prove regulars.size == threads.count(thread => @tracks.get(thread)?.baseline is not none)
+  proof regulars_wake_over_half(self, regulars, regulars_samples)
+
   // Both can only miss wakeups. The first does if a timer has raised the allowances.
   max(
     evidence.woken_per_job(@samples(active), ThreadCount(active.size)),
-    evidence.woken_per_job(@regulars_samples(regulars), ThreadCount(regulars.size)),
+    evidence.woken_per_job(regulars_samples, ThreadCount(regulars.size)),
   )
 }
 

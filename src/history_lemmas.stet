@@ -1,0 +1,109 @@
+// The reasoning behind the claims in history.stet.
+part of history
+
+spec fn History.is_above_allowance(self, id: ThreadId, round: Int, in_trial: Bool) -> Bool {
+  @tracks.get(id) is some(track)
+    and 0 <= round < @round_count
+    and (if in_trial { track.trials[round] } else { track.controls[round] }).voluntary
+      > track.allowance
+}
+
+spec fn History.is_lifted(self, id: ThreadId, round: Int, in_trial: Bool) -> Bool {
+  @tracks.get(id) is some(track)
+    and 0 <= round < @round_count
+    and track.baseline is some(level)
+    and (if in_trial { track.trials[round] } else { track.controls[round] }).voluntary > level
+}
+
+// This adds up to more than 0 if a thread is above its baseline for most jobs.
+spec fn History.lift(self, id: ThreadId, round: Int) -> Int {
+  2 * Int(@is_lifted(id, round, in_trial: true)) - Int(@is_lifted(id, round, in_trial: false)) - 1
+}
+
+proof fn regular_is_lifted(history: History, id: ThreadId) {
+  require history.tracks.get(id)?.baseline is not none
+
+  claim range_list(0, history.round_count).sum(round => history.lift(id, round)) > 0
+
+  if history.tracks.get(id) is some(track) and track.baseline is some(level) {
+    prove every n in 0..=history.round_count {
+      range_list(0, n).sum(round => history.lift(id, round))
+        == count_up_to(track.controls[..n], level) - 2 * count_up_to(track.trials[..n], level)
+    }
+  }
+}
+
+// Jobs wake over half of the regulars that the background leaves asleep.
+proof fn regulars_wake_over_half(history: History, regulars: [ThreadId], samples: [Sample]) {
+  require every id in regulars { history.tracks.get(id)?.baseline is not none }
+  require samples.size == history.round_count
+  require every round, sample in samples {
+    sample.trial == regulars.count(id => history.is_lifted(id, round, in_trial: true))
+      and sample.control == regulars.count(id => history.is_lifted(id, round, in_trial: false))
+  }
+
+  claim regulars.size == 0
+    or 2 * samples.sum(each => each.trial) - samples.sum(each => each.control)
+      > regulars.size * samples.size
+
+  rounds = range_list(0, history.round_count)
+  prove every id in regulars { rounds.sum(round => history.lift(id, round)) > 0 } by {
+    regular_is_lifted(history, id)
+  }
+
+  sum_by_rows_or_columns(
+    regulars,
+    rounds,
+    (id, round) => history.lift(id, round),
+    id => rounds.sum(round => history.lift(id, round)),
+    round => regulars.sum(id => history.lift(id, round)),
+  )
+  prove every round, sample in samples {
+    regulars.sum(id => history.lift(id, round)) == 2 * sample.trial - sample.control - regulars.size
+  }
+
+  prove rounds.sum(round => regulars.sum(id => history.lift(id, round)))
+    == samples.sum(each => 2 * each.trial - each.control - regulars.size)
+}
+
+spec fn History.ever_woke(self, id: ThreadId) -> Bool {
+  @tracks.get(id) is some(track)
+    and ((any period in track.trials { period.voluntary > track.allowance })
+      or any period in track.controls { period.voluntary > track.allowance })
+}
+
+proof fn sleepers_add_nothing(history: History, threads: [ThreadId], round: Int, in_trial: Bool) {
+  claim threads
+      .filter(id => history.ever_woke(id))
+      .count(id => history.is_above_allowance(id, round, in_trial))
+    == threads.count(id => history.is_above_allowance(id, round, in_trial))
+
+  if threads.last() is some(last) {
+    prove if history.is_above_allowance(last, round, in_trial) { history.ever_woke(last) }
+    sleepers_add_nothing(history, threads[..threads.size - 1], round, in_trial)
+  }
+}
+
+// Leaving out the threads that never woke changes no count.
+proof fn active_threads_count_alike(history: History, threads: [ThreadId], active: [ThreadId]) {
+  require active == threads.filter(id => history.ever_woke(id))
+
+  claim history.wakeups_added(active) == history.wakeups_added(threads)
+
+  prove every round in 0..history.round_count {
+    history.added_in(active, round) == history.added_in(threads, round)
+  } by {
+    sleepers_add_nothing(history, threads, round, in_trial: true)
+    sleepers_add_nothing(history, threads, round, in_trial: false)
+  }
+}
+
+spec fn History.added_in(self, threads: [ThreadId], round: Int) -> Int {
+  threads.count(id => @is_above_allowance(id, round, in_trial: true))
+    - threads.count(id => @is_above_allowance(id, round, in_trial: false))
+}
+
+// How many more of the threads woke in trials than in control periods, over the whole run.
+pub spec fn History.wakeups_added(self, threads: [ThreadId]) -> Int {
+  range_list(0, @round_count).sum(round => @added_in(threads, round))
+}
