@@ -1,5 +1,5 @@
 // Compares each thread's context switches with its own background.
-part history_lemmas
+part history_terms, history_lemmas
 
 import ./evidence { Sample, Sighting, ThreadCount }
 import ./trials { Counters, Rounds, ThreadId }
@@ -16,45 +16,6 @@ pub data Track {
 // The tracks of the threads that lived through every round that was kept.
 pub type History { pub readonly round_count: Size, pub readonly tracks: Map<ThreadId, Track> }
   claim every _, track in @tracks { is_sound(track, @round_count) }
-
-// Says that a track has every round, and that its allowance is its usual background.
-spec fn is_sound(track: Track, round_count: Int) -> Bool {
-  track.trials.size == round_count
-    and track.controls.size == round_count
-    and 2 * count_up_to(track.controls, track.allowance) >= round_count
-    and (round_count == 0 or any period in track.controls { period.voluntary == track.allowance })
-    and match track.baseline {
-      some(level) => is_mostly_above(track, level)
-      none => count_up_to(track.trials, 0) > 0 or count_up_to(track.controls, 0) < 26
-    }
-}
-
-// Says that a thread stayed at or under a level in less than half as many trials as control
-// periods.
-pub spec fn is_mostly_above(track: Track, level: Int) -> Bool {
-  2 * count_up_to(track.trials, level) < count_up_to(track.controls, level)
-}
-
-// The number of periods in which a thread went to sleep no more than `level` times.
-pub spec fn count_up_to(periods: [Counters], level: Int) -> Int {
-  periods.count(period => period.voluntary <= level)
-}
-
-// Says that a track has just what the thread did in each round that was kept.
-pub spec fn is_record_of(track: Track, rounds: Rounds, thread: ThreadId) -> Bool {
-  track.trials.size == rounds.kept.size
-    and track.controls.size == rounds.kept.size
-    and every at, round in rounds.kept {
-      round.trial.activity.get(thread) == track.trials[at]
-        and round.control.activity.get(thread) == track.controls[at]
-    }
-}
-
-pub spec fn lived_through(rounds: Rounds, thread: ThreadId) -> Bool {
-  every round in rounds.kept {
-    round.trial.activity.has(thread) and round.control.activity.has(thread)
-  }
-}
 
 // Returns a thread's usual number of switches in a control period, which is the lower median. The
 // largest would let one stray wakeup hide a thread that every job wakes once.
@@ -162,29 +123,6 @@ fn History.track(self, thread: ThreadId) -> read Track {
   @tracks.get(thread) else panic("only measured threads are asked about")
 }
 
-// Says that the thread slept more often in a round's trial than in its control period.
-pub spec fn History.woke_more_in_trial(self, thread: ThreadId, round: Int) -> Bool {
-  @tracks.get(thread) is some(track)
-    and 0 <= round < @round_count
-    and track.trials[round].voluntary > track.controls[round].voluntary
-}
-
-pub spec fn History.ever_woke_more_in_trial(self, thread: ThreadId) -> Bool {
-  any round in 0..@round_count { @woke_more_in_trial(thread, round) }
-}
-
-// Says that the thread slept equally often in every control period, as one with no timer does.
-pub spec fn History.is_steady(self, thread: ThreadId) -> Bool {
-  @tracks.get(thread) is some(track)
-    and every period in track.controls { period.voluntary == track.controls[0].voluntary }
-}
-
-// The number of trials that woke two or more of the threads beyond their control period.
-pub spec fn History.trials_that_woke_two(self, threads: [ThreadId]) -> Int {
-  range_list(0, @round_count)
-    .count(round => threads.count(thread => @woke_more_in_trial(thread, round)) >= 2)
-}
-
 // Counts how many of the threads woke in each round's two periods.
 pub fn History.samples(self, threads: [ThreadId]) -> List<Sample> {
   claim every round, sample in result {
@@ -232,69 +170,6 @@ pub fn History.is_regular(self, thread: ThreadId) -> Bool {
   @track(thread).baseline is not none
 }
 
-pub proof fn regular_woke_more(history: History, thread: ThreadId) {
-  claim if history.tracks.get(thread)?.baseline is not none {
-    history.ever_woke_more_in_trial(thread)
-  }
-
-  if history.tracks.get(thread) is some(track) and track.baseline is some(level) {
-    differ_in_a_round(track.trials, track.controls, level)
-  }
-}
-
-proof fn differ_in_a_round(trials: [Counters], controls: [Counters], level: Int) {
-  require trials.size == controls.size, count_up_to(trials, level) < count_up_to(controls, level)
-
-  claim any round in 0..trials.size { trials[round].voluntary > controls[round].voluntary }
-
-  last = trials.size - 1
-  if trials[last].voluntary <= controls[last].voluntary {
-    differ_in_a_round(trials[..last], controls[..last], level)
-  }
-}
-
-// Says that each of two threads has a level that most jobs take it above, and that some trial took
-// both of them above theirs.
-pub spec fn History.woke_for_one_job(self, first: ThreadId, second: ThreadId) -> Bool {
-  @tracks.get(first) is some(a)
-    and a.baseline is some(a_level)
-    and is_mostly_above(a, a_level)
-    and @tracks.get(second) is some(b)
-    and b.baseline is some(b_level)
-    and is_mostly_above(b, b_level)
-    and any round in 0..@round_count {
-      a.trials[round].voluntary > a_level and b.trials[round].voluntary > b_level
-    }
-}
-
-// Two threads that each wake for over half of the jobs have to share one.
-pub proof fn regulars_share_a_job(history: History, first: ThreadId, second: ThreadId) {
-  require history.tracks.get(first)?.baseline is not none
-  require history.tracks.get(second)?.baseline is not none
-
-  claim history.woke_for_one_job(first, second)
-
-  if history.tracks.get(first) is some(a)
-      and a.baseline is some(a_level)
-      and history.tracks.get(second) is some(b)
-      and b.baseline is some(b_level) {
-    share_a_round(a.trials, a_level, b.trials, b_level)
-  }
-}
-
-proof fn share_a_round(a: [Counters], a_level: Int, b: [Counters], b_level: Int) {
-  require a.size == b.size, count_up_to(a, a_level) + count_up_to(b, b_level) < a.size
-
-  claim any round in 0..a.size {
-    a[round].voluntary > a_level and b[round].voluntary > b_level
-  }
-
-  last = a.size - 1
-  if a[last].voluntary <= a_level or b[last].voluntary <= b_level {
-    share_a_round(a[..last], a_level, b[..last], b_level)
-  }
-}
-
 fn Track.is_above_baseline(self, period: Counters) -> Bool {
   @baseline is some(level) and period.voluntary > level
 }
@@ -317,14 +192,6 @@ pub fn History.regulars_samples(self, threads: [ThreadId]) -> List<Sample> {
     trial: threads.count(id => @track(id).is_above_baseline(@track(id).trials[round])),
     control: threads.count(id => @track(id).is_above_baseline(@track(id).controls[round])),
   })
-}
-
-// Says that the thread woke in every trial, though it slept through `quiet` control periods or
-// more.
-pub spec fn History.always_woke(self, thread: ThreadId, quiet: Int) -> Bool {
-  @tracks.get(thread) is some(track)
-    and count_up_to(track.trials, 0) == 0
-    and count_up_to(track.controls, 0) >= quiet
 }
 
 // Whether the thread woke in every trial, though it slept through some control period.
@@ -394,31 +261,6 @@ pub fn History.woken_per_job(self, threads: [ThreadId]) -> Int {
     evidence.woken_per_job(@samples(active), ThreadCount(active.size)),
     evidence.woken_per_job(regulars_samples, ThreadCount(regulars.size)),
   )
-}
-
-// The processor time of a thread's trial, and of its control period.
-spec fn History.trial_ns(self, thread: ThreadId, round: Int) -> Int? {
-  @tracks.get(thread)?.trials.get(round)?.cpu_ns.map(ns => Int(ns))
-}
-
-spec fn History.control_ns(self, thread: ThreadId, round: Int) -> Int? {
-  @tracks.get(thread)?.controls.get(round)?.cpu_ns.map(ns => Int(ns))
-}
-
-spec fn History.has_times(self, threads: [ThreadId], round: Int) -> Bool {
-  threads.size > 0 and every thread in threads {
-    @trial_ns(thread, round) is not none and @control_ns(thread, round) is not none
-  }
-}
-
-spec fn History.extra_ns(self, thread: ThreadId, round: Int) -> Int {
-  (@trial_ns(thread, round) else 0) - (@control_ns(thread, round) else 0)
-}
-
-// What a trial cost beyond its control period, apart from the thread that was busiest in it.
-spec fn History.needless_ns(self, threads: [ThreadId], round: Int) -> Int {
-  busiest = threads.find_max_by(thread => @trial_ns(thread, round) else 0) else return 0
-  threads.sum(thread => @extra_ns(thread, round)) - @extra_ns(threads[busiest], round)
 }
 
 fn History.wasted_ns_in(self, threads: [ThreadId], round: Int) -> Int? {

@@ -1,18 +1,53 @@
 // The reasoning behind the claims in history.stet.
 part of history
 
-spec fn History.is_above_allowance(self, id: ThreadId, round: Int, in_trial: Bool) -> Bool {
-  @tracks.get(id) is some(track)
-    and 0 <= round < @round_count
-    and (if in_trial { track.trials[round] } else { track.controls[round] }).voluntary
-      > track.allowance
+pub proof fn regular_woke_more(history: History, thread: ThreadId) {
+  claim if history.tracks.get(thread)?.baseline is not none {
+    history.ever_woke_more_in_trial(thread)
+  }
+
+  if history.tracks.get(thread) is some(track) and track.baseline is some(level) {
+    differ_in_a_round(track.trials, track.controls, level)
+  }
 }
 
-spec fn History.is_lifted(self, id: ThreadId, round: Int, in_trial: Bool) -> Bool {
-  @tracks.get(id) is some(track)
-    and 0 <= round < @round_count
-    and track.baseline is some(level)
-    and (if in_trial { track.trials[round] } else { track.controls[round] }).voluntary > level
+proof fn differ_in_a_round(trials: [Counters], controls: [Counters], level: Int) {
+  require trials.size == controls.size, count_up_to(trials, level) < count_up_to(controls, level)
+
+  claim any round in 0..trials.size { trials[round].voluntary > controls[round].voluntary }
+
+  last = trials.size - 1
+  if trials[last].voluntary <= controls[last].voluntary {
+    differ_in_a_round(trials[..last], controls[..last], level)
+  }
+}
+
+// Two threads that each wake for over half of the jobs have to share one.
+pub proof fn regulars_share_a_job(history: History, first: ThreadId, second: ThreadId) {
+  require history.tracks.get(first)?.baseline is not none
+  require history.tracks.get(second)?.baseline is not none
+
+  claim history.woke_for_one_job(first, second)
+
+  if history.tracks.get(first) is some(a)
+      and a.baseline is some(a_level)
+      and history.tracks.get(second) is some(b)
+      and b.baseline is some(b_level) {
+    share_a_round(a.trials, a_level, b.trials, b_level)
+  }
+}
+
+proof fn share_a_round(a: [Counters], a_level: Int, b: [Counters], b_level: Int) {
+  require a.size == b.size, count_up_to(a, a_level) + count_up_to(b, b_level) < a.size
+
+  claim any round in 0..a.size {
+    a[round].voluntary > a_level and b[round].voluntary > b_level
+  }
+
+  last = a.size - 1
+  if a[last].voluntary <= a_level or b[last].voluntary <= b_level {
+    share_a_round(a[..last], a_level, b[..last], b_level)
+  }
 }
 
 // This adds up to more than 0 if a thread is above its baseline for most jobs.
@@ -96,14 +131,4 @@ proof fn active_threads_count_alike(history: History, threads: [ThreadId], activ
     sleepers_add_nothing(history, threads, round, in_trial: true)
     sleepers_add_nothing(history, threads, round, in_trial: false)
   }
-}
-
-spec fn History.added_in(self, threads: [ThreadId], round: Int) -> Int {
-  threads.count(id => @is_above_allowance(id, round, in_trial: true))
-    - threads.count(id => @is_above_allowance(id, round, in_trial: false))
-}
-
-// How many more of the threads woke in trials than in control periods, over the whole run.
-pub spec fn History.wakeups_added(self, threads: [ThreadId]) -> Int {
-  range_list(0, @round_count).sum(round => @added_in(threads, round))
 }
