@@ -16,7 +16,20 @@ import ./report { Report, Style }
 import ./service { Service }
 import ./socket_entry { SocketEntry }
 import ./target { Entry, Target }
+import ./waits
 import ./watchers { Object }
+
+// No job is sent until the last one is over, and the service's latest look was judged idle.
+claim before Target.send_job(_) {
+  last Target.await_job returned true
+    and last waits.Rest.is_idle returned true
+    and after Target.send_job(_) returned _ {
+      Target.await_job returned true and Target.look called and waits.Rest.is_idle returned true
+    }
+}
+
+// And there's no other way to send one.
+claim never uses Net.write except [Target.send_job]
 
 type Processes = List<Int> where it.size > 0
 type TrialCount = Int where it >= evidence.min_samples
