@@ -39,7 +39,8 @@
   `--no-reply`, and the job is over when the service closes it.
 - The service has to be in this program's network namespace, and hold every listener that a job
   could reach. A Unix socket that was bound by a relative path or through a link is matched by its
-  file name.
+  file name. The first job isn't sent until its connection is seen to have reached the service, which
+  mustn't close it before then.
 - A named pipe is opened once, so a reader with no other writer sees its end when the run finishes.
 - An epoll instance that's shared by a fork looks like one for each process, which affects the advice
   and whether the entry is the cause or a suspect. So with EPOLLET or EPOLLONESHOT, a thread with an

@@ -9,8 +9,8 @@ import ./problem { Problem }
 import ./service
 import ./watchers { Object }
 
-// A Unix socket's `bound` is its path as the service wrote it.
-type Address = unix(path: Path, bound: Text) | tcp(port: net.Port, family: Family)
+// A Unix socket's `bound` has the paths of its listeners, as the service wrote them.
+type Address = unix(path: Path, bound: List<Text>) | tcp(port: net.Port, family: Family)
 
 pub type SocketEntry {
   pub readonly objects: List<Object>,
@@ -18,6 +18,7 @@ pub type SocketEntry {
   expects_reply: Bool,
   connection: net.Conn? = none,  // It's open for as long as the job is running.
   known_clients: Set<Text> = Set(),
+  has_reached_service: Bool = false,
 }
 
 // These read this program's own tables, since that's the network namespace that it connects in.
@@ -42,7 +43,7 @@ pub fn SocketEntry.at_path(path: Path, expects_reply: Bool, holdings: Holdings) 
   listeners = endpoints.unix_listeners(read_unix_sockets(), real_path)
   objects = holdings.listeners(listeners.map(listener => listener.inode))
     else fail Problem { message: "the service isn't the only listener at {path}, or isn't one" }
-  SocketEntry { objects, address: :unix(path, listeners[0].path), expects_reply }
+  SocketEntry { objects, address: :unix(path, listeners.map(each => each.path)), expects_reply }
 }
 
 pub fn SocketEntry.at_port(port: net.Port, expects_reply: Bool, holdings: Holdings) -> SocketEntry {
@@ -74,7 +75,7 @@ fn Address.connect(self) -> net.Conn {
 fn Address.clients(self) -> Set<Text> {
   match self {
     :unix(_, bound) =>
-      Set.of(read_unix_sockets().filter(each => each.path == bound).map(each => each.inode))
+      Set.of(read_unix_sockets().filter(each => bound.has(each.path)).map(each => each.inode))
     :tcp(port, _) => endpoints.tcp_clients(read_tcp_sockets(), port.number())
   }
 }
@@ -87,10 +88,27 @@ pub fn SocketEntry.saw_other_traffic(self) -> Bool {
   @address.clients().difference(@known_clients).size > own
 }
 
+// The table goes on listing a listener's path after the file has been replaced, so only a
+// connection shows where the path leads. Its far end is listed with the path of the listener that
+// took it.
+fn SocketEntry.confirm_connection(self) {
+  :unix(path, _) = @address else return
+
+  // The table is read in pieces, so one look can miss a row.
+  for _ in 0..3 {
+    // Every connection that's still to be accepted has the inode 0.
+    if @address.clients().any(inode => inode == "0" or not @known_clients.has(inode)) { return }
+  }
+
+  fail Problem { message: "{path} leads to a listener that isn't the service's" }
+}
+
 pub fn SocketEntry.send_job(edit self, job: [u8]) {
   require @connection is none
 
   connection = @address.connect() catch e { fail Problem { message: "couldn't connect: {e}" } }
+  if not @has_reached_service { @confirm_connection() }
+  @has_reached_service = true
   if Sockets.local_address(connection)?.endpoint() is some(own) { @known_clients.add("{own.port}") }
   connection.add(job) catch e { fail Problem { message: "couldn't send a job: {e}" } }
   if not @expects_reply { Net.shutdown(connection) }

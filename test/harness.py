@@ -2,6 +2,7 @@
 import contextlib
 import os
 import re
+import socket
 import subprocess
 import sys
 import threading
@@ -48,6 +49,30 @@ def stranger(send_job):
     finally:
         is_done.set()
         thread.join()
+
+
+@contextlib.contextmanager
+def rival(address):
+    """Answers at a path or a (host, port), as a live copy would. Yields the jobs that it got."""
+    family = socket.AF_UNIX if isinstance(address, str) else socket.AF_INET
+    listener = socket.create_server(address, family=family, reuse_port=family != socket.AF_UNIX)
+    jobs = []
+
+    def serve():
+        with contextlib.suppress(OSError):
+            while True:
+                with listener.accept()[0] as connection:
+                    if job := connection.recv(100):
+                        jobs.append(job)
+
+    thread = threading.Thread(target=serve)
+    thread.start()
+    try:
+        yield jobs
+    finally:
+        listener.shutdown(socket.SHUT_RDWR)
+        thread.join()
+        listener.close()
 
 
 def herd(*arguments, code, has=(), lacks=()):
