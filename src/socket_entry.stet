@@ -12,12 +12,17 @@ import ./watchers { Object }
 // A Unix socket's `bound` has the paths of its listeners, as the service wrote them.
 type Address = unix(path: Path, bound: List<Text>) | tcp(port: net.Port, family: Family)
 
+// A mark for each listener that decides where a connection goes, and for each connection.
+data Occupants { listeners: Set<Text>, clients: Set<Text> }
+
+// An address at which the service held every listener, when `listeners` were the ones there.
+data Checked { address: Address, objects: List<Object>, listeners: Set<Text> }
+
 pub type SocketEntry {
-  pub readonly objects: List<Object>,
-  address: Address,
+  checked: Checked,
   expects_reply: Bool,
   connection: net.Conn? = none,  // It's open for as long as the job is running.
-  known_clients: Set<Text> = Set(),
+  known: Occupants = Occupants { listeners: Set(), clients: Set() },
   has_reached_service: Bool = false,
 }
 
@@ -38,15 +43,34 @@ fn read_tcp_sockets() -> List<TcpSocket> {
   found
 }
 
-pub fn SocketEntry.at_path(path: Path, expects_reply: Bool, holdings: Holdings) -> SocketEntry {
-  real_path = io.real_path(path) catch e { fail Problem { message: e.unquoted() } }
-  listeners = endpoints.unix_listeners(read_unix_sockets(), real_path)
-  objects = holdings.listeners(listeners.map(listener => listener.inode))
-    else fail Problem { message: "the service isn't the only listener at {path}, or isn't one" }
-  SocketEntry { objects, address: :unix(path, listeners.map(each => each.path)), expects_reply }
+// The file is marked too, since a listener that was bound elsewhere can be renamed over it.
+fn unix_listener_marks(path: Path, sockets: [UnixSocket]) -> Set<Text> {
+  real_path = io.real_path(path) catch e {
+    if e.reason is :missing { return Set() }
+    fail Problem { message: e.unquoted() }
+  }
+
+  file = io.stat(path) catch e { fail Problem { message: e.unquoted() } }
+  var marks = Set.of(endpoints.unix_listeners(sockets, real_path).map(each => each.inode))
+  if file is some(found) { marks.add("file {found.inode}") }
+  marks
 }
 
-pub fn SocketEntry.at_port(port: net.Port, expects_reply: Bool, holdings: Holdings) -> SocketEntry {
+fn tcp_listener_marks(port: net.Port, sockets: [TcpSocket]) -> Set<Text> {
+  Set.of(Family.all.flat_map(family => endpoints.tcp_listeners(sockets, port.number(), family)))
+}
+
+fn check_path(path: Path, holdings: Holdings) -> Checked {
+  real_path = io.real_path(path) catch e { fail Problem { message: e.unquoted() } }
+  all = read_unix_sockets()
+  listeners = endpoints.unix_listeners(all, real_path)
+  objects = holdings.listeners(listeners.map(listener => listener.inode))
+    else fail Problem { message: "the service isn't the only listener at {path}, or isn't one" }
+  address: Address = :unix(path, listeners.map(each => each.path))
+  Checked { address, objects, listeners: unix_listener_marks(path, all) }
+}
+
+fn check_port(port: net.Port, holdings: Holdings) -> Checked {
   all = read_tcp_sockets()
   number = port.number()
   family: Family = if endpoints.tcp_listeners(all, number, :ipv4).is_empty() {
@@ -59,7 +83,31 @@ pub fn SocketEntry.at_port(port: net.Port, expects_reply: Bool, holdings: Holdin
     message: "the service isn't the only listener on loopback port {number}, or isn't one",
   }
 
-  SocketEntry { objects, address: :tcp(port, family), expects_reply }
+  Checked { address: :tcp(port, family), objects, listeners: tcp_listener_marks(port, all) }
+}
+
+pub fn SocketEntry.at_path(path: Path, expects_reply: Bool, holdings: Holdings) -> SocketEntry {
+  SocketEntry { checked: check_path(path, holdings), expects_reply }
+}
+
+pub fn SocketEntry.at_port(port: net.Port, expects_reply: Bool, holdings: Holdings) -> SocketEntry {
+  SocketEntry { checked: check_port(port, holdings), expects_reply }
+}
+
+pub fn SocketEntry.objects(self) -> List<Object> { @checked.objects }
+
+// Whether the listeners were still those that were checked, when the watch for traffic started.
+pub fn SocketEntry.is_checked(self) -> Bool { @known.listeners == @checked.listeners }
+
+// Fails unless the service holds the listeners that are there now.
+pub fn SocketEntry.check_again(edit self, holdings: Holdings) {
+  @checked = match @checked.address {
+    :unix(path, _) => check_path(path, holdings)
+    :tcp(port, _) => check_port(port, holdings)
+  }
+
+  @known.listeners = @checked.listeners
+  @has_reached_service = false
 }
 
 fn Address.connect(self) -> net.Conn {
@@ -71,33 +119,42 @@ fn Address.connect(self) -> net.Conn {
   }
 }
 
-// Returns a mark for each connection that can be seen.
-fn Address.clients(self) -> Set<Text> {
+fn Address.occupants(self) -> Occupants {
   match self {
-    :unix(_, bound) =>
-      Set.of(read_unix_sockets().filter(each => bound.has(each.path)).map(each => each.inode))
-    :tcp(port, _) => endpoints.tcp_clients(read_tcp_sockets(), port.number())
+    :unix(path, bound) => {
+      all = read_unix_sockets()
+      clients = Set.of(all.filter(each => bound.has(each.path)).map(each => each.inode))
+      Occupants { listeners: unix_listener_marks(path, all), clients }
+    }
+    :tcp(port, _) => {
+      all = read_tcp_sockets()
+      clients = endpoints.tcp_clients(all, port.number())
+      Occupants { listeners: tcp_listener_marks(port, all), clients }
+    }
   }
 }
 
-pub fn SocketEntry.start_watching_traffic(edit self) { @known_clients = @address.clients() }
+pub fn SocketEntry.start_watching_traffic(edit self) { @known = @checked.address.occupants() }
 
 pub fn SocketEntry.saw_other_traffic(self) -> Bool {
   // The table doesn't say whose a Unix connection is, so an unfinished job's own is allowed for.
-  own = if @address is :unix(_, _) and @connection is not none { 1 } else { 0 }
-  @address.clients().difference(@known_clients).size > own
+  own = if @checked.address is :unix(_, _) and @connection is not none { 1 } else { 0 }
+  @checked.address.occupants().clients.difference(@known.clients).size > own
 }
 
 // The table goes on listing a listener's path after the file has been replaced, so only a
 // connection shows where the path leads. Its far end is listed with the path of the listener that
 // took it.
 fn SocketEntry.confirm_connection(self) {
-  :unix(path, _) = @address else return
+  :unix(path, _) = @checked.address else return
 
   // The table is read in pieces, so one look can miss a row.
   for _ in 0..3 {
     // Every connection that's still to be accepted has the inode 0.
-    if @address.clients().any(inode => inode == "0" or not @known_clients.has(inode)) { return }
+    if @checked.address.occupants().clients
+        .any(inode => inode == "0" or not @known.clients.has(inode)) {
+      return
+    }
   }
 
   fail Problem { message: "{path} leads to a listener that isn't the service's" }
@@ -105,11 +162,15 @@ fn SocketEntry.confirm_connection(self) {
 
 pub fn SocketEntry.send_job(edit self, job: [u8]) {
   require @connection is none
+  proved require @is_checked()
 
-  connection = @address.connect() catch e { fail Problem { message: "couldn't connect: {e}" } }
+  connection = @checked.address.connect() catch e {
+    fail Problem { message: "couldn't connect: {e}" }
+  }
+
   if not @has_reached_service { @confirm_connection() }
   @has_reached_service = true
-  if Sockets.local_address(connection)?.endpoint() is some(own) { @known_clients.add("{own.port}") }
+  if Sockets.local_address(connection)?.endpoint() is some(own) { @known.clients.add("{own.port}") }
   connection.add(job) catch e { fail Problem { message: "couldn't send a job: {e}" } }
   if not @expects_reply { Net.shutdown(connection) }
   @connection = connection

@@ -15,7 +15,7 @@ pub type Entry = pipe(PipeEntry) | socket(SocketEntry)
 pub fn Entry.objects(self) -> List<Object> {
   match self {
     :pipe(pipe) => pipe.objects
-    :socket(socket) => socket.objects
+    :socket(socket) => socket.objects()
   }
 }
 
@@ -43,7 +43,11 @@ pub Target is Subject {
   fn send_job(edit self) {
     tasks.limit_waits(@patience, () => match edit @entry {
       :pipe(pipe) => pipe.send_job(@job)
-      :socket(socket) => socket.send_job(@job)
+      :socket(socket) => {
+        // Another copy of the service may have started since the last job.
+        if not socket.is_checked() { socket.check_again(read_holdings(@service)) }
+        socket.send_job(@job)
+      }
     })
   }
 

@@ -36,6 +36,7 @@ parser.add_argument("--random-timeout", type=float, help="or time out each wait,
 parser.add_argument("--work", type=float, default=0, help="how long every other job sleeps")
 parser.add_argument("--mute", action="store_true", help="never reply on a socket")
 parser.add_argument("--host", default="127.0.0.1", help="or ::1, for IPv6")
+parser.add_argument("--add-listener", type=float, help="listen on a second socket after this long")
 parser.add_argument("--lifetime", type=float, default=120)
 options = parser.parse_args()
 jobs_done = 0
@@ -161,4 +162,8 @@ else:
         start_worker(lambda: serve(make_wait(), take_job))
 
 print("ready", flush=True)
+if options.add_listener:
+    time.sleep(options.add_listener)
+    # It's only on IPv6, so jobs still go to the first.
+    second = socket.create_server(("::1", int(options.where)), family=socket.AF_INET6)
 time.sleep(options.lifetime)
