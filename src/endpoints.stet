@@ -114,6 +114,15 @@ fn Mount.could_have(self, device: Int) -> Bool {
 // What the service has open.
 pub data Holdings { tables: Map<Int, Table>, mounts: Map<Int, Mount> }
 
+// Says that one of the service's processes has a descriptor for the object.
+spec fn Holdings.holds(self, mount: Int, inode: Str) -> Bool {
+  any _, table in @tables {
+    any _, descriptor in table {
+      descriptor.kind is :file and descriptor.mount == mount and descriptor.inode == inode
+    }
+  }
+}
+
 fn Holdings.files(self, inode: Str, is_wanted: fn(Descriptor) -> Bool) -> List<Object> {
   var objects = List<Object>()
   for _, table in @tables {
@@ -130,6 +139,15 @@ fn Holdings.files(self, inode: Str, is_wanted: fn(Descriptor) -> Bool) -> List<O
 // Returns none unless the service holds the named pipe. It's one object for each mount that it was
 // opened through.
 pub fn Holdings.pipe(self, device: Int, inode: Int) -> List<Object>? {
+  claim if result is some(objects) {
+    objects.size > 0 and every object in objects {
+      object is :file(mount, held)
+        and held == "{u64.wrap(inode)}"
+        and @holds(mount, held)
+        and @mounts.has(mount)
+    }
+  }
+
   objects = @files(
     "{u64.wrap(inode)}",
     descriptor => @mounts.get(descriptor.mount) is some(mount) and mount.could_have(device),
@@ -141,6 +159,15 @@ pub fn Holdings.pipe(self, device: Int, inode: Int) -> List<Object>? {
 // Returns none unless there's a listener and the service holds them all. Otherwise a job could go
 // to somebody else, such as a production copy that shares the port.
 pub fn Holdings.listeners(self, inodes: [Text]) -> List<Object>? {
+  claim if result is some(objects) {
+    inodes.size > 0 and objects.size == inodes.size and every at, inode in inodes {
+      objects[at] is :file(mount, held)
+        and held == inode
+        and @holds(mount, inode)
+        and not @mounts.has(mount)
+    }
+  }
+
   var objects = List<Object>()
   for inode in inodes {
     // Sockets are on a mount of the kernel's own, which mountinfo doesn't list.

@@ -39,6 +39,17 @@ test "a port's listeners are those that loopback reaches" {
   expect tcp_listeners(parse_tcp(tcp_table), 8081, :ipv4).is_empty()
 }
 
+test "a listener on IPv6 is reached through ::1, unless its address is IPv4's loopback" {
+  (address, family) = each(
+    ("00000000000000000000000000000000", some(Family.ipv6)),
+    ("00000000000000000000000001000000", some(Family.ipv6)),
+    ("0000000000000000FFFF00000100007F", some(Family.ipv4)),
+    ("000080FE000000000000000001000000", none),
+  )
+  sockets = parse_tcp("0: {address}:1F90 {"0".repeat(32)}:0000 0A 0:0 0:0 0 0 0 36 1")
+  expect Family.all.first_where(each => tcp_listeners(sockets, 8080, each) == ["36"]) == family
+}
+
 test "a port's clients are seen from either end, but not those of another host's" {
   expect tcp_clients(parse_tcp(tcp_table), 8080).keys() == ["49152", "49153"]
 }

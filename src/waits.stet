@@ -35,9 +35,31 @@ pub fn Rest.learn(looks: [Look]) -> Rest {
 
 pub fn Rest.is_restless(self, id: ThreadId) -> Bool { @threads.get(id)?.wait == :running }
 
+spec fn Rest.is_in(self, wait: Wait, id: ThreadId, thread: Thread) -> Bool {
+  thread.wait == wait and @threads.get(id)?.wait != :running
+}
+
+spec fn Rest.threads_in(self, wait: Wait, look: Look) -> Int {
+  look.count((id, thread) => @is_in(wait, id, thread))
+}
+
 fn Rest.count_waits(self, look: Look) -> Map<Wait, Int> {
+  claim every wait: Wait {
+    match result.get(wait) {
+      some(count) => count > 0 and count == @threads_in(wait, look)
+      none => @threads_in(wait, look) == 0
+    }
+  }
+
   var counts = Map<Wait, Int>()
   for id, thread in look {
+    invariant every wait: Wait {
+      counts.get(wait) != 0
+        and (counts.get(wait) else 0)
+          == @threads_in(wait, look)
+            - _rest.entry_list().count(each => @is_in(wait, each.key, each.value))
+    }
+
     if not @is_restless(id) { counts.increment(thread.wait) }
   }
 
@@ -46,7 +68,18 @@ fn Rest.count_waits(self, look: Look) -> Map<Wait, Int> {
 
 // Whether as many threads are in each wait as at rest. It counts them, since threads that take
 // turns at listening swap their waits. An extra thread may be doing a job, so it isn't idle either.
-pub fn Rest.is_idle(self, look: Look) -> Bool { @count_waits(look) == @count_waits(@threads) }
+pub fn Rest.is_idle(self, look: Look) -> Bool {
+  claim result == every wait: Wait { @threads_in(wait, look) == @threads_in(wait, @threads) }
+
+  // A thread that's running makes the service busy, unless it never settled.
+  claim if result {
+    every id, thread in look {
+      if thread.wait is :running { @threads.get(id)?.wait == :running }
+    }
+  }
+
+  @count_waits(look) == @count_waits(@threads)
+}
 
 // Whether a service that isn't idle has only gained or lost threads that wait for work. A new one
 // on a futex counts, since that's where a pool that starts its threads on demand keeps them.
