@@ -1,5 +1,8 @@
 import ./waits { Thread, Wait }
 
+// When a job was sent, and how many watches for traffic had started by then.
+data Send { since_start: Duration, watches: Int }
+
 // A pool on the simulated clock. Every job wakes every worker, and keeps worker 0 busy for a while.
 type FakePool {
   job_times: List<Duration> = [1ms],  // Jobs take these times in turn.
@@ -13,6 +16,8 @@ type FakePool {
   jobs_sent_while_busy: Int = 0,
   busy_until: MonotonicTime = MonotonicTime.distant_past(),
   strangers_at_watch: Int = 0,
+  watches: Int = 0,
+  sends: List<Send> = [],
 }
 
 fn FakePool.strangers(self) -> Int {
@@ -30,13 +35,16 @@ FakePool is Subject {
   }
 
   fn read_counters(self, threads: [ThreadId]) -> Map<ThreadId, Counters> {
-    Map.of(threads, id => (id, Counters { voluntary: @jobs + @strangers() }))
+    // The processor time follows the clock, so that it gives each period's length.
+    cpu_ns = Size((Clock.monotonic() - @started).micros() * 1000)
+    Map.of(threads, id => (id, Counters { voluntary: @jobs + @strangers(), cpu_ns }))
   }
 
   fn send_job(edit self) {
     if @is_busy() { @jobs_sent_while_busy += 1 }
     @busy_until = Clock.monotonic() + @job_times[@jobs % @job_times.size]
     @jobs += 1
+    @sends.push(Send { since_start: Clock.monotonic() - @started, watches: @watches })
     pause(@time_to_send)
     if @grows_at_job == @jobs { @workers += 1 }
   }
@@ -47,7 +55,10 @@ FakePool is Subject {
     not @is_busy()
   }
 
-  fn start_watching_traffic(edit self) { @strangers_at_watch = @strangers() }
+  fn start_watching_traffic(edit self) {
+    @strangers_at_watch = @strangers()
+    @watches += 1
+  }
 
   fn saw_other_traffic(self) -> Bool { @strangers() != @strangers_at_watch }
 }
@@ -66,6 +77,58 @@ test "each trial has one job, and each control period none" {
   rounds = run(edit pool, plan).rounds
   expect rounds.kept.size == 20 and pool.jobs == 21
   expect has_one_job_in_each_trial(rounds)
+}
+
+test "trials and control periods are equally long, however soon a job is over" {
+  var pool = FakePool { is_answered: each(false, true), started: Clock.monotonic() }
+  for round in run(edit pool, plan).rounds.kept {
+    expect round.trial.activity.get(0)?.cpu_ns == 50_000_000
+    expect round.control.activity.get(0)?.cpu_ns == 50_000_000
+  }
+}
+
+test "a trial is as likely to come first as second, and no timer can keep step with the jobs" {
+  var pool = FakePool { started: Clock.monotonic() }
+  _ = run(edit pool, Plan { ..plan, rounds: 400 })
+
+  // Each period starts one watch, and the first period isn't part of a round.
+  expect 150 <= pool.sends.count(send => send.watches % 2 == 0) <= 250
+  for timer_ms in [10, 25, 50, 100] {
+    early = pool.sends.count(send => 2 * (send.since_start.ms() % timer_ms) < timer_ms - 1)
+    expect 130 <= early <= 270
+  }
+}
+
+type Millis = Int where 0 <= it <= 120
+type JobTimes = List<Millis> where 1 <= it.size <= 4
+type StrangerMillis = Int where 20 <= it <= 500
+
+test "whatever the timing, jobs never overlap, and a kept trial has one whole job" (
+  job_times: JobTimes,
+  time_to_send: Millis,
+  stranger_every: StrangerMillis?,
+  is_answered: Bool,
+) {
+  var pool = FakePool {
+    job_times: job_times.map(ms => Duration.from_ms(ms)),
+    time_to_send: Duration.from_ms(time_to_send),
+    stranger_every: stranger_every.map(ms => Duration.from_ms(ms)),
+    is_answered,
+    started: Clock.monotonic(),
+  }
+
+  rounds = run(edit pool, plan).rounds
+  expect pool.jobs == 21 and pool.jobs_sent_while_busy == 0 and not pool.is_busy()
+  expect rounds.kept.size + rounds.discarded.size == 20 and has_one_job_in_each_trial(rounds)
+
+  in_time = List
+    .filled_by(20, round => job_times[(round + 1) % job_times.size])
+    .count(ms => ms <= 50 and time_to_send <= 50)
+  expect if stranger_every is none {
+    rounds.kept.size == in_time
+  } else {
+    rounds.kept.size <= in_time
+  }
 }
 
 test "a job that outlasts its trial is discarded, and the next waits for it" {
