@@ -33,6 +33,11 @@ test "one worker's response shows through a timer that sometimes wakes them all"
   expect not may_wake_together(samples)
 }
 
+test "five trials that wake two threads are a reason for doubt" {
+  expect may_wake_together(repeated(5, 2, 0) + repeated(35, 1, 0))
+  expect not may_wake_together(repeated(4, 2, 0) + repeated(36, 1, 0))
+}
+
 test "no samples show nothing" {
   expect not responds([])
   expect woken_per_job([], 8) == 0
@@ -57,6 +62,7 @@ test "a thread wakes for most jobs only if it's seen to sleep without them" {
 
 test "regulars wake together only if the background sometimes leaves two of them asleep" {
   expect regulars_wake_together(repeated(17, 2, 0) + repeated(500, 2, 2), 2)
+  expect not regulars_wake_together(repeated(16, 2, 0) + repeated(500, 2, 2), 2)
   expect not regulars_wake_together(repeated(500, 2, 1), 2)
 }
 

@@ -31,6 +31,32 @@ test "descriptors that can't be told apart are only suspects" {
     == [Group { members: pool, cause: :suspects([watched(1, pool), everyone]) }]
 }
 
+test "beside another descriptor, the entry is the cause only if it can wake two of its watchers" {
+  (manner, is_cause) = each(
+    (Manner.own_epoll, true),
+    (Manner.own_edge_epoll, true),
+    (Manner.shared_epoll, true),
+    (Manner.exclusive, false),
+    (Manner.blocking, false),
+  )
+  count = each(1, 2)
+  var entry = watched(0, pool[..count], manner)
+  entry.watchers.append(watched(0, pool[count..], :exclusive).watchers)
+  objects: List<Watched> = [entry, watched(1, pool)]
+  cause: Cause = if is_cause and count == 2 { :descriptor(entry) } else { :suspects(objects) }
+  expect survey_of(quiet_history(4, (_, _) => true), objects).find_groups()
+    == [Group { members: pool, cause }]
+}
+
+test "one pool's descriptors aren't suspects for another's wakeups" {
+  first: List<Watched> = [watched(1, [1, 2]), watched(2, [1, 2])]
+  second: List<Watched> = [watched(3, [3, 4]), watched(4, [3, 4])]
+  expect survey_of(quiet_history(4, (_, _) => true), first + second).find_groups() == [
+    Group { members: [1, 2], cause: :suspects(first) },
+    Group { members: [3, 4], cause: :suspects(second) },
+  ]
+}
+
 test "an exclusive entry isn't the cause when something else could have woken its watchers" {
   objects: List<Watched> = [watched(0, pool, :exclusive), watched(1, pool)]
   expect survey_of(quiet_history(4, (_, _) => true), objects).find_groups()
@@ -44,7 +70,12 @@ test "a shared descriptor isn't the cause when each worker has one of its own to
 }
 
 test "a group with no descriptor has only the threads that woke" {
-  (wait, sleep) = each((Wait.futex, Sleep.futex), (Wait.poll, Sleep.poll))
+  (wait, sleep) = each(
+    (Wait.futex, Sleep.futex),
+    (Wait.poll, Sleep.poll),
+    (Wait.input(3), Sleep.input),
+    (Wait.other(230), Sleep.other),
+  )
   survey = survey_of(quiet_history(7, (_, thread) => thread <= 5), [watched(0, [5])], wait)
   expect survey.find_groups() == [Group { members: pool, cause: :unseen(sleep) }]
 }

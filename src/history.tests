@@ -58,3 +58,16 @@ test "the allowance covers at least half of the control periods, and no less wou
   expect 2 * switches.count(each => each <= allowance) >= switches.size
   expect switches.is_empty() or 2 * switches.count(each => each < allowance) < switches.size
 }
+
+test "under a tenth of the control periods are below the floor, and no higher one would do" (
+  switches: List<Size>,
+) {
+  floor = floor_of(switches)
+  expect switches.is_empty() or 10 * switches.count(each => each < floor) < switches.size
+  expect 10 * switches.count(each => each <= floor) >= switches.size
+}
+
+test "it takes more to be a regular in a large service" {
+  expect quiet_history(16, (_, _) => true).is_regular(1)
+  expect not quiet_history(17, (_, _) => true).is_regular(1)
+}

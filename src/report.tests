@@ -103,6 +103,42 @@ test "a service isn't cleared without evidence" {
   expect report_on(survey_of(occasional, [watched(each(0, 1), pool)])).verdict == :inconclusive
 }
 
+test "a job that's seen to wake the entry's watchers clears them, whatever other threads do" {
+  // Thread 5 wakes in 11 control periods and no trial, which hides the jobs in the service's total.
+  var rounds = Rounds.new()
+  for round in 0..40 {
+    rounds.add(Round {
+      trial: Period {
+        activity: Map.of(
+          pool + [5],
+          id => (id, Counters { voluntary: Int(id == round % 4 + 1 and round < 12) }),
+        ),
+      },
+      control: Period {
+        activity: Map.of(
+          pool + [5],
+          id => (id, Counters { voluntary: Int(id == 5 and round < 11) }),
+        ),
+      },
+    })
+  }
+
+  expect report_on(survey_of(History.of(rounds), [watched(0, pool, :exclusive)])).verdict
+    == :no_group
+}
+
+test "a worker that every job wakes is cleared, though its timer has raised its allowance" {
+  var rounds = Rounds.new()
+  for round in 0..60 {
+    rounds.add(Round {
+      trial: Period { activity: Map.of_pairs([(1, Counters { voluntary: 1 })]) },
+      control: Period { activity: Map.of_pairs([(1, Counters { voluntary: Int(round < 40) })]) },
+    })
+  }
+
+  expect report_on(survey_of(History.of(rounds), [watched(0, [1])])).verdict == :no_group
+}
+
 test "two workers that wake for every job aren't cleared when a timer wakes them too" {
   rounds = rounds_of(2, (round, _) => round % 2, (_, _) => 1)
   expect report_on(survey_of(History.of(rounds), [watched(0, [1, 2])])).verdict is not :no_group

@@ -56,6 +56,12 @@ test "threads that share an epoll instance" {
   ) == [(pipe_object, [(0, manner), (1, manner)])]
 }
 
+test "an instance is shared however many threads wait on it, and any kind of input counts" {
+  threads = List.filled(each(2, 3, 9), (0, Wait.epoll(4)))
+  expect watched_by(threads, [[(3, pipe), (4, epoll([on_pipe(3, each(0x1, 0x2, 0x40))]))]])
+    == [(pipe_object, List.filled_by(threads.size, id => (id, Manner.shared_epoll)))]
+}
+
 test "holding a descriptor, or waiting to write to it, isn't watching it" {
   expect watched_by(
     [(0, :futex), (0, :poll), (0, :epoll(5))],
