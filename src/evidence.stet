@@ -90,11 +90,6 @@ pub fn wakes_for_most_jobs(samples: [Sample], thread_count: Int) -> Bool {
   }
 
   doubled = samples.map(each => Sample { trial: 2 * each.trial, control: each.control })
-  prove if samples.all(each => each.trial == 1 and each.control <= 1) {
-    total_excess(doubled, 1) == samples.count(each => each.control == 0)
-      and squared_excess(doubled, 1) == samples.count(each => each.control == 0)
-  }
-
   exceeds(doubled, 1, deviations: if thread_count <= 16 { 4 } else { 5 })
 }
 
@@ -156,14 +151,20 @@ pub fn woken_per_job(samples: [Sample], size: ThreadCount) -> Int {
   in_controls: Int = samples.sum(sample => sample.control)
   if in_trials <= in_controls { return 0 }
   left_asleep = size * samples.size - in_controls
-  prove in_trials - in_controls <= left_asleep
-  prove if added > samples.size or (size >= 2 and 2 * added > asleep) {
-    size * (in_trials - in_controls) >= left_asleep
+  proof share_is_a_thread(added, asleep, size, samples.size)
+  100 * size * (in_trials - in_controls) / left_asleep
+}
+
+proof fn share_is_a_thread(added: Int, asleep: Int, size: Int, rounds: Int) {
+  require 0 < added <= asleep <= size * rounds, size >= 0
+
+  claim if added > rounds or (size >= 2 and 2 * added > asleep) {
+    100 * size * added / asleep >= 100
   }
 
-  hundredths = 100 * size * (in_trials - in_controls)
-  prove if hundredths >= 100 * left_asleep { hundredths / left_asleep >= 100 }
-  hundredths / left_asleep
+  // Without this, the proof takes a long search.
+  prove (added <= rounds or size * added >= size * rounds)
+    and (size < 2 or size * added >= 2 * added)
 }
 
 spec fn excess_of(sample: Sample, margin: Int) -> Int { sample.trial - sample.control - margin }
@@ -215,7 +216,6 @@ proof fn sums_of_bounded_excesses(samples: [Sample], least: Int, most: Int) {
 
   if samples.last() is some(last) {
     sums_of_bounded_excesses(samples[..samples.size - 1], least, most)
-    prove excess_of(last, 1) * excess_of(last, 1) <= excess_of(last, 1) * most
   }
 }
 
@@ -233,7 +233,4 @@ pub proof fn group_is_found(samples: [Sample], fewest: Int, most: Int) {
   claim wakes_together(samples)
 
   sums_of_bounded_excesses(samples, fewest - 1, most - 1)
-  total = total_excess(samples, 1)
-  prove total > 9 * (most - 1)
-  prove total * total > 9 * (total * (most - 1))
 }

@@ -48,9 +48,7 @@ fn baseline_of(trials: [Counters], controls: [Counters], thread_count: Int) -> S
   spec always_woke = count_up_to(trials, 0) == 0 and count_up_to(controls, 0) >= 26
   levels = Set.of(controls.map(each => each.voluntary)).keys().sorted()
   prove if always_woke { levels.has(0) }
-  for at, level in levels {
-    invariant if always_woke { not levels[..at].has(0) }
-
+  for level in levels {
     samples = List.filled_by(trials.size, round => Sample {
       trial: Int(trials[round].voluntary > level),
       control: Int(controls[round].voluntary > level),
@@ -166,7 +164,6 @@ pub fn History.responds(self, threads: [ThreadId]) -> Bool {
 pub fn History.is_regular(self, thread: ThreadId) -> Bool {
   claim if result { @ever_woke_more_in_trial(thread) }
 
-  proof regular_woke_more(self, thread)
   @track(thread).baseline is not none
 }
 

@@ -5,21 +5,6 @@ pub proof fn regular_woke_more(history: History, thread: ThreadId) {
   claim if history.tracks.get(thread)?.baseline is not none {
     history.ever_woke_more_in_trial(thread)
   }
-
-  if history.tracks.get(thread) is some(track) and track.baseline is some(level) {
-    differ_in_a_round(track.trials, track.controls, level)
-  }
-}
-
-proof fn differ_in_a_round(trials: [Counters], controls: [Counters], level: Int) {
-  require trials.size == controls.size, count_up_to(trials, level) < count_up_to(controls, level)
-
-  claim any round in 0..trials.size { trials[round].voluntary > controls[round].voluntary }
-
-  last = trials.size - 1
-  if trials[last].voluntary <= controls[last].voluntary {
-    differ_in_a_round(trials[..last], controls[..last], level)
-  }
 }
 
 // Two threads that each wake for over half of the jobs have to share one.
@@ -114,7 +99,6 @@ proof fn sleepers_add_nothing(history: History, threads: [ThreadId], round: Int,
     == threads.count(id => history.is_above_allowance(id, round, in_trial))
 
   if threads.last() is some(last) {
-    prove if history.is_above_allowance(last, round, in_trial) { history.ever_woke(last) }
     sleepers_add_nothing(history, threads[..threads.size - 1], round, in_trial)
   }
 }

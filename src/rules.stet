@@ -12,8 +12,6 @@ pub proof fn steady_pool_is_found(survey: Survey, pool: [ThreadId], fewest: Int,
   claim if survey.woke_together(pool) returns is_found { is_found }
 
   samples = survey.history.samples(pool)
-  prove every round in 0..samples.size { samples[round].control == 0 }
-  prove every round in 0..samples.size { fewest <= samples[round].trial <= most }
   evidence.group_is_found(samples, fewest, most)
 }
 
@@ -66,7 +64,6 @@ pub proof fn taking_turns_is_never_blamed(survey: Survey, pool: [ThreadId]) {
 
   claim if survey.woke_together(pool) returns is_blamed { not is_blamed }
 
-  prove survey.history.trials_that_woke_two(pool) == 0
   prove every first in pool {
     every second in pool {
       if survey.history.woke_for_one_job(first, second) {
