@@ -160,7 +160,7 @@ fn Survey.group_on(self, watched: Watched, candidates: [Watched]) -> Group {
   Group { members, cause: :suspects(candidates.filter(each => shares_a_thread(each, member_set))) }
 }
 
-pub table sleep_of(wait: Wait) -> Sleep {
+table sleep_of(wait: Wait) -> Sleep {
   :epoll(_)             => :epoll
   :input(_)             => :input
   :poll                 => :poll

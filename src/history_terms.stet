@@ -7,6 +7,7 @@ spec fn is_sound(track: Track, round_count: Int) -> Bool {
   track.trials.size == round_count
     and track.controls.size == round_count
     and 2 * count_up_to(track.controls, track.allowance) >= round_count
+    and (round_count == 0 or 2 * count_up_to(track.controls, track.allowance - 1) < round_count)
     and (round_count == 0 or any period in track.controls { period.voluntary == track.allowance })
     and match track.baseline {
       some(level) => is_mostly_above(track, level)
