@@ -42,7 +42,7 @@
   file name. The first job isn't sent until its connection is seen to have reached the service, which
   mustn't close it before then.
 - If a socket's listeners change during a run, they're checked again before the next job, and the run
-  stops unless the service holds them all.
+  stops unless the service holds them all. A listener that appears just as a job is sent can get it.
 - A named pipe is opened once, so a reader with no other writer sees its end when the run finishes.
 - An epoll instance that's shared by a fork looks like one for each process, which affects the advice
   and whether the entry is the cause or a suspect. So with EPOLLET or EPOLLONESHOT, a thread with an

@@ -89,27 +89,65 @@ whose timers take turns.
 
 ## What's proved, and what's tested
 
-Proved:
-- A trial or control period that's marked as overlapping is never kept, and every other round is.
-- The step that sends a job is reached only with a look at the service that was judged idle.
-- Every group passed one of the two tests of waking together, and so did the watchers of every
-  descriptor that's given as its cause or as a suspect.
-- Passing the first takes at least ten trials that each woke two or more threads beyond their control
-  period, and more than one extra thread for each job over the whole run. Ten or more trials that
-  each woke the same number of extra threads, two or more, always pass.
-- In the second, a thread wakes for most jobs only if it was quiet in under half as many trials as
-  control periods. Being seen to wake together takes ten trials that each woke two or more such
-  threads beyond their control period. Which threads the kernel tells of every job is only tested.
-- Whatever the background, a service isn't cleared if two threads that watch one descriptor, or sleep
-  in the same way, woke in every trial and each slept through some control period. Picking those
-  threads out of the counts is only tested.
-- Projected needless wakeups match the estimate at today's size, never fall as the pool grows, and
-  never exceed the pool less one.
+The proofs start from the counts, waits and descriptors that were read, and end at the verdict and
+the numbers that go into the report. They're about runs that don't panic. Below, a *set* is the
+watchers of one descriptor, or the threads that sleep in one way. A background is *steady* if a
+thread slept equally often in every control period.
 
-Only tested: reading /proc, judging the service idle, noticing an overlap, each thread's allowance
-and the counting of who woke, finding the watchers, that a herd is reported with no thread in two
-groups, the rest of the evidence against a group, that an innocent pool is cleared, how often chance
-blames or clears a pool, the estimates, and the report's text. The tests draw runs of pools with many
-kinds of timer, and the scripts in test/ measure real pools of up to 2,000 threads. That the service
-holds the pipe or socket is checked at the start of each run. The system call numbers for processors
-other than x86-64 haven't been tried on a real machine.
+Proved about the trials:
+- No job is sent unless, since the last one, the wait for its end has succeeded and the service has
+  been judged idle. Idle means as many threads in each wait as at rest, apart from those that never
+  settled. Learning the rest, and seeing a connection close, are only tested.
+- A round with a period that's marked as overlapping is never kept. Every other is kept as it was,
+  and each thread that lived through them all is judged on just its own counts in those rounds.
+  Marking a period is only tested.
+- A thread's allowance is its median control period.
+
+Proved about blame:
+- Every group passed a test of waking together, and so did the watchers of every descriptor that's
+  given as its cause or as a suspect. Choosing between cause and suspect is only tested.
+- Threads pass only if ten trials each woke two or more of them beyond their control period, or if
+  two of them that are told of every job each wake for most jobs, and did so in the same trial.
+  Waking for most jobs means being quiet in under half as many trials as control periods. A thread is
+  told of every job if it has the entry in a level-triggered epoll instance of its own, or is in
+  `poll` or `select` when nobody's seen to watch the entry.
+- So a set never passes if only one of its threads ever woke more in a trial than in its control
+  period, or if its background is steady and each job wakes at most one of it.
+- No thread is in two groups, or is listed twice among a descriptor's watchers.
+
+Proved about finding a group:
+- A set with a steady background passes if every job wakes two or more of it. That takes ten trials
+  if it's always the same number, and never more than nine for each thread of the set.
+- Whatever the background, a set passes if two of it are told of every job and woke in every trial,
+  once each has slept through 26 control periods. Finding any other pool with timers is only tested.
+- If a set passes, some group has at least one of its threads. That it has all the right ones is only
+  tested.
+
+Proved about the verdict:
+- Fewer than ten kept trials are inconclusive. With ten or more, the verdict is that a group was
+  found just when one was.
+- A service isn't cleared unless some thread woke more in a trial than in its control period.
+- Whatever the background, it isn't cleared if two threads of a set woke in every trial and each
+  slept through some control period. The rest of the evidence against a group is only tested, and so
+  is that an innocent pool is ever cleared.
+
+Proved about a projection:
+- A group's estimate is at least one thread and at most all of them. How close it is is only tested.
+- Needless wakeups match that estimate, less one, at today's size, and never exceed the pool less one.
+- Wasted processor time at today's size is the mean of what trials cost beyond their control periods,
+  without each trial's busiest thread, or 0 if that's negative. It's left out just when a time is
+  missing. At other sizes it's in proportion to the pool less one.
+- Neither falls as the pool grows, and there's a row for today's size and each one that was asked for.
+
+Checked at run time: that the service holds the pipe or socket. A pipe is checked once, and stays
+open. A socket's listeners are looked at before each period, and checked again before the next job if
+they've changed. A copy that starts to listen between that look and the job can get that one job.
+It's proved that no job is sent after a change was seen and not checked, and that the check passes
+only if the service has a descriptor for the pipe's inode, or for every listener that was found.
+Finding those listeners is only tested.
+
+Also only tested: reading /proc, finding the watchers and how they wait, that periods are equally
+long and in random order, how often chance blames or clears a pool, the share of a core, the report's
+text and exit code, and the code in src/main.stet that joins these steps. The tests draw runs of
+pools with many kinds of timer, and the scripts in test/ measure real pools of up to 2,000 threads.
+The system call numbers for processors other than x86-64 haven't been tried on a real machine.
