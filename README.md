@@ -144,7 +144,7 @@ open. A socket's listeners are looked at before each period, and checked again b
 they've changed. A copy that starts to listen between that look and the job can get that one job.
 It's proved that no job is sent after a change was seen and not checked, and that the check passes
 only if the service has a descriptor for the pipe's inode, or for every listener that was found.
-Finding those listeners is only tested.
+Finding those listeners, and refusing when the check fails, are only tested.
 
 Also only tested: reading /proc, finding the watchers and how they wait, that periods are equally
 long and in random order, how often chance blames or clears a pool, the share of a core, the report's
