@@ -149,15 +149,19 @@ pub fn woken_per_job(samples: [Sample], size: ThreadCount) -> Int {
 
   in_trials: Int = samples.sum(sample => sample.trial)
   in_controls: Int = samples.sum(sample => sample.control)
+
+  // Without this, the case of no added wakeups takes a long search.
+  prove in_trials <= size * samples.size
   if in_trials <= in_controls { return 0 }
   left_asleep = size * samples.size - in_controls
-  proof share_is_a_thread(added, asleep, size, samples.size)
+  proof share_is_a_thread(in_trials - in_controls, left_asleep, size, samples.size)
   100 * size * (in_trials - in_controls) / left_asleep
 }
 
 proof fn share_is_a_thread(added: Int, asleep: Int, size: Int, rounds: Int) {
   require 0 < added <= asleep <= size * rounds, size >= 0
 
+  claim 0 <= 100 * size * added / asleep <= 100 * size
   claim if added > rounds or (size >= 2 and 2 * added > asleep) {
     100 * size * added / asleep >= 100
   }
