@@ -12,3 +12,7 @@ with pool("notify", 6, "notify") as pid:
 with pool("select", 6, "select") as pid:
     herd(pid, "--pipe", "select", code=1,
          has=[r"Group 1: .* of 6 threads", "in poll or select"], lacks=["Cause:"])
+
+# Every job wakes both workers, but at most one of them lives through the run.
+with pool("relay", 2, "replaced", "--max-jobs", 10) as pid:
+    herd(pid, "--pipe", "replaced", code=3, has=["Inconclusive: .* came or went"])

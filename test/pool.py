@@ -34,6 +34,7 @@ parser.add_argument("where")
 parser.add_argument("--tick", type=float, help="wake every worker together, this often")
 parser.add_argument("--random-timeout", type=float, help="or time out each wait, with this mean")
 parser.add_argument("--work", type=float, default=0, help="how long every other job sleeps")
+parser.add_argument("--max-jobs", type=int, help="replace a relay's worker after this many jobs")
 parser.add_argument("--mute", action="store_true", help="never reply on a socket")
 parser.add_argument("--host", default="127.0.0.1", help="or ::1, for IPv6")
 parser.add_argument("--add-listener", type=float, help="listen on a second socket after this long")
@@ -86,11 +87,13 @@ def until_tick():
     return options.tick - time.monotonic() % options.tick if options.tick else None
 
 
-def serve(wait, take):
-    while True:
+def serve(wait, take, max_jobs=None):
+    taken = 0
+    while taken != max_jobs:
         if wait():
             try:
                 take()
+                taken += 1
             except BlockingIOError:
                 pass
 
@@ -129,8 +132,13 @@ stop_pipe, _ = os.pipe()  # Shared by every worker, and never written.
 if options.style == "relay":
     bell = os.eventfd(0, os.EFD_NONBLOCK)
     start_dispatcher(take_job, lambda: os.eventfd_write(bell, 1))
+
+    def answer_bell():
+        serve(epoll_on((bell, 0)), lambda: os.eventfd_read(bell), options.max_jobs)
+        start_thread(answer_bell)
+
     for _ in range(options.workers):
-        start_thread(lambda: serve(epoll_on((bell, 0)), lambda: os.eventfd_read(bell)))
+        start_thread(answer_bell)
 elif options.style == "bells":
     bells = [os.eventfd(0, os.EFD_NONBLOCK) for _ in range(options.workers)]
     turns = itertools.cycle(bells)
