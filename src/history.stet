@@ -13,8 +13,12 @@ pub data Track {
   baseline: Size?,  // The least count that most jobs take it above. A thread with one is a regular.
 }
 
-// The tracks of the threads that lived through every round that was kept.
-pub type History { pub readonly round_count: Size, pub readonly tracks: Map<ThreadId, Track> }
+// What the threads did in the rounds that were kept.
+pub type History {
+  pub readonly round_count: Size,
+  pub readonly tracks: Map<ThreadId, Track>,  // Only those that lived through every round have one.
+  pub readonly woken: Set<ThreadId>,          // All that woke in any trial, with a track or not.
+}
   claim every _, track in @tracks { is_sound(track, @round_count) }
 
 // Returns a thread's usual number of switches in a control period, which is the lower median. The
@@ -95,6 +99,13 @@ pub fn History.of(rounds: Rounds) -> History {
     result.tracks.has(thread) == (not rounds.kept.is_empty() and lived_through(rounds, thread))
   }
 
+  claim every round in rounds.kept {
+    (every thread in round.trial.ended { result.woken.has(thread) })
+      and every thread, counters in round.trial.activity {
+        if counters.voluntary > 0 { result.woken.has(thread) }
+      }
+  }
+
   threads = if rounds.kept.first() is some(first) { first.trial.activity.keys() } else { [] }
   tracks =
     threads.sorted().filter_map(thread => (thread, try track_of(rounds, thread, threads.size)))
@@ -105,7 +116,8 @@ pub fn History.of(rounds: Rounds) -> History {
     }
   }
 
-  History { round_count: rounds.kept.size, tracks: Map.of_pairs(tracks) }
+  woken = Set.of(rounds.kept.flat_map(round => round.trial.woken()))
+  History { round_count: rounds.kept.size, tracks: Map.of_pairs(tracks), woken }
 }
 
 fn Track.woke_in_trial(self, round: Int) -> Bool { @trials[round].voluntary > @allowance }

@@ -105,7 +105,9 @@ fn run_period(edit subject: any Subject, edit rest: Rest, plan: Plan, has_job: B
     :still_busy
   }
 
-  Period { activity: trials.activity_between(before, after), overlap }
+  activity = trials.activity_between(before, after)
+  ended = threads.filter(id => not activity.has(id))
+  Period { activity, ended, overlap }
 }
 
 pub fn run(edit subject: any Subject, plan: Plan) -> Measurement {

@@ -260,6 +260,11 @@ pub fn write(survey: Survey, discarded: [Overlap], unmeasured: Int, style: Style
       and any thread, _ in survey.history.tracks { survey.history.ever_woke_more_in_trial(thread) }
   }
 
+  // And the evidence has to cover every thread that a job may have woken.
+  claim if result.verdict is :no_group {
+    every thread in survey.history.woken { survey.threads.has(thread) }
+  }
+
   // Whatever the background, a service isn't cleared if two threads that share a descriptor, or
   // sleep in the same way, woke in every trial but not in every control period.
   claim if survey.has_two_that_always_woke() { result.verdict is not :no_group }

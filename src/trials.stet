@@ -14,7 +14,17 @@ pub table Overlap | description: Str {
   other_traffic   | "someone else sent a job"
 }
 
-pub data Period { activity: Map<ThreadId, Counters>, overlap: Overlap? = none }
+pub data Period {
+  activity: Map<ThreadId, Counters>,
+  ended: List<ThreadId> = [],  // They were there at the start, and so had to wake in order to end.
+  overlap: Overlap? = none,
+}
+
+// Returns the threads that woke at all.
+pub fn Period.woken(self) -> List<ThreadId> {
+  @activity.filter_map((id, counters) => if counters.voluntary > 0 { some(id) } else { none })
+    + @ended
+}
 
 // A period with one job, and an equally long one with none.
 pub data Round { trial: Period, control: Period }
