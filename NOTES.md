@@ -28,7 +28,8 @@
   A set lacks it if its jobs seem to wake more than one thread, by two standard deviations.
 - If the service isn't back at rest within `--patience`, the run stops. But if it has only gained or
   lost idle threads, its rest is learned again. A new thread on a futex counts as idle.
-- Only threads that lived through every kept round are measured.
+- Only threads that lived through every kept round are measured. If a kept trial woke or ended any
+  other, a run that finds no group is inconclusive.
 - A thread with no usual wait is measured, but isn't a watcher and can't make the service look busy.
   Before a service is cleared, that thread is tested along with the sleepers of each kind.
 - A group's estimate, and its count of trials that woke it together, are the larger of what the two

@@ -11,6 +11,7 @@ type FakePool {
   time_to_send: Duration = 0s,
   workers: Int = 3,
   grows_at_job: Int? = none,
+  replaced_at_job: Int? = none,  // All the workers but the first then get new ids.
   started: MonotonicTime,
   jobs: Size = 0,
   jobs_sent_while_busy: Int = 0,
@@ -26,9 +27,14 @@ fn FakePool.strangers(self) -> Int {
 
 fn FakePool.is_busy(self) -> Bool { Clock.monotonic() < @busy_until }
 
+fn FakePool.ids(self) -> List<ThreadId> {
+  is_replaced = @replaced_at_job is some(job) and @jobs >= job
+  List.filled_by(@workers, index => if is_replaced and index > 0 { 100 + index } else { index })
+}
+
 FakePool is Subject {
   fn look(self) -> Look {
-    Map.of_pairs(List.filled_by(@workers, id => {
+    Map.of_pairs(@ids().map(id => {
       wait: Wait = if id == 0 and @is_busy() and not @is_answered { :running } else { :epoll(4) }
       (id, Thread { process: 1, name: "worker", wait })
     }))
@@ -37,7 +43,10 @@ FakePool is Subject {
   fn read_counters(self, threads: [ThreadId]) -> Map<ThreadId, Counters> {
     // The processor time follows the clock, so that it gives each period's length.
     cpu_ns = Size((Clock.monotonic() - @started).micros() * 1000)
-    Map.of(threads, id => (id, Counters { voluntary: @jobs + @strangers(), cpu_ns }))
+    Map.of(
+      threads.filter(id => @ids().has(id)),
+      id => (id, Counters { voluntary: @jobs + @strangers(), cpu_ns }),
+    )
   }
 
   fn send_job(edit self) {
@@ -170,4 +179,11 @@ test "a pool that grows costs one round" {
   var pool = FakePool { grows_at_job: 5, started: Clock.monotonic() }
   measurement = run(edit pool, plan)
   expect measurement.rounds.kept.size == 19 and measurement.rest.threads.size == 4
+}
+
+test "a trial lists the threads that ended in it" {
+  var pool = FakePool { replaced_at_job: 5, started: Clock.monotonic() }
+  kept = run(edit pool, plan).rounds.kept
+  expect kept[3].trial.ended == [1, 2]
+  expect kept.sum(round => round.trial.ended.size + round.control.ended.size) == 2
 }

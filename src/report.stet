@@ -206,7 +206,9 @@ fn jobs_woke_somebody(survey: Survey) -> Bool {
 // Says why finding no group doesn't clear the service, or returns none if it does.
 fn doubt(survey: Survey) -> Str? {
   history = survey.history
-  if not jobs_woke_somebody(survey) {
+  if history.woken.any(thread => not survey.threads.has(thread)) {
+    "trials woke threads that came or went during the run. Have the service keep its workers."
+  } else if not jobs_woke_somebody(survey) {
     "jobs woke nobody, as far as the background shows. Check the job, or try more --trials."
   } else if survey.watched.any(
     each => evidence.may_wake_together(history.samples(each.threads()))

@@ -178,6 +178,27 @@ test "a worker whose timer leaves it with no usual wait still counts with its po
   expect report_on(survey).verdict == :inconclusive
 }
 
+test "a thread that's left out stops a service from being cleared, unless no trial woke it" {
+  (switches, is_ended, verdict) = each(
+    (1, false, Verdict.inconclusive),
+    (0, true, Verdict.inconclusive),
+    (0, false, Verdict.no_group),
+  )
+
+  // Thread 2 is only there for the last round.
+  var rounds = rounds_of(1, (_, _) => 0, (_, _) => 1)
+  var last = copy rounds.kept[0]
+  last.control.activity[2] = Counters {}
+  if is_ended {
+    last.trial.ended = [2]
+  } else {
+    last.trial.activity[2] = Counters { voluntary: switches }
+  }
+
+  rounds.add(last)
+  expect report_on(survey_of(History.of(rounds), [watched(0, [1])])).verdict == verdict
+}
+
 test "any run can be reported" (switches: [u8; 16], watchers: Set<u8>) {
   rounds = rounds_of(
     4,
