@@ -187,3 +187,8 @@ test "a trial lists the threads that ended in it" {
   expect kept[3].trial.ended == [1, 2]
   expect kept.sum(round => round.trial.ended.size + round.control.ended.size) == 2
 }
+
+test "workers that were replaced before the first trial are part of the rest" {
+  var pool = FakePool { replaced_at_job: 1, started: Clock.monotonic() }
+  expect run(edit pool, plan).rest.threads.keys() == [0, 101, 102]
+}
