@@ -192,3 +192,14 @@ test "workers that were replaced before the first trial are part of the rest" {
   var pool = FakePool { replaced_at_job: 1, started: Clock.monotonic() }
   expect run(edit pool, plan).rest.threads.keys() == [0, 101, 102]
 }
+
+type JobNumber = Int where 1 <= it <= 21
+
+test "however the pool changes, the rest that's returned has the threads that are there at the end" (
+  grows_at_job: JobNumber?,
+  replaced_at_job: JobNumber?,
+) {
+  var pool = FakePool { grows_at_job, replaced_at_job, started: Clock.monotonic() }
+  threads = run(edit pool, plan).rest.threads
+  expect threads == pool.look()
+}
