@@ -129,6 +129,8 @@ pub fn run(edit subject: any Subject, plan: Plan) -> Measurement {
     )
   }
 
-  _ = settle(edit subject, edit rest, plan)
+  // A service that replaces a worker still looks idle, so the rest may not know of the new one.
+  look = settle(edit subject, edit rest, plan)
+  if not rest.has_same_threads(look) { rest = learn_rest(subject, plan) }
   Measurement { rounds, rest }
 }

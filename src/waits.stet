@@ -81,10 +81,14 @@ pub fn Rest.is_idle(self, look: Look) -> Bool {
   @count_waits(look) == @count_waits(@threads)
 }
 
+pub fn Rest.has_same_threads(self, look: Look) -> Bool {
+  look.size == @threads.size and look.all((id, _) => @threads.has(id))
+}
+
 // Whether a service that isn't idle has only gained or lost threads that wait for work. A new one
 // on a futex counts, since that's where a pool that starts its threads on demand keeps them.
 pub fn Rest.is_resized(self, look: Look) -> Bool {
   at_rest = @count_waits(@threads)
-  has_same_threads = look.size == @threads.size and look.all((id, _) => @threads.has(id))
-  not has_same_threads and @count_waits(look).all((wait, _) => wait is :futex or at_rest.has(wait))
+  not @has_same_threads(look)
+    and @count_waits(look).all((wait, _) => wait is :futex or at_rest.has(wait))
 }
