@@ -33,6 +33,8 @@ parser.add_argument("workers", type=int)
 parser.add_argument("where")
 parser.add_argument("--tick", type=float, help="wake every worker together, this often")
 parser.add_argument("--random-timeout", type=float, help="or time out each wait, with this mean")
+parser.add_argument("--timeout", type=float, help="or time out each wait after just this long")
+parser.add_argument("--spin", type=float, default=0, help="how long each job computes")
 parser.add_argument("--work", type=float, default=0, help="how long every other job sleeps")
 parser.add_argument("--max-jobs", type=int, help="replace a relay's worker after this many jobs")
 parser.add_argument("--mute", action="store_true", help="never reply on a socket")
@@ -46,6 +48,9 @@ jobs_done = 0
 def work():
     global jobs_done
     jobs_done += 1
+    end = time.monotonic() + options.spin
+    while time.monotonic() < end:
+        pass
     if options.work and jobs_done % 2 == 0:
         time.sleep(options.work)
 
@@ -84,7 +89,7 @@ def open_entry():
 def until_tick():
     if options.random_timeout:
         return random.expovariate(1 / options.random_timeout)
-    return options.tick - time.monotonic() % options.tick if options.tick else None
+    return options.tick - time.monotonic() % options.tick if options.tick else options.timeout
 
 
 def serve(wait, take, max_jobs=None):
