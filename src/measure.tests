@@ -1,3 +1,6 @@
+import ./history { History }
+import ./report { Style, Verdict }
+import ./sample_runs { survey_of, watched }
 import ./waits { Thread, Wait }
 
 // When a job was sent, and how many watches for traffic had started by then.
@@ -202,4 +205,100 @@ test "however the pool changes, the rest that's returned has the threads that ar
   var pool = FakePool { grows_at_job, replaced_at_job, started: Clock.monotonic() }
   threads = run(edit pool, plan).rest.threads
   expect threads == pool.look()
+}
+
+// A worker had gone to sleep `sleeps` times when its last job came, and did so again at
+// `asleep_at`.
+data Worker { sleeps: Size = 0, asleep_at: Duration = 0s }
+
+// A pair of workers with timers, on the simulated clock. The first of them does every job.
+type TimedPair {
+  timer: Duration,
+  is_restarted: Bool,  // It's a timeout, which starts again at each wakeup.
+  job_time: Duration,
+  job_sleeps: Size,
+  woken_by_job: Int,
+  started: MonotonicTime,
+  workers: List<Worker> = [Worker {}, Worker {}],
+}
+
+fn TimedPair.now(self) -> Duration { Clock.monotonic() - @started }
+
+fn TimedPair.is_awake(self, id: ThreadId) -> Bool { @now() < @workers[id].asleep_at }
+
+fn TimedPair.sleeps(self, id: ThreadId) -> Size {
+  Worker { sleeps, asleep_at } = @workers[id]
+  if @is_awake(id) { return sleeps }
+  firings = if @is_restarted {
+    (@now() - asleep_at) / @timer
+  } else {
+    @now() / @timer - asleep_at / @timer
+  }
+
+  Size(sleeps + 1 + firings)
+}
+
+TimedPair is Subject {
+  fn look(self) -> Look {
+    Map.of_pairs(List.filled_by(2, id => {
+      wait: Wait = if @is_awake(id) { :running } else { :epoll(4) }
+      (id, Thread { process: 1, name: "worker", wait })
+    }))
+  }
+
+  fn read_counters(self, threads: [ThreadId]) -> Map<ThreadId, Counters> {
+    Map.of(threads, id => (id, Counters { voluntary: @sleeps(id) }))
+  }
+
+  fn send_job(edit self) {
+    @workers[0] = Worker {
+      sleeps: Size(@sleeps(0) + @job_sleeps - 1),
+      asleep_at: @now() + @job_time,
+    }
+
+    if @woken_by_job == 2 {
+      @workers[1] = Worker { sleeps: @sleeps(1), asleep_at: @now() }
+    }
+  }
+
+  fn await_job(edit self, _deadline: MonotonicTime) -> Bool { true }
+  fn start_watching_traffic(edit self) {}
+  fn saw_other_traffic(self) -> Bool { false }
+}
+
+fn verdict_on(take pair: TimedPair) -> Verdict {
+  var subject = pair
+  rounds = run(edit subject, Plan { ..plan, rounds: 40 }).rounds
+  survey = survey_of(History.of(rounds), [watched(0, [0, 1])])
+  report.write(survey, rounds.discarded, 0, Style { entry_name: "the pipe" }).verdict
+}
+
+test "a pair that wakes for every job isn't cleared, whatever its timer and however long its job" {
+  (is_restarted, job_time, job_sleeps) = (each(false, true), each(0s, 5ms, 30ms), each(1, 2))
+  for ms in 4..=120 {
+    timer = Duration.from_ms(ms) + 100us  // A real timer runs a little over.
+    pair = TimedPair {
+      timer,
+      is_restarted,
+      job_time,
+      job_sleeps,
+      woken_by_job: 2,
+      started: Clock.monotonic(),
+    }
+
+    expect (timer, verdict_on(pair)) != (timer, :no_group)
+  }
+}
+
+test "a pair of which each job wakes one is cleared, though a timer wakes both in every period" {
+  pair = TimedPair {
+    timer: each(10ms, 25ms, 50ms),
+    is_restarted: false,
+    job_time: 0s,
+    job_sleeps: each(1, 2),
+    woken_by_job: 1,
+    started: Clock.monotonic(),
+  }
+
+  expect verdict_on(pair) == :no_group
 }
