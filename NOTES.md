@@ -26,6 +26,8 @@
 - Fewer than ten kept trials are inconclusive. So is a run that finds no group, if its jobs woke
   nobody, or if any set of watchers or of threads that sleep alike lacks evidence against a group.
   A set lacks it if its jobs seem to wake more than one thread, by two standard deviations.
+- A thread whose timer wakes it early in every period is never evidence against a group. Every job
+  is taken to have woken it.
 - If the service isn't back at rest within `--patience`, the run stops. But if it has only gained or
   lost idle threads, its rest is learned again. A new thread on a futex counts as idle.
 - Only threads that lived through every kept round are measured. If a kept trial woke or ended any

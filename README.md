@@ -58,7 +58,8 @@ couldn't measure. With too little evidence either way it exits with 3, and says 
 6. A service is cleared only on evidence that jobs don't wake two threads, among the watchers of each
    object and among the threads that sleep in each way. Either enough trials left all but one of
    them as quiet as in their quieter control periods, or the estimate is under two. Both take three
-   standard deviations.
+   standard deviations. A job's wakeup can take the place of a timer's, so a thread whose timer fires
+   in nearly every period isn't quiet if it woke in the first sixteenth of the window.
 
 ## How far to trust exit 0
 
@@ -66,17 +67,17 @@ Chance clears a pool that wakes for every job about once in a thousand runs, or 
 timers and each job wakes a different two of its workers, that can rise to five in a thousand. These
 rates come from simulated pools. Two things can still hide a group more often than that:
 
-- **A timeout that starts again at each wakeup,** if the window is just short of a whole number of
-  them, as the default is for 51 to 60 ms or for 26 ms. A job's wakeup then takes the place of a
-  timeout's. A pair with a 60 ms timeout was cleared in one simulated run of six with 10 trials, and
-  in one of a thousand with 40. Use a `--window` that's well under the timeout.
+- **A timer that's about as short as the window, or shorter,** if the workers only hear of a job
+  after the first sixteenth of the window, or if reading the service's threads takes over a quarter
+  of it (several hundred threads, by default). A job's wakeup can then take the place of a timer's
+  unseen. Use a `--window` that's well under the timer.
 - **A pool that wakes together for only some jobs,** since a job then wakes under two on average.
 
 Other backgrounds make a run inconclusive, and more `--trials` or a shorter `--window` usually
 settles it. An innocent pool with separate timers of 100 ms or less takes about 200 trials to clear.
-Some pools need the shorter window, or their timers slowed: those with random timeouts of a few
-milliseconds, those that give each job to the worker that woke last, and a pair behind a dispatcher
-whose timers take turns.
+Some pools need the shorter window, or their timers slowed: those with timers of a few milliseconds,
+those that give each job to the worker that woke last, a pair whose timeout is shorter than the
+window, and a pair behind a dispatcher whose timers take turns.
 
 ## What /proc can't show
 

@@ -212,9 +212,19 @@ fn History.slept_only_without_jobs(self, thread: ThreadId) -> Bool {
     and track.controls.any(period => period.voluntary == 0)
 }
 
+// Whether a period may have woken the thread beyond its quietest background. A count of 0 shows
+// that it didn't, but any other can hide a wakeup that took the place of a timer's.
+fn Track.is_off_floor(self, period: Counters) -> Bool {
+  period.voluntary > @floor or (@floor > 0 and period.woke_early)
+}
+
+fn Track.is_at_floor(self, period: Counters) -> Bool {
+  period.voluntary == @floor and not @is_off_floor(period)
+}
+
 fn History.sightings(self, threads: [ThreadId]) -> List<Sighting> {
   var sightings = List.filled_by(@round_count, round => Sighting {
-    is_lone: threads.count(id => @track(id).trials[round].voluntary > @track(id).floor) <= 1,
+    is_lone: threads.count(id => @track(id).is_off_floor(@track(id).trials[round])) <= 1,
     has_dip: threads.any(id => @track(id).controls[round].voluntary < @track(id).floor),
     woken: 0.0,
   })
@@ -225,14 +235,16 @@ fn History.sightings(self, threads: [ThreadId]) -> List<Sighting> {
     // chance lower the estimate more than it raises it.
     track = @track(thread)
     at_floor = max(
-      track.trials.count(period => period.voluntary == track.floor),
-      track.controls.count(period => period.voluntary == track.floor),
+      track.trials.count(period => track.is_at_floor(period)),
+      track.controls.count(period => track.is_at_floor(period)),
     )
 
     for round, edit sighting in sightings {
-      lift = Int(track.trials[round].voluntary > track.floor)
-        - Int(track.controls[round].voluntary > track.floor)
-      sighting.woken += F64(lift * @round_count) / F64(at_floor)
+      lift = Int(track.is_off_floor(track.trials[round]))
+        - Int(track.is_off_floor(track.controls[round]))
+
+      // A thread that's never there shows nothing, so every job may have woken it.
+      sighting.woken += if at_floor == 0 { 1.0 } else { F64(lift * @round_count) / F64(at_floor) }
     }
   }
 

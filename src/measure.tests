@@ -12,6 +12,7 @@ type FakePool {
   is_answered: Bool = false,          // Only the connection shows a job, as with an event loop.
   stranger_every: Duration? = none,   // Somebody else sends jobs, this often.
   time_to_send: Duration = 0s,
+  time_to_read: Duration = 0s,
   workers: Int = 3,
   grows_at_job: Int? = none,
   replaced_at_job: Int? = none,  // All the workers but the first then get new ids.
@@ -44,12 +45,19 @@ FakePool is Subject {
   }
 
   fn read_counters(self, threads: [ThreadId]) -> Map<ThreadId, Counters> {
+    pause(@time_to_read)
+
     // The processor time follows the clock, so that it gives each period's length.
     cpu_ns = Size((Clock.monotonic() - @started).micros() * 1000)
     Map.of(
       threads.filter(id => @ids().has(id)),
       id => (id, Counters { voluntary: @jobs + @strangers(), cpu_ns }),
     )
+  }
+
+  fn read_woken(self, before: Map<ThreadId, Counters>) -> Set<ThreadId> {
+    pause(@time_to_read)
+    Set.of(before.keys().filter(id => before.get(id)?.voluntary != @jobs + @strangers()))
   }
 
   fn send_job(edit self) {
@@ -160,6 +168,17 @@ test "a job that takes longer than a trial to send is discarded" {
   expect run(edit pool, plan).rounds.discarded == List.filled(20, Overlap.still_busy)
 }
 
+test "a service is only read early in a period if there's time, so a large one loses no trials" {
+  (time_to_read, is_read_early) = each((10ms, true), (60ms, false))
+  var pool = FakePool { time_to_read, started: Clock.monotonic() }
+  kept = run(edit pool, plan).rounds.kept
+  expect kept.size == 20
+  for round in kept {
+    expect round.trial.activity.get(0)?.woke_early == is_read_early
+    expect round.control.activity.get(0)?.woke_early == false
+  }
+}
+
 test "somebody else's job discards the round" {
   var pool = FakePool { stranger_every: 300ms, started: Clock.monotonic() }
   rounds = run(edit pool, plan).rounds
@@ -250,6 +269,10 @@ TimedPair is Subject {
     Map.of(threads, id => (id, Counters { voluntary: @sleeps(id) }))
   }
 
+  fn read_woken(self, before: Map<ThreadId, Counters>) -> Set<ThreadId> {
+    Set.of(before.keys().filter(id => @is_awake(id) or before.get(id)?.voluntary != @sleeps(id)))
+  }
+
   fn send_job(edit self) {
     @workers[0] = Worker {
       sleeps: Size(@sleeps(0) + @job_sleeps - 1),
@@ -275,7 +298,7 @@ fn verdict_on(take pair: TimedPair) -> Verdict {
 
 test "a pair that wakes for every job isn't cleared, whatever its timer and however long its job" {
   (is_restarted, job_time, job_sleeps) = (each(false, true), each(0s, 5ms, 30ms), each(1, 2))
-  for ms in 4..=120 {
+  for ms in 1..=120 {
     timer = Duration.from_ms(ms) + 100us  // A real timer runs a little over.
     pair = TimedPair {
       timer,
