@@ -42,3 +42,15 @@ reader = os.open("log", os.O_RDONLY | os.O_NONBLOCK)
 with holder("log", os.O_WRONLY, "signal.pause()") as writer:
     herd(writer.pid, "--pipe", "log", code=2, has=["doesn't have log open for reading"])
 assert os.read(reader, 1) == b""
+
+# One worker isn't named, so it would get jobs, and wake unseen.
+port = int(os.environ["PORT"])
+for style in ["epoll", "exclusive", "blocking"]:
+    for option, where in [("--pipe", style), ("--unix", f"{style}.sock"), ("--port", port)]:
+        with pool(style, 3, where) as pid, open(f"/proc/{pid}/task/{pid}/children") as children:
+            workers = children.read().split()
+            herd(*workers[1:], option, where, code=2, has=[f"process {workers[0]} also waits on"])
+
+            # Their parent holds the entry too, but doesn't wait on it.
+            herd(*workers, option, where, "--trials", 10, "--window", "10ms", code={0, 1, 3})
+        port += 1
