@@ -13,7 +13,7 @@
 4. Given enough trials, a pool that wakes for every job is found, even a pool of two, unless that
    would break rule 1. No thread is counted in two groups.
 5. A projection agrees with what was measured, and never wastes more workers than the pool has.
-6. Jobs go only to a local pipe or socket that the named service holds.
+6. Jobs go only to a local pipe or socket that the named service holds, and can read.
 7. A service is never cleared just because its background made the jobs hard to see.
 
 ## Other rules
@@ -44,6 +44,8 @@
   could reach. A Unix socket that was bound by a relative path or through a link is matched by its
   file name. The first job isn't sent until its connection is seen to have reached the service, which
   mustn't close it before then.
+- The run is refused if a process that wasn't named is asleep on the pipe or listener, in `read`,
+  `accept` or epoll. One that only holds it, as a supervisor does, is allowed.
 - If a socket's listeners change during a run, they're checked again before the next job, and the run
   stops unless the service holds them all. A listener that appears just as a job is sent can get it.
 - A named pipe is opened once, so a reader with no other writer sees its end when the run finishes.

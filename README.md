@@ -82,6 +82,9 @@ window, and a pair behind a dispatcher whose timers take turns.
 ## What /proc can't show
 
 - The descriptors of `poll` and `select`. Such a group is reported with no cause, as is one on futexes.
+- Another process that could take the jobs, if it's in `poll` or `select`, is busy when the run
+  starts, comes later, or can't be read without root. Any other that waits on the pipe or listener
+  is refused, so name all of the service.
 - Whether a thread that woke did useful work. Stages that hand a job along look like a group.
 - A pipe's job that leaves every thread in its usual kind of wait, as one on an event loop's timer
   does. A socket's job is followed until its connection closes.

@@ -1,6 +1,7 @@
 // Works out which of a service's descriptors a pipe's path, a socket's path or a port leads to.
+import ./problem { Problem }
 import ./procfs { Descriptor }
-import ./watchers { Object, Table }
+import ./watchers { Object, Table, Watched }
 
 // A row of /proc/net/tcp or tcp6. Addresses are left in the kernel's hexadecimal.
 pub data TcpSocket {
@@ -111,14 +112,21 @@ fn Mount.could_have(self, device: Int) -> Bool {
   @device == "{major}:{minor}" or @file_system == "btrfs" or @file_system == "overlay"
 }
 
-// What the service has open.
-pub data Holdings { tables: Map<Int, Table>, mounts: Map<Int, Mount> }
+// What the service has open, and which of that other processes may be asleep on.
+pub data Holdings {
+  tables: Map<Int, Table>,
+  mounts: Map<Int, Mount>,
+  outsiders: List<Watched> = [],
+}
 
-// Says that one of the service's processes has a descriptor for the object.
+// Says that one of the service's processes has a descriptor that can read the object.
 spec fn Holdings.holds(self, mount: Int, inode: Str) -> Bool {
   any _, table in @tables {
     any _, descriptor in table {
-      descriptor.kind is :file and descriptor.mount == mount and descriptor.inode == inode
+      descriptor.kind is :file
+        and descriptor.can_read
+        and descriptor.mount == mount
+        and descriptor.inode == inode
     }
   }
 }
@@ -127,7 +135,10 @@ fn Holdings.files(self, inode: Str, is_wanted: fn(Descriptor) -> Bool) -> List<O
   var objects = List<Object>()
   for _, table in @tables {
     for _, descriptor in table {
-      if descriptor.kind is :file and descriptor.inode == inode and is_wanted(descriptor) {
+      if descriptor.kind is :file
+          and descriptor.can_read
+          and descriptor.inode == inode
+          and is_wanted(descriptor) {
         objects.push_unique(:file(descriptor.mount, inode))
       }
     }
@@ -175,4 +186,24 @@ pub fn Holdings.listeners(self, inodes: [Text]) -> List<Object>? {
   }
 
   if objects.is_empty() { none } else { objects }
+}
+
+// A process in another mount namespace reaches the same pipe through a mount of its own.
+fn Holdings.is_same_file(self, first: Object, second: Object) -> Bool {
+  (first, second) is (:file(first_mount, first_inode), :file(second_mount, second_inode))
+    and first_inode == second_inode
+    and @mounts.get(first_mount)?.device == @mounts.get(second_mount)?.device
+}
+
+// Fails if a process outside the service is waiting on the entry, since it could take the jobs. One
+// that only holds it, as a supervisor does, takes none.
+pub fn Holdings.refuse_outsiders(self, entry: [Object], name: Str) {
+  for outsider in @outsiders {
+    if entry.any(object => @is_same_file(object, outsider.object)) {
+      fail Problem {
+        message: "process {outsider.watchers[0].process} also waits on {name}, and could get the jobs. "
+          + "Name it too if it's part of the service",
+      }
+    }
+  }
 }

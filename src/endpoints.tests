@@ -1,3 +1,5 @@
+import ./watchers { Watcher }
+
 const tcp_table = """
     sl  local_address rem_address   st tx_queue rx_queue tr tm->when retrnsmt   uid  timeout inode
      0: 00000000:1F90 00000000:0000 0A 00000000:00000000 00:00000000 00000000     0        0 31 1
@@ -21,6 +23,7 @@ const mountinfo = """
   28 32 0:6 / /dev rw,relatime shared:2 - devtmpfs devtmpfs rw
   29 28 0:300 / /dev/shm rw - tmpfs tmpfs rw
   30 1 0:40 / /home rw - btrfs /dev/vdb rw
+  71 70 0:300 / /dev/shm rw - tmpfs tmpfs rw
   """
 
 fn holding(files: [(Int, Str)]) -> Holdings {
@@ -73,4 +76,27 @@ test "a pipe isn't taken for a file with the same inode on another device" {
   expect holding([(28, "3"), (29, "3")]).pipe(shm, 3) == [:file(29, "3")]
   expect holding([(28, "3"), (14, "3")]).pipe(shm, 3) is none
   expect holding([(30, "3")]).pipe(77, 3) == [:file(30, "3")]
+}
+
+test "an outsider is refused if it waits on the entry, through any mount of the same device" {
+  (entry_mount, mount, inode, is_refused) = each(
+    (29, 29, "3", true),
+    (29, 71, "3", true),
+    (14, 14, "3", true),
+    (29, 29, "4", false),
+    (29, 28, "3", false),
+    (29, 14, "3", false),
+  )
+
+  watcher = Watcher { thread: 8, process: 7, descriptor: 0, manner: :blocking }
+  holdings = Holdings {
+    ..holding([]),
+    outsiders: [Watched { object: :file(mount, inode), watchers: [watcher] }],
+  }
+
+  if is_refused {
+    expect holdings.refuse_outsiders([:file(entry_mount, "3")], "p") fails Problem { .. }
+  } else {
+    holdings.refuse_outsiders([:file(entry_mount, "3")], "p")
+  }
 }

@@ -26,7 +26,8 @@ fn stat_pipe(path: Path) -> io.Stat {
 pub fn PipeEntry.open(path: Path, holdings: Holdings) -> PipeEntry {
   stat = stat_pipe(path)
   objects = holdings.pipe(stat.device, stat.inode)
-    else fail Problem { message: "the service doesn't have {path} open" }
+    else fail Problem { message: "the service doesn't have {path} open for reading" }
+  holdings.refuse_outsiders(objects, "{path}")
 
   match take Exec.open_stream(path, :writes) {
     :ok(writer) => PipeEntry { objects, path, writer, last_write: stat.modified }

@@ -77,6 +77,7 @@ pub data Descriptor {
   mount: Int,
   inode: Text,  // In decimal. It's only compared and shown, and may be too large for an Int.
   kind: Kind = :file,
+  can_read: Bool = true,
 }
 
 // All but a `file` have the same inode, so that doesn't tell them apart.
@@ -118,10 +119,14 @@ fn parse_kind(fdinfo: Str) -> Kind? {
   if anonymous_marks.any(mark => fdinfo.contains("\n{mark}")) { :anonymous } else { :file }
 }
 
+const cannot_read = 0o1 | 0o10_000_000  // O_WRONLY, O_PATH
+
 pub fn parse_descriptor(fdinfo: Str) -> Descriptor? {
+  flags = try (try field(fdinfo, "flags")).parse_digits(8)
   Descriptor {
     mount: try (try field(fdinfo, "mnt_id")).parse_digits(10),
     inode: try field(fdinfo, "ino"),
     kind: try parse_kind(fdinfo),
+    can_read: (flags & cannot_read) == 0,
   }
 }

@@ -52,6 +52,12 @@ test "the other kinds of descriptor" {
   expect parse_descriptor(fdinfo_head + "clockid: 1\nticks: 0\n")?.kind == :anonymous
 }
 
+test "a descriptor can read unless it's only for writing, or only a path" {
+  (flags, can_read) =
+    each(("00", true), ("02104002", true), ("0100001", false), ("012000000", false))
+  expect parse_descriptor("flags:\t{flags}\nmnt_id:\t21\nino:\t7\n")?.can_read == can_read
+}
+
 test "no text makes a parser panic" (text: Text) {
   _ = parse_counters(text, text)
   _ = parse_parent(text)

@@ -6,7 +6,7 @@ import ./problem { Problem }
 import ./procfs { Numbering }
 import ./trials { Counters, ThreadId }
 import ./waits { Look, Thread, Wait }
-import ./watchers { Table }
+import ./watchers { Table, Watched }
 
 // Some processes and all of their descendants, apart from this program.
 pub data Service { roots: List<Int>, numbering: Numbering }
@@ -104,9 +104,9 @@ fn Service.read_wait(self, thread: ThreadId) -> Wait? {
   procfs.parse_wait(try syscall, @numbering) else fail malformed("{thread}/syscall")
 }
 
-pub fn Service.look(self) -> Look {
+fn Service.read_threads(self, processes: [Int]) -> Look {
   var look = Look()
-  for process in @processes() {
+  for process in processes {
     for id in numbers_in("/proc/{process}/task") {
       status = live_status(id) else continue
       name = procfs.field(status, "Name") else fail malformed("{id}/status")
@@ -114,6 +114,11 @@ pub fn Service.look(self) -> Look {
     }
   }
 
+  look
+}
+
+pub fn Service.look(self) -> Look {
+  var look = @read_threads(@processes())
   if look.is_empty() {
     fail Problem { message: "the service has no threads left to measure" }
   }
@@ -171,4 +176,16 @@ pub fn read_tables(look: Look) -> Map<Int, Table> {
   }
 
   tables
+}
+
+// Returns what the machine's other processes are asleep on. It passes over any that can't be read,
+// as most can't without root.
+pub fn Service.read_outsiders(self) -> List<Watched> {
+  members = Set.of(@processes())
+  numbers_in("/proc").flat_map(process => {
+    if members.has(process) or process == Process.pid() { return [] }
+    var threads = @read_threads([process]) catch _ { return [] }
+    threads.retain((_, thread) => thread.wait is :epoll(_) | :input(_))
+    watchers.find_watched(threads, read_tables(threads) catch _ { return [] })
+  })
 }

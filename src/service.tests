@@ -53,7 +53,7 @@ test "a thread has woken if it has slept again, or is still awake" {
 
 test "each process has its table of descriptors" {
   service = sample_service()
-  put("/proc/112/fdinfo/3", "mnt_id:\t20\nino:\t700\n")
+  put("/proc/112/fdinfo/3", "flags:\t02\nmnt_id:\t20\nino:\t700\n")
   expect read_tables(service.look()).map((process, table) => (process, table.keys()))
     == [(110, []), (112, [3]), (113, [])]
 }
@@ -69,4 +69,18 @@ test "a thread that may not be read isn't passed over" {
 test "a service that has exited can't be measured" {
   _ = sample_service()
   expect Service { roots: [114], numbering: :x86_64 }.look() fails Problem { .. }
+}
+
+test "outsiders are the other processes that wait on a descriptor, as far as they can be read" {
+  service = sample_service()
+  add_process(130, 1, "0 0x0")
+  add_process(140, 1, "202 0x0")
+  add_process(150, 112, "0 0x0")
+  for id in [120, 130, 140, 150] {
+    put("/proc/{id}/fdinfo/0", "flags:\t02\nmnt_id:\t20\nino:\t700\n")
+  }
+
+  Fs.denied = ["/proc/130/task/130/syscall"]
+  expect service.read_outsiders().map(each => (each.object, each.threads()))
+    == [(:file(20, "700"), [120])]
 }

@@ -66,6 +66,7 @@ fn check_path(path: Path, holdings: Holdings) -> Checked {
   listeners = endpoints.unix_listeners(all, real_path)
   objects = holdings.listeners(listeners.map(listener => listener.inode))
     else fail Problem { message: "the service isn't the only listener at {path}, or isn't one" }
+  holdings.refuse_outsiders(objects, "{path}")
   address: Address = :unix(path, listeners.map(each => each.path))
   Checked { address, objects, listeners: unix_listener_marks(path, all) }
 }
@@ -83,6 +84,7 @@ fn check_port(port: net.Port, holdings: Holdings) -> Checked {
     message: "the service isn't the only listener on loopback port {number}, or isn't one",
   }
 
+  holdings.refuse_outsiders(objects, "loopback port {number}")
   Checked { address: :tcp(port, family), objects, listeners: tcp_listener_marks(port, all) }
 }
 

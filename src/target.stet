@@ -21,14 +21,17 @@ pub fn Entry.objects(self) -> List<Object> {
 
 pub fn read_holdings(running: Service) -> Holdings {
   tables = service.read_tables(running.look())
+  inodes = Set.of(tables.values().flat_map(table => table.map((_, descriptor) => descriptor.inode)))
+  outsiders =
+    running.read_outsiders().filter(each => each.object is :file(_, inode) and inodes.has(inode))
 
   // Mount ids are unique across namespaces. This program's own list covers a service in a chroot.
   var mountinfo = ""
-  for process in running.roots + [Process.pid()] {
+  for process in running.roots + [Process.pid()] + outsiders.map(each => each.watchers[0].process) {
     if service.read_if_present("/proc/{process}/mountinfo") is some(text) { mountinfo.add(text) }
   }
 
-  Holdings { tables, mounts: endpoints.parse_mounts(mountinfo) }
+  Holdings { tables, mounts: endpoints.parse_mounts(mountinfo), outsiders }
 }
 
 pub data Target { service: Service, entry: Entry, job: List<u8>, patience: Duration }
