@@ -69,6 +69,15 @@ test "a shared descriptor isn't the cause when each worker has one of its own to
     == [Group { members: pool, cause: :suspects([watched(1, pool)]) }]
 }
 
+test "workers that are left over from a smaller group are still linked to what they all wait on" {
+  bell = watched(1, pool)
+  pair = watched(2, [1, 2])
+  expect survey_of(quiet_history(4, (_, _) => true), [bell, pair]).find_groups() == [
+    Group { members: [1, 2], cause: :suspects([pair, bell]) },
+    Group { members: [3, 4], cause: :suspects([bell]) },
+  ]
+}
+
 test "a group with no descriptor has only the threads that woke" {
   (wait, sleep) = each(
     (Wait.futex, Sleep.futex),
