@@ -139,12 +139,17 @@ fn Survey.is_convicted(self, watched: Watched) -> Bool {
     or @watched.count(other => shares_a_thread(other, members)) == 1
 }
 
-// Says that a group woke together, and that so did the watchers of any descriptor that it names.
+// Says that a group woke together, and that so did the watchers of any descriptor that it names. If
+// it names none, no such descriptor has two of its threads.
 spec fn is_founded(survey: Survey, group: Group) -> Bool {
   survey.woke_together(group.members) and match group.cause {
     :descriptor(watched) => watched.threads() == group.members
     :suspects(suspects) => every watched in suspects { survey.woke_together(watched.threads()) }
-    :unseen(_) => true
+    :unseen(_) => every watched in survey.watched {
+      if survey.woke_together(watched.threads()) {
+        watched.watchers.count(watcher => group.members.has(watcher.thread)) < 2
+      }
+    }
   }
 }
 
