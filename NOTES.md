@@ -37,7 +37,7 @@
 - A group's estimate, and its count of trials that woke it together, are the larger of what the two
   tests in README.md see.
 - A thread that could be in several groups goes to the entry's, and then to the descriptor with the
-  fewest watchers.
+  fewest watchers. Watchers that are left over can make a group, with their descriptor as a suspect.
 - Each job on a socket has a new connection. It's half-closed when the reply begins, or at once with
   `--no-reply`, and the job is over when the service closes it.
 - The service has to be in this program's network namespace, and hold every listener that a job

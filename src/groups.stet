@@ -183,6 +183,22 @@ fn Survey.sleepers(self, sleep: Sleep) -> List<ThreadId> {
   @threads.filter_map((id, thread) => if sleep_of(thread.wait) == sleep { some(id) } else { none })
 }
 
+// Makes a group of threads that sleep in one way. They may share a descriptor whose other watchers
+// went to an earlier group.
+fn Survey.group_of(self, members: [ThreadId], sleep: Sleep) -> Group {
+  proved require @woke_together(members)
+
+  claim is_founded(self, result) and result.members == members
+
+  member_set = Set.of(members)
+  suspects = @watched.filter(
+    each => each.watchers.count(watcher => member_set.has(watcher.thread)) >= 2
+      and @woke_together(each.threads())
+  )
+
+  Group { members, cause: if suspects.is_empty() { :unseen(sleep) } else { :suspects(suspects) } }
+}
+
 // Looks for a group among the threads that sleep in one way and aren't in a group yet.
 fn Survey.unlinked_group(self, sleep: Sleep, placed: Set<ThreadId>) -> Group? {
   claim if result is some(group) {
@@ -202,12 +218,12 @@ fn Survey.unlinked_group(self, sleep: Sleep, placed: Set<ThreadId>) -> Group? {
   if not @woke_together(family) { return none }
   prove family.all_distinct(id => id)
   responders = family.filter(id => @history.is_regular(id) or @history.responds([id]))
-  if @woke_together(responders) { return Group { members: responders, cause: :unseen(sleep) } }
+  if @woke_together(responders) { return @group_of(responders, sleep) }
 
   // If each job wakes a different few of a large pool, none of them stands out by itself.
   members = family.filter(id => @history.woken_per_job([id]) > 0)
   prove members.all_distinct(id => id)
-  Group { members: if @woke_together(members) { members } else { family }, cause: :unseen(sleep) }
+  @group_of(if @woke_together(members) { members } else { family }, sleep)
 }
 
 spec fn is_in_a_group(id: ThreadId, groups: [Group]) -> Bool {
