@@ -88,6 +88,12 @@ test "eventfds and timers aren't confused, though they have one inode" {
     == [(:eventfd(1), 2), (:local(0, 6), 1), (:eventfd(2), 1), (:local(1, 6), 1)]
 }
 
+test "each process's empty epoll instance is its own, though its fdinfo looks like a file's" {
+  table: List<(Int, Descriptor)> = [(4, epoll([on_anonymous(5)])), (5, anonymous(:file))]
+  expect watched_by([(0, :epoll(4)), (1, :epoll(4))], [table, table])
+    == [(:local(0, 5), [(0, :own_epoll)]), (:local(1, 5), [(1, :own_epoll)])]
+}
+
 test "nested instances are followed, and a thread is listed once" {
   expect watched_by(
     [(0, :epoll(4))],
