@@ -94,6 +94,22 @@ test "each process's empty epoll instance is its own, though its fdinfo looks li
     == [(:local(0, 5), [(0, :own_epoll)]), (:local(1, 5), [(1, :own_epoll)])]
 }
 
+test "two processes share an anonymous descriptor only if it's the same eventfd" (
+  first: procfs.Kind,
+  second: procfs.Kind,
+) {
+  found = watched_by(
+    [(0, :epoll(4)), (1, :epoll(4))],
+    [
+      [(4, epoll([on_anonymous(5)])), (5, anonymous(first))],
+      [(4, epoll([on_anonymous(5)])), (5, anonymous(second))],
+    ],
+  )
+
+  expect found.any(((_, watchers)) => watchers.size == 2)
+    == (first is :eventfd(_) and first == second)
+}
+
 test "nested instances are followed, and a thread is listed once" {
   expect watched_by(
     [(0, :epoll(4))],
