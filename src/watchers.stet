@@ -39,8 +39,27 @@ fn manner_of(events: Int, is_instance_shared: Bool) -> Manner {
   if (events & epoll_reports_once) != 0 { :exclusive } else { :shared_epoll }
 }
 
-fn object_of(process: Int, number: Int, descriptor: Descriptor) -> Object {
+// Returns the mount and inode that anonymous descriptors have. Some, such as an empty epoll
+// instance, have nothing else to tell them from a file.
+fn anonymous_inodes(tables: Map<Int, Table>) -> Set<(Int, Text)> {
+  var inodes = Set<(Int, Text)>()
+  for _, table in tables {
+    for _, descriptor in table {
+      if descriptor.kind is not :file { inodes.add((descriptor.mount, descriptor.inode)) }
+    }
+  }
+
+  inodes
+}
+
+fn object_of(
+  process: Int,
+  number: Int,
+  descriptor: Descriptor,
+  anonymous: Set<(Int, Text)>,
+) -> Object {
   match descriptor.kind {
+    :file if anonymous.has((descriptor.mount, descriptor.inode)) => :local(process, number)
     :file => :file(descriptor.mount, descriptor.inode)
     :eventfd(id) => :eventfd(id)
     :epoll(_) | :anonymous => :local(process, number)
@@ -101,6 +120,7 @@ pub fn find_watched(threads: Look, tables: Map<Int, Table>) -> List<Watched> {
     if thread.wait is :epoll(instance) { sleepers.increment((thread.process, instance)) }
   }
 
+  anonymous = anonymous_inodes(tables)
   var by_object = Map<Object, List<Watcher>>()
   spec var done = List<ThreadId>()
   for id, thread in threads {
@@ -129,7 +149,7 @@ pub fn find_watched(threads: Look, tables: Map<Int, Table>) -> List<Watched> {
         }
       }
 
-      object = object_of(thread.process, number, table.get(number) else continue)
+      object = object_of(thread.process, number, table.get(number) else continue, anonymous)
       edit watchers = by_object.get_or_insert(object, [])
       if watchers.last()?.thread == id { continue }  // It has registered a duplicate too.
       watchers.push(Watcher { thread: id, process: thread.process, descriptor: number, manner })
