@@ -201,8 +201,8 @@ pub fn Holdings.refuse_outsiders(self, entry: [Object], name: Str) {
   for outsider in @outsiders {
     if entry.any(object => @is_same_file(object, outsider.object)) {
       fail Problem {
-        message: "process {outsider.watchers[0].process} also waits on {name}, and could get the jobs. "
-          + "Name it too if it's part of the service",
+        message: "process {outsider.watchers[0].process} also waits on {name}, "
+          + "and could get the jobs. Name it too if it's part of the service",
       }
     }
   }

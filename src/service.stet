@@ -181,8 +181,10 @@ pub fn read_tables(look: Look) -> Map<Int, Table> {
 // Returns what the machine's other processes are asleep on. It passes over any that can't be read,
 // as most can't without root.
 pub fn Service.read_outsiders(self) -> List<Watched> {
+  // This comes first, so that a worker that starts meanwhile isn't taken for an outsider.
+  running = numbers_in("/proc")
   members = Set.of(@processes())
-  numbers_in("/proc").flat_map(process => {
+  running.flat_map(process => {
     if members.has(process) or process == Process.pid() { return [] }
     var threads = @read_threads([process]) catch _ { return [] }
     threads.retain((_, thread) => thread.wait is :epoll(_) | :input(_))
