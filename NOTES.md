@@ -5,6 +5,21 @@
   or in edge-triggered epoll, whose timers take turns gives the same counts as an innocent pair in
   which the job goes to whichever woke last and makes it sleep twice. Rules 1 and 4 clash there.
   Rule 1 is kept, so the pair is neither blamed nor cleared.
+- **Is a dispatcher that hands each job to one worker a group?** If they sleep in the same way, as in
+  Node's cluster, it's reported as one, with exit 1 and waste that grows with the pool. If they
+  don't, it's cleared. Leaving out the entry's only watcher would clear both, but could hide a pair.
+- **Should a pool ever be cleared while two of its timers fire in every period?** It can be today.
+  So can a guilty one whose workers hear of a job late, against rule 7: a pair with 25 ms timeouts,
+  behind a dispatcher that takes 8 ms. Refusing would make innocent pools need a shorter `--window`.
+- **Should a pool be reported if only some jobs wake it together?** One in which every tenth job
+  wakes all eight workers is cleared at 40 trials. Doubting it would take fewer than five such trials.
+- **Should work that's put off until after the window count?** A service that takes a job from a pipe,
+  and wakes all its workers 60 ms later, looks idle meanwhile and is cleared. With a longer delay its
+  jobs overlap unseen, against rule 2. Catching that needs a longer wait after every trial.
+- **Should a replaced worker's successor stand in for it?** It doesn't, so a pool that replaces its
+  workers during a run can be inconclusive however many trials there are, against rule 4.
+- **Is it enough to treat unseen jobs as background?** The spec discards overlapping trials, but some
+  of other people's jobs don't show in /proc (README.md lists them), and those trials are kept.
 
 ## Rules that must always hold
 1. Nobody is blamed for wakeups that would have happened without the job.

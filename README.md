@@ -65,13 +65,16 @@ couldn't measure. With too little evidence either way it exits with 3, and says 
 
 Chance clears a pool that wakes for every job about once in a thousand runs, or less. If it has
 timers and each job wakes a different two of its workers, that can rise to five in a thousand. These
-rates come from simulated pools. Two things can still hide a group more often than that:
+rates come from simulated pools. Three things can still hide a group more often than that:
 
 - **A timer that's about as short as the window, or shorter,** if the workers only hear of a job
   after the first sixteenth of the window, or if reading the service's threads takes over a quarter
   of it (several hundred threads, by default). A job's wakeup can then take the place of a timer's
   unseen. Use a `--window` that's well under the timer.
 - **A pool that wakes together for only some jobs,** since a job then wakes under two on average.
+- **Wakeups that the service puts off** until after the window, while it looks idle.
+
+A service that replaces its workers during the run isn't cleared, so turn that off in the test copy.
 
 Other backgrounds make a run inconclusive, and more `--trials` or a shorter `--window` usually
 settles it. An innocent pool with separate timers of 100 ms or less takes about 200 trials to clear.
@@ -82,26 +85,31 @@ window, and a pair behind a dispatcher whose timers take turns.
 ## What /proc can't show
 
 - The descriptors of `poll` and `select`. Such a group is reported with no cause, as is one on futexes.
+- That two processes share a timerfd, a signalfd or an inotify descriptor. Their group gets no cause.
 - Another process that could take the jobs, if it's in `poll` or `select`, is busy when the run
   starts, comes later, or can't be read without root. Any other that waits on the pipe or listener
   is refused, so name all of the service.
 - Whether a thread that woke did useful work. Stages that hand a job along look like a group.
 - A pipe's job that leaves every thread in its usual kind of wait, as one on an event loop's timer
   does. A socket's job is followed until its connection closes.
-- Somebody else's job on a connection that was already open, or on a Unix connection that opens and
-  closes within one period. It falls on trials and control periods alike, and counts as background.
+- Somebody else's job on a connection that was already open, or on one that opens and closes within
+  a period and leaves no trace, as a Unix connection does, or one from another address. It falls on
+  trials and control periods alike, and counts as background.
 
 ## What's proved, and what's tested
 
 The proofs start from the counts, waits and descriptors that were read, and end at the verdict and
 the numbers that go into the report. They're about runs that don't panic. Below, a *set* is the
 watchers of one descriptor, or the threads that sleep in one way. A background is *steady* if a
-thread slept equally often in every control period.
+thread slept equally often in every control period. A job *wakes* a thread here only if it makes it
+sleep more often, so a wakeup that takes the place of a timer's isn't covered. Nor is a thread that
+didn't live through every kept round, unless a rule says so.
 
 Proved about the trials:
 - No job is sent unless, since the last one, the wait for its end has succeeded and the service has
-  been judged idle. Idle means as many threads in each wait as at rest, apart from those that never
-  settled. Learning the rest, and seeing a connection close, are only tested.
+  been judged idle. A pipe has nothing to wait for, so there it's only judged idle. Idle means as many
+  threads in each wait as at rest, apart from those that never settled. Learning the rest, and seeing
+  a connection close, are only tested.
 - A round with a period that's marked as overlapping is never kept. Every other is kept as it was,
   and each thread that lived through them all is judged on just its own counts in those rounds.
   Marking a period is only tested.
@@ -117,6 +125,7 @@ Proved about blame:
   `poll` or `select` when nobody's seen to watch the entry.
 - So a set never passes if only one of its threads ever woke more in a trial than in its control
   period, or if its background is steady and each job wakes at most one of it.
+- A group is only given no cause and no suspect if no descriptor whose watchers passed has two of it.
 - No thread is in two groups, or is listed twice among a descriptor's watchers.
 
 Proved about finding a group:
@@ -131,6 +140,8 @@ Proved about the verdict:
 - Fewer than ten kept trials are inconclusive. With ten or more, the verdict is that a group was
   found just when one was.
 - A service isn't cleared unless some thread woke more in a trial than in its control period.
+- Nor is it cleared if a kept trial woke or ended a thread that's left out of the report. Noticing
+  that a thread ended is only tested.
 - Whatever the background, it isn't cleared if two threads of a set woke in every trial and each
   slept through some control period. The rest of the evidence against a group is only tested, and so
   is that an innocent pool is ever cleared.
@@ -147,8 +158,9 @@ Checked at run time: that the service holds the pipe or socket. A pipe is checke
 open. A socket's listeners are looked at before each period, and checked again before the next job if
 they've changed. A copy that starts to listen between that look and the job can get that one job.
 It's proved that no job is sent after a change was seen and not checked, and that the check passes
-only if the service has a descriptor for the pipe's inode, or for every listener that was found.
-Finding those listeners, and refusing when the check fails, are only tested.
+only if the service has a descriptor that can read the pipe's inode, or one for every listener that
+was found. Finding those listeners, looking for other processes that wait on them or on the pipe, and
+refusing when a check fails, are only tested.
 
 Also only tested: reading /proc, finding the watchers and how they wait, that periods are equally
 long and in random order, how often chance blames or clears a pool, the share of a core, the report's
