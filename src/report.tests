@@ -340,3 +340,10 @@ test "workers that take turns in select aren't blamed, however long the run" {
   subject = Pool { workers: each(2, 3), wakes: :in_turn(1), timer: each(timers), layout: :select }
   expect runs_with(:group_found, subject, 1000, runs: 2) == 0
 }
+
+test "a dispatcher that hands each job to one worker is cleared, though they all sleep in epoll" {
+  history = quiet_history(5, (round, thread) => thread == 5 or thread == round % 4 + 1)
+  report = report_on(survey_of(history, [watched(0, [5])] + pool.map(id => watched(id, [id]))))
+  expect report.verdict == :no_group
+  expect report.text.contains("Each job wakes about 2.0 of 5 threads")
+}

@@ -37,6 +37,9 @@ parser.add_argument("--timeout", type=float, help="or time out each wait after j
 parser.add_argument("--spin", type=float, default=0, help="how long each job computes")
 parser.add_argument("--work", type=float, default=0, help="how long every other job sleeps")
 parser.add_argument("--max-jobs", type=int, help="replace a relay's worker after this many jobs")
+parser.add_argument("--epoll-dispatcher", action="store_true", help="it blocks on the entry otherwise")
+parser.add_argument("--read-bells", action="store_true", help="block on a bell, with no epoll")
+parser.add_argument("--ring-all", type=int, help="ring every bell for one job in this many")
 parser.add_argument("--mute", action="store_true", help="never reply on a socket")
 parser.add_argument("--host", default="127.0.0.1", help="or ::1, for IPv6")
 parser.add_argument("--add-listener", type=float, help="listen on a second socket after this long")
@@ -127,7 +130,8 @@ def set_up_process():
 
 
 def start_dispatcher(take, tell_workers):
-    start_thread(lambda: serve(lambda: True, lambda: (take(), tell_workers())))
+    wait = epoll_on((entry, 0)) if options.epoll_dispatcher else lambda: True
+    start_thread(lambda: serve(wait, lambda: (take(), tell_workers())))
 
 
 set_up_process()
@@ -145,11 +149,22 @@ if options.style == "relay":
     for _ in range(options.workers):
         start_thread(answer_bell)
 elif options.style == "bells":
-    bells = [os.eventfd(0, os.EFD_NONBLOCK) for _ in range(options.workers)]
-    turns = itertools.cycle(bells)
-    start_dispatcher(take_job, lambda: os.eventfd_write(next(turns), 1))
+    bells = [os.eventfd(0) for _ in range(options.workers)]
+    jobs = itertools.count(1)
+
+    def ring():
+        job = next(jobs)
+        is_for_all = options.ring_all and job % options.ring_all == 0
+        for bell in bells if is_for_all else [bells[job % len(bells)]]:
+            os.eventfd_write(bell, 1)
+
+    def answer_own(bell):
+        wait = (lambda: True) if options.read_bells else epoll_on((bell, 0))
+        serve(wait, lambda: os.eventfd_read(bell))
+
+    start_dispatcher(take_job, ring)
     for bell in bells:
-        start_thread(lambda own=bell: serve(epoll_on((own, 0)), lambda: os.eventfd_read(own)))
+        start_thread(lambda own=bell: answer_own(own))
 elif options.style in ("notify", "notify-one"):
     condition = threading.Condition()
 
