@@ -26,6 +26,18 @@ pub data Group { members: List<ThreadId>, cause: Cause }
 // `threads` and `watched` have only threads that were measured.
 pub data Survey { history: History, threads: Look, watched: List<Watched>, entry: List<Object> }
 
+// Says that the thread is seen to wait on the entry, and that no other is.
+spec fn Survey.is_dispatcher(self, id: ThreadId) -> Bool {
+  (any watched in @watched {
+    @entry.has(watched.object) and not watched.watchers.is_empty()
+  })
+    and every watched in @watched {
+      if @entry.has(watched.object) {
+        every watcher in watched.watchers { watcher.thread == id }
+      }
+    }
+}
+
 // Says that the kernel tells the thread of every job, or is taken to.
 spec fn Survey.hears_of_every_job(self, id: ThreadId) -> Bool {
   if (any watched in @watched {
@@ -244,6 +256,12 @@ spec fn reaches(groups: [Group], threads: [ThreadId]) -> Bool {
 
 pub fn Survey.find_groups(self) -> List<Group> {
   claim every group in result { is_founded(self, group) }
+
+  // A dispatcher is only ever blamed as one of a descriptor's watchers.
+  claim every group in result {
+    (every id in group.members { not @is_dispatcher(id) })
+      or any watched in @watched { watched.threads() == group.members }
+  }
 
   // No thread is in two groups.
   claim are_apart(result)

@@ -294,7 +294,7 @@ test "whatever its timers, a pool that wakes one worker for each job isn't blame
   timer = each(timers)
   var blamed = 0
   for wakes in [Wakes.first, :in_turn(1), :latest] {
-    for layout in [Layout.epoll, :dispatched] {
+    for layout in [Layout.epoll, :dispatched, :cluster] {
       for (workers, job_sleeps) in [(2, 1), (2, 2), (3, 5), (8, 1), (8, 2)] {
         subject = Pool { workers, wakes, timer, layout, job_sleeps }
         for trials in [40, 200] { blamed += runs_with(:group_found, subject, trials) }
@@ -302,11 +302,15 @@ test "whatever its timers, a pool that wakes one worker for each job isn't blame
     }
   }
 
-  expect blamed <= 3  // That's of 1,200 runs, and chance blames about one in a thousand.
+  expect blamed <= 3  // That's of 1,800 runs, and chance blames about one in a thousand.
 }
 
 test "a pool that wakes one worker for each job is cleared when quiet, and usually with a timer" {
-  (wakes, layout) = each((Wakes.first, Layout.epoll), (Wakes.in_turn(1), Layout.dispatched))
+  (wakes, layout) = each(
+    (Wakes.first, Layout.epoll),
+    (Wakes.in_turn(1), Layout.dispatched),
+    (Wakes.in_turn(1), Layout.cluster),
+  )
   subject = Pool { workers: each(2, 8), wakes, timer: :quiet, layout, job_sleeps: each(1, 3) }
   expect runs_with(:no_group, subject, 10) == 20
   for timer in [Timer.together(1000), :together(250), :together(25), :apart(1000)] {
@@ -323,7 +327,7 @@ test "with enough trials, a pool that wakes for every job is found, even a pool 
   var rng = random.new(1)
   for layout in Layout.all {
     // Behind a dispatcher, these timers make a pair look just like one worker that sleeps twice.
-    is_masked = layout is :dispatched and timer is :staggered(_) | :apart(100)
+    is_masked = layout.has_dispatcher() and timer is :staggered(_) | :apart(100)
     for (workers, bystanders) in [(2, 0), (2, 3), (8, 0)] {
       if is_masked and workers == 2 { continue }
       subject = Pool { workers, wakes: :all, timer, layout, bystanders }

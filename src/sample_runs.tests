@@ -77,6 +77,9 @@ pub type Layout =
   | epoll       // They watch the entry.
   | select      // They watch the entry, but /proc doesn't show it.
   | dispatched  // They sleep on futexes, and one more thread watches the entry.
+  | cluster     // Each watches a descriptor of its own, and so sleeps like that thread.
+
+pub fn Layout.has_dispatcher(self) -> Bool { self is :dispatched | :cluster }
 
 pub data Pool {
   workers: Int,
@@ -132,7 +135,7 @@ fn Pool.draw_period(self, job: Int?, phases: [F64], edit rng: random.Rng) -> Per
     (some(_), :latest) => [to_go[..@workers].find_max_by(ms => ms) else panic("a pool has workers")]
   }
 
-  period(to_go.size + Int(@layout is :dispatched), thread => {
+  period(to_go.size + Int(@layout.has_dispatcher()), thread => {
     index = thread - 1
     if index == to_go.size { return Int(job is not none) }
     if not woken.has(index) { return @timer.firings(to_go[index], edit rng) }
@@ -161,5 +164,10 @@ pub fn Pool.draw(self, trials: Int, edit rng: random.Rng) -> Survey {
     :epoll => survey_of(history, [watched(0, List.filled_by(@workers, index => index + 1), manner)])
     :select => survey_of(history, [], :poll)
     :dispatched => survey_of(history, [watched(0, [phases.size + 1], :blocking)])
+    :cluster => survey_of(
+      history,
+      [watched(0, [phases.size + 1])]
+        + List.filled_by(phases.size, at => watched(at + 1, [at + 1])),
+    )
   }
 }
