@@ -5,9 +5,9 @@
   or in edge-triggered epoll, whose timers take turns gives the same counts as an innocent pair in
   which the job goes to whichever woke last and makes it sleep twice. Rules 1 and 4 clash there.
   Rule 1 is kept, so the pair is neither blamed nor cleared.
-- **Is a dispatcher that hands each job to one worker a group?** If they sleep in the same way, as in
-  Node's cluster, it's reported as one, with exit 1 and waste that grows with the pool. If they
-  don't, it's cleared. Leaving out the entry's only watcher would clear both, but could hide a pair.
+- **Should a dispatcher be excused on a descriptor that it shares with its workers?** It counts as a
+  watcher there, as the owner asked. So if they all watch a pipe that tells them to stop, handing each
+  job to one worker is still reported as a group. Rule 8 is worded to allow that.
 - **Should a pool ever be cleared while two of its timers fire in every period?** It can be today.
   So can a guilty one whose workers hear of a job late, against rule 7: a pair with 25 ms timeouts,
   behind a dispatcher that takes 8 ms. Refusing would make innocent pools need a shorter `--window`.
@@ -30,6 +30,8 @@
 5. A projection agrees with what was measured, and never wastes more workers than the pool has.
 6. Jobs go only to a local pipe or socket that the named service holds, and can read.
 7. A service is never cleared just because its background made the jobs hard to see.
+8. Nobody is blamed just for handing a job from the entry to one worker, if the dispatcher can be
+   seen, and the two don't wait on the same descriptor.
 
 ## Other rules
 - One thread of each group is taken to be needed for a job, and the rest are needless. A service that
@@ -48,7 +50,8 @@
 - Only threads that lived through every kept round are measured. If a kept trial woke or ended any
   other, a run that finds no group is inconclusive.
 - A thread with no usual wait is measured, but isn't a watcher and can't make the service look busy.
-  Before a service is cleared, that thread is tested along with the sleepers of each kind.
+  Before a service is cleared, that thread is tested along with the sleepers of each kind, and also
+  with any dispatcher, since it may be a second watcher of the entry (rule 7).
 - A group's estimate, and its count of trials that woke it together, are the larger of what the two
   tests in README.md see.
 - A thread that could be in several groups goes to the entry's, and then to the descriptor with the

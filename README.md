@@ -55,7 +55,10 @@ couldn't measure. With too little evidence either way it exits with 3, and says 
 5. Epoll registrations, and blocking reads and accepts, say who watches each object. One whose
    watchers woke together is the **cause** if jobs come in through it and it's registered to wake
    them all, or if they wait on nothing else. Otherwise it's a **suspect**.
-6. A service is cleared only on evidence that jobs don't wake two threads, among the watchers of each
+6. Threads that sleep in the same way are tested too, since /proc can't show every link. But if just
+   one thread is seen to wait on the entry, it's the **dispatcher**, and is left out of those sets.
+   It still counts as a watcher of any other descriptor, and in the total for each job.
+7. A service is cleared only on evidence that jobs don't wake two threads, among the watchers of each
    object and among the threads that sleep in each way. Either enough trials left all but one of
    them as quiet as in their quieter control periods, or the estimate is under two. Both take three
    standard deviations. A job's wakeup can take the place of a timer's, so a thread whose timer fires
@@ -65,7 +68,7 @@ couldn't measure. With too little evidence either way it exits with 3, and says 
 
 Chance clears a pool that wakes for every job about once in a thousand runs, or less. If it has
 timers and each job wakes a different two of its workers, that can rise to five in a thousand. These
-rates come from simulated pools. Three things can still hide a group more often than that:
+rates come from simulated pools. These things can still hide a group more often than that:
 
 - **A timer that's about as short as the window, or shorter,** if the workers only hear of a job
   after the first sixteenth of the window, or if reading the service's threads takes over a quarter
@@ -73,6 +76,8 @@ rates come from simulated pools. Three things can still hide a group more often 
   unseen. Use a `--window` that's well under the timer.
 - **A pool that wakes together for only some jobs,** since a job then wakes under two on average.
 - **Wakeups that the service puts off** until after the window, while it looks idle.
+- **A worker that's taken for the dispatcher,** because it's the only one that's seen to wait on the
+  entry. If each job wakes it and one other thread, and they share no descriptor, they're cleared.
 
 A service that replaces its workers during the run isn't cleared, so turn that off in the test copy.
 
@@ -89,7 +94,10 @@ window, and a pair behind a dispatcher whose timers take turns.
 - Another process that could take the jobs, if it's in `poll` or `select`, is busy when the run
   starts, comes later, or can't be read without root. Any other that waits on the pipe or listener
   is refused, so name all of the service.
-- Whether a thread that woke did useful work. Stages that hand a job along look like a group.
+- Whether a thread that woke did useful work. Only a dispatcher is excused, so some hand-offs still
+  look like a group if the threads sleep alike: later stages, several threads that take jobs in, and
+  a dispatcher in `poll` or `select`. So do a dispatcher and a worker that both watch some other
+  descriptor, even one that never fires.
 - A pipe's job that leaves every thread in its usual kind of wait, as one on an event loop's timer
   does. A socket's job is followed until its connection closes.
 - Somebody else's job on a connection that was already open, or on one that opens and closes within
@@ -100,7 +108,7 @@ window, and a pair behind a dispatcher whose timers take turns.
 
 The proofs start from the counts, waits and descriptors that were read, and end at the verdict and
 the numbers that go into the report. They're about runs that don't panic. Below, a *set* is the
-watchers of one descriptor, or the threads that sleep in one way. A background is *steady* if a
+watchers of one descriptor, or the threads that sleep in one way, less any dispatcher. A background is *steady* if a
 thread slept equally often in every control period. A job *wakes* a thread here only if it makes it
 sleep more often, so a wakeup that takes the place of a timer's isn't covered. Nor is a thread that
 didn't live through every kept round, unless a rule says so.
@@ -126,6 +134,7 @@ Proved about blame:
 - So a set never passes if only one of its threads ever woke more in a trial than in its control
   period, or if its background is steady and each job wakes at most one of it.
 - A group is only given no cause and no suspect if no descriptor whose watchers passed has two of it.
+- A dispatcher is only ever in a group that's made up of one descriptor's watchers.
 - No thread is in two groups, or is listed twice among a descriptor's watchers.
 
 Proved about finding a group:

@@ -138,6 +138,15 @@ fn Survey.told_of_every_job(self) -> Set<ThreadId> {
 
 pub fn Survey.is_entry(self, watched: Watched) -> Bool { @entry.has(watched.object) }
 
+// Returns the entry's only watcher. Every job has to pass through it, so its wakeup is needed.
+fn Survey.dispatcher(self) -> ThreadId? {
+  claim every id: ThreadId { (result == id) == @is_dispatcher(id) }
+
+  watchers = @watched.filter(each => @is_entry(each)).flat_map(each => each.watchers)
+  first = try watchers.first()
+  if watchers.all(each => each.thread == first.thread) { first.thread } else { none }
+}
+
 fn shares_a_thread(watched: Watched, threads: Set<ThreadId>) -> Bool {
   watched.watchers.any(watcher => threads.has(watcher.thread))
 }
@@ -185,14 +194,22 @@ table sleep_of(wait: Wait) -> Sleep {
   :running or :other(_) => :other
 }
 
-// Returns the threads whose usual sleep this is.
+// Returns the threads whose usual sleep this is, apart from a dispatcher.
 fn Survey.sleepers(self, sleep: Sleep) -> List<ThreadId> {
   claim result.all_distinct(id => id)
   claim every id: ThreadId {
-    result.has(id) == (@threads.get(id) is some(thread) and sleep_of(thread.wait) == sleep)
+    result.has(id)
+      == (@threads.get(id) is some(thread)
+        and sleep_of(thread.wait) == sleep
+        and not @is_dispatcher(id))
   }
 
-  @threads.filter_map((id, thread) => if sleep_of(thread.wait) == sleep { some(id) } else { none })
+  dispatcher = @dispatcher()
+  @threads.filter_map((id, thread) => if sleep_of(thread.wait) == sleep and dispatcher != id {
+    some(id)
+  } else {
+    none
+  })
 }
 
 // Makes a group of threads that sleep in one way. They may share a descriptor whose other watchers
@@ -254,14 +271,15 @@ spec fn reaches(groups: [Group], threads: [ThreadId]) -> Bool {
   any id in threads { is_in_a_group(id, groups) }
 }
 
+// Says that a dispatcher is only blamed as one of a descriptor's watchers.
+spec fn spares_the_dispatcher(survey: Survey, group: Group) -> Bool {
+  (every id in group.members { not survey.is_dispatcher(id) })
+    or any watched in survey.watched { watched.threads() == group.members }
+}
+
 pub fn Survey.find_groups(self) -> List<Group> {
   claim every group in result { is_founded(self, group) }
-
-  // A dispatcher is only ever blamed as one of a descriptor's watchers.
-  claim every group in result {
-    (every id in group.members { not @is_dispatcher(id) })
-      or any watched in @watched { watched.threads() == group.members }
-  }
+  claim every group in result { spares_the_dispatcher(self, group) }
 
   // No thread is in two groups.
   claim are_apart(result)
@@ -286,6 +304,7 @@ pub fn Survey.find_groups(self) -> List<Group> {
     invariant every group in groups { is_founded(self, group) }
     invariant are_apart(groups)
     invariant every id: ThreadId { placed.has(id) == is_in_a_group(id, groups) }
+    invariant every group in groups { spares_the_dispatcher(self, group) }
     invariant every done in candidates[..at] { reaches(groups, done.threads()) }
 
     if shares_a_thread(watched, placed) { continue }
@@ -296,6 +315,7 @@ pub fn Survey.find_groups(self) -> List<Group> {
   spec linked = groups
   for at, sleep in Sleep.all {
     invariant every group in groups { is_founded(self, group) }
+    invariant every group in groups { spares_the_dispatcher(self, group) }
     invariant are_apart(groups) and linked.size <= groups.size
     invariant every id: ThreadId {
       if is_in_a_group(id, linked) { is_in_a_group(id, groups) }
@@ -327,28 +347,48 @@ pub fn Survey.find_groups(self) -> List<Group> {
   groups
 }
 
-spec fn may_sleep(thread: Thread, sleep: Sleep) -> Bool {
-  thread.wait is :running or sleep_of(thread.wait) == sleep
+spec fn Survey.may_sleep(self, id: ThreadId, thread: Thread, sleep: Sleep) -> Bool {
+  (thread.wait is :running or sleep_of(thread.wait) == sleep) and not @is_dispatcher(id)
 }
 
-// Says that two threads which share a descriptor, or may sleep in the same way, woke in every trial
-// but not in every control period.
+spec fn Survey.may_listen(self, id: ThreadId, thread: Thread) -> Bool {
+  thread.wait is :running or @is_dispatcher(id)
+}
+
+// Says that two threads which share a descriptor, may sleep in the same way or may both watch the
+// entry, woke in every trial but not in every control period.
 pub spec fn Survey.has_two_that_always_woke(self) -> Bool {
   (any watched in @watched {
     watched.watchers.count(watcher => @history.always_woke(watcher.thread, 1)) >= 2
   })
-    or any sleep: Sleep {
-      @threads.count((id, thread) => may_sleep(thread, sleep) and @history.always_woke(id, 1)) >= 2
-    }
+    or (any sleep: Sleep {
+      @threads.count((id, thread) => @may_sleep(id, thread, sleep) and @history.always_woke(id, 1))
+        >= 2
+    })
+    or @threads.count((id, thread) => @may_listen(id, thread) and @history.always_woke(id, 1)) >= 2
 }
 
-// Returns the threads that may sleep in one way. A timer with much to do can leave a worker with no
-// usual wait, so it could belong with any of the others.
+// Returns the threads that may sleep in one way, apart from a dispatcher. A timer with much to do
+// can leave a worker with no usual wait, so it could belong with any of the others.
 fn Survey.possible_sleepers(self, sleep: Sleep) -> List<ThreadId> {
   claim result.count(id => @history.always_woke(id, 1))
-    == @threads.count((id, thread) => may_sleep(thread, sleep) and @history.always_woke(id, 1))
+    == @threads.count((id, thread) => @may_sleep(id, thread, sleep) and @history.always_woke(id, 1))
 
-  @threads.filter_map((id, thread) => if thread.wait is :running or sleep_of(thread.wait) == sleep {
+  dispatcher = @dispatcher()
+  @threads.filter_map((id, thread) => {
+    may_sleep = thread.wait is :running or sleep_of(thread.wait) == sleep
+    if may_sleep and dispatcher != id { some(id) } else { none }
+  })
+}
+
+// Returns any dispatcher, and the threads with no usual wait. One of those could watch the entry
+// unseen, and the dispatcher would then be just the other half of a pair.
+fn Survey.possible_listeners(self) -> List<ThreadId> {
+  claim result.count(id => @history.always_woke(id, 1))
+    == @threads.count((id, thread) => @may_listen(id, thread) and @history.always_woke(id, 1))
+
+  dispatcher = @dispatcher()
+  @threads.filter_map((id, thread) => if thread.wait is :running or dispatcher == id {
     some(id)
   } else {
     none
@@ -361,4 +401,5 @@ pub fn Survey.rules_out_groups(self) -> Bool {
 
   @watched.all(watched => @history.rules_out_a_group(watched.threads()))
     and Sleep.all.all(sleep => @history.rules_out_a_group(@possible_sleepers(sleep)))
+    and @history.rules_out_a_group(@possible_listeners())
 }

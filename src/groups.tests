@@ -23,6 +23,20 @@ test "behind a dispatcher, the only descriptor that workers wait on is the cause
   expect survey.find_groups() == [Group { members: pool, cause: :descriptor(watched(1, pool)) }]
 }
 
+test "a dispatcher is the entry's only watcher, however many listeners the entry has" {
+  (first, second, dispatcher) = each((1, 1, some(1)), (1, 2, none))
+  var survey =
+    survey_of(quiet_history(2, (_, _) => true), [watched(0, [first]), watched(1, [second])])
+  survey.entry.push(:eventfd(1))
+  expect survey.dispatcher() == dispatcher
+}
+
+test "a dispatcher still counts among the watchers of another descriptor" {
+  bell = watched(1, [1, 2])
+  expect survey_of(quiet_history(2, (_, _) => true), [watched(0, [1]), bell]).find_groups()
+    == [Group { members: [1, 2], cause: :suspects([bell]) }]
+}
+
 test "descriptors that can't be told apart are only suspects" {
   everyone = watched(2, pool + [5])
   survey =

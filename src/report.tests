@@ -178,6 +178,12 @@ test "a worker whose timer leaves it with no usual wait still counts with its po
   expect report_on(survey).verdict == :inconclusive
 }
 
+test "and the other half of its pair isn't cleared for being the entry's only watcher" {
+  var survey = survey_of(quiet_history(2, (_, _) => true), [watched(0, [1])])
+  survey.threads[2] = Thread { process: 100, name: "worker", wait: :running }
+  expect report_on(survey).verdict == :inconclusive
+}
+
 test "a thread that's left out stops a service from being cleared, unless no trial woke it" {
   (switches, is_ended, verdict) = each(
     (1, false, Verdict.inconclusive),
