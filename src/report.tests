@@ -357,3 +357,16 @@ test "a dispatcher that hands each job to one worker is cleared, though they all
   expect report.verdict == :no_group
   expect report.text.contains("Each job wakes about 2.0 of 5 threads")
 }
+
+test "a pair isn't cleared when a job's wakeup leaves a worker's count as its timer would have" {
+  // Each job wakes both, but the second one's wakeup takes the place of a timeout's.
+  first_timer = each(0, 2)
+  rounds = rounds_of(
+    2,
+    (_, thread) => if thread == 1 { first_timer } else { 2 },
+    (_, thread) => Int(thread == 1),
+  )
+
+  report = report_on(survey_of(History.of(rounds), [watched(each(0, 1), [1, 2])]))
+  expect report.verdict == :inconclusive and report.text.contains("shorter --window")
+}

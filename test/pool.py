@@ -34,10 +34,12 @@ parser.add_argument("where")
 parser.add_argument("--tick", type=float, help="wake every worker together, this often")
 parser.add_argument("--random-timeout", type=float, help="or time out each wait, with this mean")
 parser.add_argument("--timeout", type=float, help="or time out each wait after just this long")
+parser.add_argument("--untimed", type=int, default=0, help="this many worker processes have no timer")
 parser.add_argument("--spin", type=float, default=0, help="how long each job computes")
 parser.add_argument("--work", type=float, default=0, help="how long every other job sleeps")
 parser.add_argument("--max-jobs", type=int, help="replace a relay's worker after this many jobs")
 parser.add_argument("--epoll-dispatcher", action="store_true", help="it blocks on the entry otherwise")
+parser.add_argument("--fork", action="store_true", help="make a relay's workers processes")
 parser.add_argument("--read-bells", action="store_true", help="block on a bell, with no epoll")
 parser.add_argument("--ring-all", type=int, help="ring every bell for one job in this many")
 parser.add_argument("--mute", action="store_true", help="never reply on a socket")
@@ -46,6 +48,7 @@ parser.add_argument("--add-listener", type=float, help="listen on a second socke
 parser.add_argument("--lifetime", type=float, default=120)
 options = parser.parse_args()
 jobs_done = 0
+processes_started = 0  # In a worker process, this is its own number, from 0.
 
 
 def work():
@@ -90,6 +93,8 @@ def open_entry():
 
 
 def until_tick():
+    if processes_started < options.untimed:
+        return None
     if options.random_timeout:
         return random.expovariate(1 / options.random_timeout)
     return options.tick - time.monotonic() % options.tick if options.tick else options.timeout
@@ -114,9 +119,11 @@ def epoll_on(*registrations):
 
 
 def start_process(body):
+    global processes_started
     if os.fork() == 0:
         set_up_process()
         body()
+    processes_started += 1
 
 
 def start_thread(body):
@@ -140,14 +147,14 @@ stop_pipe, _ = os.pipe()  # Shared by every worker, and never written.
 
 if options.style == "relay":
     bell = os.eventfd(0, os.EFD_NONBLOCK)
-    start_dispatcher(take_job, lambda: os.eventfd_write(bell, 1))
 
     def answer_bell():
         serve(epoll_on((bell, 0)), lambda: os.eventfd_read(bell), options.max_jobs)
         start_thread(answer_bell)
 
     for _ in range(options.workers):
-        start_thread(answer_bell)
+        (start_process if options.fork else start_thread)(answer_bell)
+    start_dispatcher(take_job, lambda: os.eventfd_write(bell, 1))
 elif options.style == "bells":
     bells = [os.eventfd(0) for _ in range(options.workers)]
     jobs = itertools.count(1)

@@ -9,3 +9,7 @@ for name, options in {
 }.items():
     with pool("epoll", 2, name, *options.split()) as pid:
         herd(pid, "--pipe", name, code={1, 3})
+
+# Only one of these has a timer, and the dispatcher's delay pushes its timeout out of the window.
+with pool("relay", 2, "one", "--fork", "--untimed", 1, "--timeout", 0.0455, "--spin", 0.006) as pid:
+    herd(pid, "--pipe", "one", code={1, 3})
