@@ -308,7 +308,14 @@ pub fn Survey.find_groups(self) -> List<Group> {
     invariant every done in candidates[..at] { reaches(groups, done.threads()) }
 
     if shares_a_thread(watched, placed) { continue }
+    spec earlier = groups
+    spec member = watched.threads()[0]
     groups.push(@group_on(watched, candidates))
+    prove is_in_a_group(member, groups)
+    prove every id: ThreadId {
+      if is_in_a_group(id, earlier) { is_in_a_group(id, groups) }
+    }
+
     placed.extend(watched.threads())
   }
 
@@ -347,32 +354,41 @@ pub fn Survey.find_groups(self) -> List<Group> {
   groups
 }
 
-spec fn Survey.may_sleep(self, id: ThreadId, thread: Thread, sleep: Sleep) -> Bool {
-  (thread.wait is :running or sleep_of(thread.wait) == sleep) and not @is_dispatcher(id)
+spec fn Survey.may_sleep(self, id: ThreadId, sleep: Sleep) -> Bool {
+  @threads.get(id) is some(thread)
+    and (thread.wait is :running or sleep_of(thread.wait) == sleep)
+    and not @is_dispatcher(id)
 }
 
-spec fn Survey.may_listen(self, id: ThreadId, thread: Thread) -> Bool {
-  thread.wait is :running or @is_dispatcher(id)
+spec fn Survey.may_listen(self, id: ThreadId) -> Bool {
+  @threads.get(id) is some(thread) and (thread.wait is :running or @is_dispatcher(id))
 }
 
-// Says that two threads which share a descriptor, may sleep in the same way or may both watch the
-// entry, woke in every trial but not in every control period.
-pub spec fn Survey.has_two_that_always_woke(self) -> Bool {
+// Says that two threads share a descriptor, may sleep in the same way, or may both watch the entry.
+spec fn Survey.are_linked(self, first: ThreadId, second: ThreadId) -> Bool {
   (any watched in @watched {
-    watched.watchers.count(watcher => @history.always_woke(watcher.thread, 1)) >= 2
+    watched.threads().has(first) and watched.threads().has(second)
   })
-    or (any sleep: Sleep {
-      @threads.count((id, thread) => @may_sleep(id, thread, sleep) and @history.always_woke(id, 1))
-        >= 2
-    })
-    or @threads.count((id, thread) => @may_listen(id, thread) and @history.always_woke(id, 1)) >= 2
+    or (any sleep: Sleep { @may_sleep(first, sleep) and @may_sleep(second, sleep) })
+    or (@may_listen(first) and @may_listen(second))
+}
+
+// Says that two linked threads woke in every trial but not in every control period.
+pub spec fn Survey.has_two_that_always_woke(self) -> Bool {
+  any first: ThreadId {
+    any second: ThreadId {
+      first != second
+        and @are_linked(first, second)
+        and @history.always_woke(first, 1)
+        and @history.always_woke(second, 1)
+    }
+  }
 }
 
 // Returns the threads that may sleep in one way, apart from a dispatcher. A timer with much to do
 // can leave a worker with no usual wait, so it could belong with any of the others.
 fn Survey.possible_sleepers(self, sleep: Sleep) -> List<ThreadId> {
-  claim result.count(id => @history.always_woke(id, 1))
-    == @threads.count((id, thread) => @may_sleep(id, thread, sleep) and @history.always_woke(id, 1))
+  claim every id: ThreadId { result.has(id) == @may_sleep(id, sleep) }
 
   dispatcher = @dispatcher()
   @threads.filter_map((id, thread) => {
@@ -384,8 +400,7 @@ fn Survey.possible_sleepers(self, sleep: Sleep) -> List<ThreadId> {
 // Returns any dispatcher, and the threads with no usual wait. One of those could watch the entry
 // unseen, and the dispatcher would then be just the other half of a pair.
 fn Survey.possible_listeners(self) -> List<ThreadId> {
-  claim result.count(id => @history.always_woke(id, 1))
-    == @threads.count((id, thread) => @may_listen(id, thread) and @history.always_woke(id, 1))
+  claim every id: ThreadId { result.has(id) == @may_listen(id) }
 
   dispatcher = @dispatcher()
   @threads.filter_map((id, thread) => if thread.wait is :running or dispatcher == id {
@@ -395,11 +410,25 @@ fn Survey.possible_listeners(self) -> List<ThreadId> {
   })
 }
 
-// Whether there's evidence against a group in every set of threads where one is looked for.
+// Returns every set of threads that has to be looked at before a service is cleared.
+fn Survey.sets(self) -> List<List<ThreadId>> {
+  claim every first: ThreadId {
+    every second: ThreadId {
+      if @are_linked(first, second) {
+        any set in result { set.has(first) and set.has(second) }
+      }
+    }
+  }
+
+  var sets = @watched.map(watched => watched.threads())
+  sets.append(Sleep.all.map(sleep => @possible_sleepers(sleep)))
+  sets.push(@possible_listeners())
+  sets
+}
+
+// Whether there's evidence against a group in every set.
 pub fn Survey.rules_out_groups(self) -> Bool {
   claim if result { not @has_two_that_always_woke() }
 
-  @watched.all(watched => @history.rules_out_a_group(watched.threads()))
-    and Sleep.all.all(sleep => @history.rules_out_a_group(@possible_sleepers(sleep)))
-    and @history.rules_out_a_group(@possible_listeners())
+  @sets().all(set => @history.rules_out_a_group(set))
 }
