@@ -373,14 +373,40 @@ spec fn Survey.are_linked(self, first: ThreadId, second: ThreadId) -> Bool {
     or (@may_listen(first) and @may_listen(second))
 }
 
-// Says that two linked threads woke in every trial but not in every control period.
+// Says that the thread shares the entry with others, and that the kernel picks one for each job.
+spec fn Survey.takes_turns(self, id: ThreadId) -> Bool {
+  any watched in @watched {
+    @entry.has(watched.object)
+      and watched.watchers.size >= 2
+      and watched.threads().has(id)
+      and every watcher in watched.watchers { watcher.manner is :exclusive | :blocking }
+  }
+}
+
+// Says that the thread woke in every trial. If it takes turns, it also has to have slept through a
+// control period, or a timer is the likelier reason.
+spec fn Survey.always_woke(self, id: ThreadId) -> Bool {
+  @history.always_woke(id, quiet: Int(@takes_turns(id)))
+}
+
 pub spec fn Survey.has_two_that_always_woke(self) -> Bool {
   any first: ThreadId {
     any second: ThreadId {
       first != second
         and @are_linked(first, second)
-        and @history.always_woke(first, 1)
-        and @history.always_woke(second, 1)
+        and @always_woke(first)
+        and @always_woke(second)
+    }
+  }
+}
+
+pub spec fn Survey.has_two_that_seldom_rested(self) -> Bool {
+  any first: ThreadId {
+    any second: ThreadId {
+      first != second
+        and @are_linked(first, second)
+        and @history.seldom_rested(first)
+        and @history.seldom_rested(second)
     }
   }
 }

@@ -87,6 +87,11 @@ pub spec fn History.always_woke(self, thread: ThreadId, quiet: Int) -> Bool {
     and count_up_to(track.controls, 0) >= quiet
 }
 
+// Says that the thread woke in over nine tenths of the control periods.
+pub spec fn History.seldom_rested(self, thread: ThreadId) -> Bool {
+  @tracks.get(thread) is some(track) and 10 * count_up_to(track.controls, 0) < @round_count
+}
+
 // The processor time of a thread's trial, and of its control period.
 spec fn History.trial_ns(self, thread: ThreadId, round: Int) -> Int? {
   @tracks.get(thread)?.trials.get(round)?.cpu_ns.map(ns => Int(ns))

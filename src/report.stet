@@ -267,9 +267,11 @@ pub fn write(survey: Survey, discarded: [Overlap], unmeasured: Int, style: Style
     every thread in survey.history.woken { survey.threads.has(thread) }
   }
 
-  // Whatever the background, a service isn't cleared if two threads that share a descriptor, or
-  // sleep in the same way, woke in every trial but not in every control period.
+  // Whatever the background, a service isn't cleared if two linked threads woke in every trial.
   claim if survey.has_two_that_always_woke() { result.verdict is not :no_group }
+
+  // Nor if two of them woke in nearly every control period, whatever the trials showed.
+  claim if survey.has_two_that_seldom_rested() { result.verdict is not :no_group }
 
   var sections: List<Text> = [trials_section(survey.history.round_count, discarded)]
   if survey.history.round_count < evidence.min_samples {
