@@ -8,9 +8,11 @@
 - **Should a dispatcher be excused on a descriptor that it shares with its workers?** It counts as a
   watcher there, as the owner asked. So if they all watch a pipe that tells them to stop, handing each
   job to one worker is still reported as a group. Rule 8 is worded to allow that.
-- **Should a pool ever be cleared while two of its timers fire in every period?** It can be today.
-  So can a guilty one whose workers hear of a job late, against rule 7: a pair with 25 ms timeouts,
-  behind a dispatcher that takes 8 ms. Refusing would make innocent pools need a shorter `--window`.
+- **Should one fast timer be enough to refuse a set?** The owner's rule takes two. For rule 7, one is
+  also enough if another thread of the set woke in every trial (README.md, step 8), so an innocent
+  pool that always picks the same worker can need a shorter `--window`. Still cleared: a lone thread
+  with a fast timer that every job wakes, along with a different worker each time. Closing that would
+  refuse most services that have one housekeeping thread among their workers.
 - **Should a pool be reported if only some jobs wake it together?** One in which every tenth job
   wakes all eight workers is cleared at 40 trials. Doubting it would take fewer than five such trials.
 - **Should work that's put off until after the window count?** A service that takes a job from a pipe,
@@ -43,8 +45,6 @@
 - Fewer than ten kept trials are inconclusive. So is a run that finds no group, if its jobs woke
   nobody, or if any set of watchers or of threads that sleep alike lacks evidence against a group.
   A set lacks it if its jobs seem to wake more than one thread, by two standard deviations.
-- A thread whose timer wakes it early in every period is never evidence against a group. Every job
-  is taken to have woken it.
 - If the service isn't back at rest within `--patience`, the run stops. But if it has only gained or
   lost idle threads, its rest is learned again. A new thread on a futex counts as idle.
 - Only threads that lived through every kept round are measured. If a kept trial woke or ended any

@@ -61,8 +61,12 @@ couldn't measure. With too little evidence either way it exits with 3, and says 
 7. A service is cleared only on evidence that jobs don't wake two threads, among the watchers of each
    object and among the threads that sleep in each way. Either enough trials left all but one of
    them as quiet as in their quieter control periods, or the estimate is under two. Both take three
-   standard deviations. A job's wakeup can take the place of a timer's, so a thread whose timer fires
-   in nearly every period isn't quiet if it woke in the first sixteenth of the window.
+   standard deviations.
+8. A job's wakeup can take the place of a timer's, and add no sleep. So a set is never cleared while
+   two of its threads woke in **nearly every** control period, which means over nine in ten. The
+   report asks for a shorter `--window`. Nor is it cleared if two woke in every trial, which catches
+   a pair with just one such timer. A thread that never slept through a control period is excused
+   from that if it takes turns on the entry, by EPOLLEXCLUSIVE or by blocking.
 
 ## How far to trust exit 0
 
@@ -70,10 +74,8 @@ Chance clears a pool that wakes for every job about once in a thousand runs, or 
 timers and each job wakes a different two of its workers, that can rise to five in a thousand. These
 rates come from simulated pools. These things can still hide a group more often than that:
 
-- **A timer that's about as short as the window, or shorter,** if the workers only hear of a job
-  after the first sixteenth of the window, or if reading the service's threads takes over a quarter
-  of it (several hundred threads, by default). A job's wakeup can then take the place of a timer's
-  unseen. Use a `--window` that's well under the timer.
+- **A lone thread whose timer is about as short as the window, or shorter,** if each job wakes it
+  and just one other thread, and that isn't always the same one. Use a shorter `--window`.
 - **A pool that wakes together for only some jobs,** since a job then wakes under two on average.
 - **Wakeups that the service puts off** until after the window, while it looks idle.
 - **A worker that's taken for the dispatcher,** because it's the only one that's seen to wait on the
@@ -83,9 +85,8 @@ A service that replaces its workers during the run isn't cleared, so turn that o
 
 Other backgrounds make a run inconclusive, and more `--trials` or a shorter `--window` usually
 settles it. An innocent pool with separate timers of 100 ms or less takes about 200 trials to clear.
-Some pools need the shorter window, or their timers slowed: those with timers of a few milliseconds,
-those that give each job to the worker that woke last, a pair whose timeout is shorter than the
-window, and a pair behind a dispatcher whose timers take turns.
+Some pools need the shorter window, or their timers slowed: those whose timers are about as short as
+the window, those that give each job to the worker that woke last, and a pair behind a dispatcher whose timers take turns.
 
 ## What /proc can't show
 
@@ -110,8 +111,8 @@ The proofs start from the counts, waits and descriptors that were read, and end 
 the numbers that go into the report. They're about runs that don't panic. Below, a *set* is the
 watchers of one descriptor, or the threads that sleep in one way, less any dispatcher. A background is *steady* if a
 thread slept equally often in every control period. A job *wakes* a thread here only if it makes it
-sleep more often, so a wakeup that takes the place of a timer's isn't covered. Nor is a thread that
-didn't live through every kept round, unless a rule says so.
+sleep more often. Unless a rule says so, it doesn't cover a wakeup that takes the place of a timer's,
+or a thread that didn't live through every kept round.
 
 Proved about the trials:
 - No job is sent unless, since the last one, the wait for its end has succeeded and the service has
@@ -151,9 +152,12 @@ Proved about the verdict:
 - A service isn't cleared unless some thread woke more in a trial than in its control period.
 - Nor is it cleared if a kept trial woke or ended a thread that's left out of the report. Noticing
   that a thread ended is only tested.
-- Whatever the background, it isn't cleared if two threads of a set woke in every trial and each
-  slept through some control period. The rest of the evidence against a group is only tested, and so
-  is that an innocent pool is ever cleared.
+- Whatever the background, it isn't cleared if two threads of a set woke in every trial, even in
+  place of a timer. One that takes turns on the entry only counts if it slept through some control
+  period.
+- It isn't cleared if two threads of a set each woke in over nine tenths of the control periods.
+- The rest of the evidence against a group is only tested, and so is that an innocent pool is ever
+  cleared.
 
 Proved about a projection:
 - A group's estimate is at least one thread and at most all of them. How close it is is only tested.

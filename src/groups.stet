@@ -452,9 +452,53 @@ fn Survey.sets(self) -> List<List<ThreadId>> {
   sets
 }
 
+// Whether some set has two of these threads.
+fn Survey.has_two_of(self, threads: Set<ThreadId>) -> Bool {
+  claim result or every first in threads {
+    every second in threads { first == second or not @are_linked(first, second) }
+  }
+
+  @sets().any(set => set.count(id => threads.has(id)) >= 2)
+}
+
+// Whether some set has two threads with fast timers. A job's wakeup can take the place of a
+// timer's and add no sleep, so the counts can't clear them.
+pub fn Survey.is_masked(self) -> Bool {
+  claim if @has_two_that_seldom_rested() { result }
+
+  timed = Set.of(@history.tracks.keys().filter(id => @history.has_fast_timer(id)))
+  prove every id: ThreadId { timed.has(id) == @history.seldom_rested(id) }
+  @has_two_of(timed)
+}
+
+// Returns the watchers of an entry that wakes just one of them for each job.
+fn Survey.turn_takers(self) -> Set<ThreadId> {
+  claim every id: ThreadId { result.has(id) == @takes_turns(id) }
+
+  entries = @watched.filter(
+    each => @is_entry(each)
+      and each.watchers.size >= 2
+      and each.watchers.all(watcher => not watcher.manner.invites_a_herd)
+  )
+
+  Set.of(entries.flat_map(each => each.threads()))
+}
+
+// Returns the threads that every job may have woken. A fast timer is no excuse, since one is enough
+// to hide half of a pair, unless the kernel picks just one of them for each job.
+fn Survey.always_woken(self) -> Set<ThreadId> {
+  claim every id: ThreadId { result.has(id) == @always_woke(id) }
+
+  takers = @turn_takers()
+  Set.of(
+    @history.tracks.keys()
+      .filter(id => @history.woke_in_every_trial(id, quiet: Int(takers.has(id))))
+  )
+}
+
 // Whether there's evidence against a group in every set.
 pub fn Survey.rules_out_groups(self) -> Bool {
   claim if result { not @has_two_that_always_woke() }
 
-  @sets().all(set => @history.rules_out_a_group(set))
+  not @has_two_of(@always_woken()) and @sets().all(set => @history.rules_out_a_group(set))
 }

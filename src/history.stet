@@ -203,28 +203,25 @@ pub fn History.regulars_samples(self, threads: [ThreadId]) -> List<Sample> {
   })
 }
 
-// Whether the thread woke in every trial, though it slept through some control period.
-fn History.slept_only_without_jobs(self, thread: ThreadId) -> Bool {
-  claim result == @always_woke(thread, 1)
+// Whether the thread woke in every trial, and slept through `quiet` control periods or more.
+pub fn History.woke_in_every_trial(self, thread: ThreadId, quiet: Int) -> Bool {
+  claim result == @always_woke(thread, quiet)
 
   track = @track(thread)
   track.trials.all(period => period.voluntary > 0)
-    and track.controls.any(period => period.voluntary == 0)
+    and track.controls.count(period => period.voluntary == 0) >= quiet
 }
 
-// Whether a period may have woken the thread beyond its quietest background. A count of 0 shows
-// that it didn't, but any other can hide a wakeup that took the place of a timer's.
-fn Track.is_off_floor(self, period: Counters) -> Bool {
-  period.voluntary > @floor or (@floor > 0 and period.woke_early)
-}
+// Whether the thread woke in nearly every control period, which means over nine in ten.
+pub fn History.has_fast_timer(self, thread: ThreadId) -> Bool {
+  claim result == @seldom_rested(thread)
 
-fn Track.is_at_floor(self, period: Counters) -> Bool {
-  period.voluntary == @floor and not @is_off_floor(period)
+  10 * @track(thread).controls.count(period => period.voluntary > 0) > 9 * @round_count
 }
 
 fn History.sightings(self, threads: [ThreadId]) -> List<Sighting> {
   var sightings = List.filled_by(@round_count, round => Sighting {
-    is_lone: threads.count(id => @track(id).is_off_floor(@track(id).trials[round])) <= 1,
+    is_lone: threads.count(id => @track(id).trials[round].voluntary > @track(id).floor) <= 1,
     has_dip: threads.any(id => @track(id).controls[round].voluntary < @track(id).floor),
     woken: 0.0,
   })
@@ -235,16 +232,14 @@ fn History.sightings(self, threads: [ThreadId]) -> List<Sighting> {
     // chance lower the estimate more than it raises it.
     track = @track(thread)
     at_floor = max(
-      track.trials.count(period => track.is_at_floor(period)),
-      track.controls.count(period => track.is_at_floor(period)),
+      track.trials.count(period => period.voluntary == track.floor),
+      track.controls.count(period => period.voluntary == track.floor),
     )
 
     for round, edit sighting in sightings {
-      lift = Int(track.is_off_floor(track.trials[round]))
-        - Int(track.is_off_floor(track.controls[round]))
-
-      // A thread that's never there shows nothing, so every job may have woken it.
-      sighting.woken += if at_floor == 0 { 1.0 } else { F64(lift * @round_count) / F64(at_floor) }
+      lift = Int(track.trials[round].voluntary > track.floor)
+        - Int(track.controls[round].voluntary > track.floor)
+      sighting.woken += F64(lift * @round_count) / F64(at_floor)
     }
   }
 
@@ -253,13 +248,7 @@ fn History.sightings(self, threads: [ThreadId]) -> List<Sighting> {
 
 // Whether the trials gave evidence that jobs don't wake these threads together.
 pub fn History.rules_out_a_group(self, threads: [ThreadId]) -> Bool {
-  claim if result { threads.count(thread => @always_woke(thread, 1)) < 2 }
-
-  if threads.size < 2 { return true }
-
-  // A job's wakeup can take the place of a timeout's, and then it hardly shows in the counts.
-  threads.count(thread => @slept_only_without_jobs(thread)) < 2
-    and evidence.rules_out_a_group(@sightings(threads))
+  threads.size < 2 or evidence.rules_out_a_group(@sightings(threads))
 }
 
 // Estimates how many of the threads a job wakes, in hundredths of a thread.

@@ -10,9 +10,6 @@ pub trait Subject {
 
   // Leaves out the threads that have ended.
   read_counters(self, threads: [ThreadId]) -> Map<ThreadId, Counters> fails Problem
-
-  // Returns the threads that have woken since a reading, whether or not they're asleep again.
-  read_woken(self, before: Map<ThreadId, Counters>) -> Set<ThreadId> fails Problem
   send_job(edit self) fails Problem
 
   // Returns false if a job's connection is still open at the deadline.
@@ -86,33 +83,17 @@ fn send_job_at_rest(edit subject: any Subject, rest: Rest, last_look: Look) {
   subject.send_job()
 }
 
-// Returns false if a job's connection is still open by then.
-fn wait_until(edit subject: any Subject, moment: MonotonicTime) -> Bool {
-  is_answered = subject.await_job(moment)
-  pause(moment - Clock.monotonic())
-  is_answered
-}
-
 fn run_period(edit subject: any Subject, edit rest: Rest, plan: Plan, has_job: Bool) -> Period {
   look = settle(edit subject, edit rest, plan)
   threads = look.keys()
-  reading_began = Clock.monotonic()
   before = subject.read_counters(threads)
-  start = Clock.monotonic()
-  end = start + plan.window
+  end = Clock.monotonic() + plan.window
   if has_job { send_job_at_rest(edit subject, rest, look) }
 
-  // A job's wakeup can take the place of a timer's, and so add no sleep to the whole period. It
-  // still shows at the start, if the service is small enough to be read again in time.
-  var woke_early = Set<ThreadId>()
-  if start - reading_began <= plan.window / 4 {
-    _ = wait_until(edit subject, start + plan.window / 16)
-    woke_early = subject.read_woken(before)
-  }
-
-  // A send or a reading that blocked has made this period longer than the other in its round.
-  is_on_time = Clock.monotonic() <= end
-  is_answered = wait_until(edit subject, end)
+  // A send that blocked has made the trial longer than its control period.
+  is_on_time = not has_job or Clock.monotonic() <= end
+  is_answered = subject.await_job(end)
+  pause(end - Clock.monotonic())
   after = subject.read_counters(threads)
 
   is_over = is_on_time and is_answered and rest.is_idle(subject.look())
@@ -124,8 +105,7 @@ fn run_period(edit subject: any Subject, edit rest: Rest, plan: Plan, has_job: B
     :still_busy
   }
 
-  var activity = trials.activity_between(before, after)
-  for id, edit counters in activity { counters.woke_early = woke_early.has(id) }
+  activity = trials.activity_between(before, after)
   ended = threads.filter(id => not activity.has(id))
   Period { activity, ended, overlap }
 }

@@ -12,7 +12,6 @@ type FakePool {
   is_answered: Bool = false,          // Only the connection shows a job, as with an event loop.
   stranger_every: Duration? = none,   // Somebody else sends jobs, this often.
   time_to_send: Duration = 0s,
-  time_to_read: Duration = 0s,
   workers: Int = 3,
   grows_at_job: Int? = none,
   replaced_at_job: Int? = none,  // All the workers but the first then get new ids.
@@ -45,19 +44,12 @@ FakePool is Subject {
   }
 
   fn read_counters(self, threads: [ThreadId]) -> Map<ThreadId, Counters> {
-    pause(@time_to_read)
-
     // The processor time follows the clock, so that it gives each period's length.
     cpu_ns = Size((Clock.monotonic() - @started).micros() * 1000)
     Map.of(
       threads.filter(id => @ids().has(id)),
       id => (id, Counters { voluntary: @jobs + @strangers(), cpu_ns }),
     )
-  }
-
-  fn read_woken(self, before: Map<ThreadId, Counters>) -> Set<ThreadId> {
-    pause(@time_to_read)
-    Set.of(before.keys().filter(id => before.get(id)?.voluntary != @jobs + @strangers()))
   }
 
   fn send_job(edit self) {
@@ -168,17 +160,6 @@ test "a job that takes longer than a trial to send is discarded" {
   expect run(edit pool, plan).rounds.discarded == List.filled(20, Overlap.still_busy)
 }
 
-test "a service is only read early in a period if there's time, so a large one loses no trials" {
-  (time_to_read, is_read_early) = each((10ms, true), (60ms, false))
-  var pool = FakePool { time_to_read, started: Clock.monotonic() }
-  kept = run(edit pool, plan).rounds.kept
-  expect kept.size == 20
-  for round in kept {
-    expect round.trial.activity.get(0)?.woke_early == is_read_early
-    expect round.control.activity.get(0)?.woke_early == false
-  }
-}
-
 test "somebody else's job discards the round" {
   var pool = FakePool { stranger_every: 300ms, started: Clock.monotonic() }
   rounds = run(edit pool, plan).rounds
@@ -237,6 +218,8 @@ type TimedPair {
   job_time: Duration,
   job_sleeps: Size,
   woken_by_job: Int,
+  delay: Duration = 0s,       // How long a dispatcher takes to pass a job on.
+  untimed: ThreadId? = none,  // This one has no timer after all.
   started: MonotonicTime,
   workers: List<Worker> = [Worker {}, Worker {}],
 }
@@ -248,7 +231,9 @@ fn TimedPair.is_awake(self, id: ThreadId) -> Bool { @now() < @workers[id].asleep
 fn TimedPair.sleeps(self, id: ThreadId) -> Size {
   Worker { sleeps, asleep_at } = @workers[id]
   if @is_awake(id) { return sleeps }
-  firings = if @is_restarted {
+  firings = if @untimed == id {
+    0
+  } else if @is_restarted {
     (@now() - asleep_at) / @timer
   } else {
     @now() / @timer - asleep_at / @timer
@@ -269,11 +254,8 @@ TimedPair is Subject {
     Map.of(threads, id => (id, Counters { voluntary: @sleeps(id) }))
   }
 
-  fn read_woken(self, before: Map<ThreadId, Counters>) -> Set<ThreadId> {
-    Set.of(before.keys().filter(id => @is_awake(id) or before.get(id)?.voluntary != @sleeps(id)))
-  }
-
   fn send_job(edit self) {
+    pause(@delay)
     @workers[0] = Worker {
       sleeps: Size(@sleeps(0) + @job_sleeps - 1),
       asleep_at: @now() + @job_time,
@@ -289,15 +271,16 @@ TimedPair is Subject {
   fn saw_other_traffic(self) -> Bool { false }
 }
 
-fn verdict_on(take pair: TimedPair) -> Verdict {
+fn verdict_on(take pair: TimedPair, window: Duration = 50ms) -> Verdict {
   var subject = pair
-  rounds = run(edit subject, Plan { ..plan, rounds: 40 }).rounds
+  rounds = run(edit subject, Plan { ..plan, rounds: 40, window }).rounds
   survey = survey_of(History.of(rounds), [watched(0, [0, 1])])
   report.write(survey, rounds.discarded, 0, Style { entry_name: "the pipe" }).verdict
 }
 
 test "a pair that wakes for every job isn't cleared, whatever its timer and however long its job" {
   (is_restarted, job_time, job_sleeps) = (each(false, true), each(0s, 5ms, 30ms), each(1, 2))
+  (delay, untimed) = (each(0s, 8ms), each(none, some(0), some(1)))
   for ms in 1..=120 {
     timer = Duration.from_ms(ms) + 100us  // A real timer runs a little over.
     pair = TimedPair {
@@ -306,6 +289,8 @@ test "a pair that wakes for every job isn't cleared, whatever its timer and howe
       job_time,
       job_sleeps,
       woken_by_job: 2,
+      delay,
+      untimed,
       started: Clock.monotonic(),
     }
 
@@ -313,7 +298,7 @@ test "a pair that wakes for every job isn't cleared, whatever its timer and howe
   }
 }
 
-test "a pair of which each job wakes one is cleared, though a timer wakes both in every period" {
+test "a pair of which each job wakes one is only cleared in a window that's shorter than its timer" {
   pair = TimedPair {
     timer: each(10ms, 25ms, 50ms),
     is_restarted: false,
@@ -323,5 +308,6 @@ test "a pair of which each job wakes one is cleared, though a timer wakes both i
     started: Clock.monotonic(),
   }
 
-  expect verdict_on(pair) == :no_group
+  expect verdict_on(pair) == :inconclusive
+  expect verdict_on(pair, window: pair.timer / 5) == :no_group
 }

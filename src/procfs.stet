@@ -17,9 +17,6 @@ fn size_of(digits: Str) -> Size? { Size.of(try digits.parse_digits(10)) }
 // A zombie, a thread that's exiting and a kernel thread all have no memory.
 pub fn is_live(status: Str) -> Bool { field(status, "VmSize") is not none }
 
-// Whether the thread is on a processor, or is waiting for one.
-pub fn is_awake(status: Str) -> Bool { field(status, "State") == "R (running)" }
-
 pub fn parse_counters(status: Str, schedstat: Str?) -> Counters? {
   Counters {
     voluntary: try size_of(try field(status, "voluntary_ctxt_switches")),

@@ -203,21 +203,38 @@ fn jobs_woke_somebody(survey: Survey) -> Bool {
     or everyone.any(thread => history.is_regular(thread))
 }
 
-// Says why finding no group doesn't clear the service, or returns none if it does.
-fn doubt(survey: Survey) -> Str? {
+// Says why finding no group doesn't clear the service. There are no reasons if it does.
+fn doubts(survey: Survey) -> List<Text> {
   history = survey.history
+  var reasons = List<Text>()
   if history.woken.any(thread => not survey.threads.has(thread)) {
-    "trials woke threads that came or went during the run. Have the service keep its workers."
+    reasons.push(
+      "trials woke threads that came or went during the run. Have the service keep its workers."
+    )
+  }
+
+  if survey.is_masked() {
+    reasons.push(
+      "two or more threads woke in nearly every control period, which can hide a group. "
+        + "Try a shorter --window."
+    )
+  }
+
+  // Those would explain any lack of evidence, so the vaguer reasons are only given without them.
+  if not reasons.is_empty() {
+    reasons
   } else if not jobs_woke_somebody(survey) {
-    "jobs woke nobody, as far as the background shows. Check the job, or try more --trials."
+    ["jobs woke nobody, as far as the background shows. Check the job, or try more --trials."]
   } else if survey.watched.any(
     each => evidence.may_wake_together(history.samples(each.threads()))
   ) {
-    "jobs seem to wake several watchers, but that could be chance. Try more --trials."
+    ["jobs seem to wake several watchers, but that could be chance. Try more --trials."]
   } else if not survey.rules_out_groups() {
-    "there's too little evidence for or against a group. Try more --trials, or a shorter --window."
+    [
+      "there's too little evidence for or against a group. Try more --trials, or a shorter --window.",
+    ]
   } else {
-    none
+    []
   }
 }
 
@@ -293,10 +310,11 @@ pub fn write(survey: Survey, discarded: [Overlap], unmeasured: Int, style: Style
     sections.push(group_section(survey, index + 1, group, style))
   }
 
+  reasons = if found.is_empty() { doubts(survey) } else { [] }
+  for reason in reasons { sections.push("Inconclusive: {reason}\n") }
   verdict: Verdict = if not found.is_empty() {
     :group_found
-  } else if doubt(survey) is some(reason) {
-    sections.push("Inconclusive: {reason}\n")
+  } else if not reasons.is_empty() {
     :inconclusive
   } else {
     sections.push("No group of threads woke together.\n")

@@ -56,8 +56,12 @@ test "without processor times, only the wakeups are projected" {
   expect lines.last_items(5) == ["(now) 4 3.0", "8 7.0", "16 15.0", "32 31.0", "64 63.0"]
 }
 
-test "a pool that takes turns, with a timer" {
-  rounds = rounds_of(4, (_, _) => 2, (round, thread) => Int(thread == round % 4 + 1))
+test "a pool that takes turns, one of which has a timer" {
+  rounds = rounds_of(
+    4,
+    (_, thread) => 2 * Int(thread == 1),
+    (round, thread) => Int(thread == round % 4 + 1),
+  )
   survey = survey_of(History.of(rounds), [watched(0, pool, :exclusive)])
   report = write(survey, [], 1, Style { entry_name: "port 80", lists_threads: true })
   expect report.verdict == :no_group
@@ -74,11 +78,11 @@ test "a pool that takes turns, with a timer" {
     Mean context switches in a period:
     thread  process  name    trial  control  allowance  preempted
          1      100  worker   2.25     2.00          2  0.00/0.00
-         2      100  worker   2.25     2.00          2  0.00/0.00
-         3      100  worker   2.25     2.00          2  0.00/0.00
-         4      100  worker   2.25     2.00          2  0.00/0.00
+         2      100  worker   0.25     0.00          0  0.00/0.00
+         3      100  worker   0.25     0.00          0  0.00/0.00
+         4      100  worker   0.25     0.00          0  0.00/0.00
 
-    Note: 4 threads woke in most control periods. That can hide some of a job's wakeups.
+    Note: 1 thread woke in most control periods. That can hide some of a job's wakeups.
     Note: left out 1 thread that came or went during the run.
 
     """
@@ -319,9 +323,11 @@ test "a pool that wakes one worker for each job is cleared when quiet, and usual
   )
   subject = Pool { workers: each(2, 8), wakes, timer: :quiet, layout, job_sleeps: each(1, 3) }
   expect runs_with(:no_group, subject, 10) == 20
-  for timer in [Timer.together(1000), :together(250), :together(25), :apart(1000)] {
+  for timer in [Timer.together(1000), :together(250), :apart(1000)] {
     expect runs_with(:no_group, Pool { ..subject, timer }, 40) >= 15
   }
+
+  expect runs_with(:inconclusive, Pool { ..subject, timer: :together(25) }, 40) == 20
 
   for timer in [Timer.together(100), :together(60), :apart(250), :staggered(100)] {
     expect runs_with(:no_group, Pool { ..subject, timer }, 200) >= 15
@@ -369,4 +375,33 @@ test "a pair isn't cleared when a job's wakeup leaves a worker's count as its ti
 
   report = report_on(survey_of(History.of(rounds), [watched(each(0, 1), [1, 2])]))
   expect report.verdict == :inconclusive and report.text.contains("shorter --window")
+}
+
+test "two threads that woke in over nine tenths of the control periods need a shorter window" {
+  (busy_rounds, is_refused) = each((20, true), (19, true), (18, false))
+  rounds = rounds_of(
+    each(3, 1000),
+    (round, thread) => Int(thread <= 2 and round < busy_rounds),
+    (_, thread) => Int(thread == 3),
+  )
+
+  report = report_on(survey_of(History.of(rounds), []))
+  expect report.text.contains(
+    "Inconclusive: two or more threads woke in nearly every control period, which can hide a group. "
+      + "Try a shorter --window.\n"
+  ) == is_refused
+  expect not is_refused or report.verdict == :inconclusive
+}
+
+test "one fast timer doesn't stop a pool from being cleared if the kernel picks one for each job" {
+  rounds = rounds_of(4, (_, thread) => 2 * Int(thread == 4), (_, thread) => Int(thread == 1))
+  (manner, verdict) = each(
+    (Manner.exclusive, Verdict.no_group),
+    (Manner.blocking, Verdict.no_group),
+    (Manner.own_epoll, Verdict.inconclusive),
+  )
+
+  var entry = watched(0, pool[1..], :exclusive)
+  entry.watchers.append(watched(0, [1], manner).watchers)
+  expect report_on(survey_of(History.of(rounds), [entry])).verdict == verdict
 }

@@ -148,18 +148,6 @@ pub fn read_counters(threads: [ThreadId]) -> Map<ThreadId, Counters> {
   counters
 }
 
-// Returns the threads that have woken since a reading, whether or not they're asleep again.
-pub fn read_woken(before: Map<ThreadId, Counters>) -> Set<ThreadId> {
-  var woken = Set<ThreadId>()
-  for id, start in before {
-    status = live_status(id) else continue
-    now = procfs.parse_counters(status, none) else fail malformed("{id}/status")
-    if procfs.is_awake(status) or now.voluntary > start.voluntary { woken.add(id) }
-  }
-
-  woken
-}
-
 // Returns each process's descriptors. They're read through a live thread, since a process whose
 // first thread has ended shows none of its own.
 pub fn read_tables(look: Look) -> Map<Int, Table> {

@@ -43,14 +43,6 @@ test "counters leave out threads that have ended" {
   ])
 }
 
-test "a thread has woken if it has slept again, or is still awake" {
-  _ = sample_service()
-  add_thread(112, 112, "running", memory: "State:\tR (running)\nVmSize:\t1 kB\n")
-  before =
-    Map.of([110, 111, 112, 999], id => (id, Counters { voluntary: if id == 111 { 1 } else { id } }))
-  expect read_woken(before).keys() == [111, 112]
-}
-
 test "each process has its table of descriptors" {
   service = sample_service()
   put("/proc/112/fdinfo/3", "flags:\t02\nmnt_id:\t20\nino:\t700\n")

@@ -43,10 +43,6 @@ pub Target is Subject {
     service.read_counters(threads)
   }
 
-  fn read_woken(self, before: Map<ThreadId, Counters>) -> Set<ThreadId> {
-    service.read_woken(before)
-  }
-
   fn send_job(edit self) {
     tasks.limit_waits(@patience, () => match edit @entry {
       :pipe(pipe) => pipe.send_job(@job)

@@ -4,10 +4,9 @@ pub type ThreadId = Int
 
 // What the kernel counts for a thread: since it started, or over one period.
 pub data Counters {
-  voluntary: Size = 0,       // It went to sleep, so it had been awake.
-  involuntary: Size = 0,     // It was preempted.
-  cpu_ns: Size? = none,      // A kernel without schedstat doesn't say.
-  woke_early: Bool = false,  // It was seen to wake just after the period began.
+  voluntary: Size = 0,    // It went to sleep, so it had been awake.
+  involuntary: Size = 0,  // It was preempted.
+  cpu_ns: Size? = none,   // A kernel without schedstat doesn't say.
 }
 
 pub table Overlap | description: Str {

@@ -29,7 +29,12 @@ with pool("epoll", 8, "herd") as pid:
 
 # All the workers share the pipe, and a timer wakes them together, but a job wakes only one.
 with pool("exclusive", 8, "timer", "--tick", 0.025) as pid:
-    herd(pid, "--pipe", "timer", "--trials", 60, code=0, has=["No group", "8 threads woke in most"])
+    herd(pid, "--pipe", "timer", "--trials", 60, code=3,
+         has=["Try a shorter --window", "8 threads woke in most"])
+
+# Just one of them has the timer.
+with pool("exclusive", 8, "lone", "--tick", 0.025, "--untimed", 7) as pid:
+    herd(pid, "--pipe", "lone", code=0, has=["No group", "1 thread woke in most"])
 
 with pool("epoll", 8, "both", "--tick", 0.025) as pid:
     herd(pid, "--pipe", "both", "--trials", 60, code=1, has=["Cause: the pipe both"])
