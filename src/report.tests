@@ -405,3 +405,20 @@ test "one fast timer doesn't stop a pool from being cleared if the kernel picks 
   entry.watchers.append(watched(0, [1], manner).watchers)
   expect report_on(survey_of(History.of(rounds), [entry])).verdict == verdict
 }
+
+test "three trials that wake a quiet pool together are enough for doubt" {
+  (workers, bursts) = (each(2, 8, 50), each(2, 3, 4))
+  history = quiet_history(workers, (round, thread) => thread == 1 or round < bursts)
+  everyone = history.tracks.keys()
+  report =
+    report_on(survey_of(history, if each(true, false) { [watched(0, everyone)] } else { [] }))
+  if bursts == 2 {
+    expect report.verdict == :no_group
+  } else {
+    expect report.verdict == :inconclusive
+    expect report.text.contains(
+      "Inconclusive: {bursts} trials woke several threads together, as no control period did. "
+        + "Try more --trials.\n"
+    )
+  }
+}
