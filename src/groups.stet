@@ -437,7 +437,7 @@ fn Survey.possible_listeners(self) -> List<ThreadId> {
 }
 
 // Returns every set of threads that has to be looked at before a service is cleared.
-fn Survey.sets(self) -> List<List<ThreadId>> {
+pub fn Survey.sets(self) -> List<List<ThreadId>> {
   claim every first: ThreadId {
     every second: ThreadId {
       if @are_linked(first, second) {

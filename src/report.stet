@@ -290,6 +290,15 @@ pub fn write(survey: Survey, discarded: [Overlap], unmeasured: Int, style: Style
   // Nor if two of them woke in nearly every control period, whatever the trials showed.
   claim if survey.has_two_that_seldom_rested() { result.verdict is not :no_group }
 
+  // Nor if three trials each woke two or more of a set whose background is steady.
+  claim if result.verdict is :no_group {
+    every set in survey.sets() {
+      if every id in set { survey.history.is_steady(id) } {
+        survey.history.trials_that_woke_two(set) < 3
+      }
+    }
+  }
+
   var sections: List<Text> = [trials_section(survey.history.round_count, discarded)]
   if survey.history.round_count < evidence.min_samples {
     sections.push(

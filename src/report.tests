@@ -300,6 +300,12 @@ test "nor is a pair that wakes together for only half of the jobs" {
   expect report_on(survey_of(History.of(rounds), [watched(0, [1, 2])])).verdict is not :no_group
 }
 
+test "nor is a pool that only a few jobs wake together, if its background never does" {
+  (workers, timer) = each((2, Timer.quiet), (8, Timer.apart(1000)), (50, Timer.random(500)))
+  subject = Pool { workers, wakes: :all_at_times(each(5, 10, 19)), timer, layout: each(Layout.all) }
+  expect runs_with(:no_group, subject, each(40, 80)) == 0
+}
+
 test "whatever its timers, a pool that wakes one worker for each job isn't blamed" {
   timer = each(timers)
   var blamed = 0

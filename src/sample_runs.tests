@@ -70,7 +70,8 @@ pub type Wakes =
   | all
   | first
   | in_turn(Int)  // This many, and the next job wakes the ones after them.
-  | latest        // The one whose timer fired last, as with an epoll instance that a fork shares.
+  | all_at_times(Int)  // All of them for one job in this many, and otherwise one in turn.
+  | latest  // The one whose timer fired last, as with an epoll instance that a fork shares.
 
 // How the workers hear of a job.
 pub type Layout =
@@ -132,6 +133,8 @@ fn Pool.draw_period(self, job: Int?, phases: [F64], edit rng: random.Rng) -> Per
     (some(_), :all) => List.filled_by(@workers, index => index)
     (some(_), :first) => [0]
     (some(number), :in_turn(few)) => List.filled_by(few, at => (number * few + at) % @workers)
+    (some(number), :all_at_times(jobs)) if number % jobs == 0 => List.filled_by(@workers, at => at)
+    (some(number), :all_at_times(_)) => [number % @workers]
     (some(_), :latest) => [to_go[..@workers].find_max_by(ms => ms) else panic("a pool has workers")]
   }
 
@@ -157,7 +160,7 @@ pub fn Pool.draw(self, trials: Int, edit rng: random.Rng) -> Survey {
   manner: Manner = match @wakes {
     :all => :own_epoll
     :latest => :own_edge_epoll
-    :first | :in_turn(_) => :exclusive
+    :first | :in_turn(_) | :all_at_times(_) => :exclusive
   }
 
   match @layout {
