@@ -13,8 +13,6 @@
   pool that always picks the same worker can need a shorter `--window`. Still cleared: a lone thread
   with a fast timer that every job wakes, along with a different worker each time. Closing that would
   refuse most services that have one housekeeping thread among their workers.
-- **Should a pool be reported if only some jobs wake it together?** One in which every tenth job
-  wakes all eight workers is cleared at 40 trials. Doubting it would take fewer than five such trials.
 - **Should work that's put off until after the window count?** A service that takes a job from a pipe,
   and wakes all its workers 60 ms later, looks idle meanwhile and is cleared. With a longer delay its
   jobs overlap unseen, against rule 2. Catching that needs a longer wait after every trial.

@@ -67,6 +67,10 @@ couldn't measure. With too little evidence either way it exits with 3, and says 
    report asks for a shorter `--window`. Nor is it cleared if two woke in every trial, which catches
    a pair with just one such timer. A thread that never slept through a control period is excused
    from that if it takes turns on the entry, by EPOLLEXCLUSIVE or by blocking.
+9. Some pools wake together for only a few jobs. A trial is a **burst** if it woke two or more of a
+   set, and over twice as many as any control period did. Three bursts blame nobody, but the set
+   isn't cleared, and the report asks for more `--trials`. A rare timer does that to an innocent pool
+   in up to one run of twenty, until the run is long enough for control periods to show it too.
 
 ## How far to trust exit 0
 
@@ -76,7 +80,8 @@ rates come from simulated pools. These things can still hide a group more often 
 
 - **A lone thread whose timer is about as short as the window, or shorter,** if each job wakes it
   and just one other thread, and that isn't always the same one. Use a shorter `--window`.
-- **A pool that wakes together for only some jobs,** since a job then wakes under two on average.
+- **A pool that wakes together for only some jobs,** if fewer than three of them fall in the trials,
+  or if any control period woke half as many of its threads. For a pair, one stray wakeup does that.
 - **Wakeups that the service puts off** until after the window, while it looks idle.
 - **A worker that's taken for the dispatcher,** because it's the only one that's seen to wait on the
   entry. If each job wakes it and one other thread, and they share no descriptor, they're cleared.
@@ -156,6 +161,8 @@ Proved about the verdict:
   place of a timer. One that takes turns on the entry only counts if it slept through some control
   period.
 - It isn't cleared if two threads of a set each woke in over nine tenths of the control periods.
+- It isn't cleared if three trials each woke two or more of a set with a steady background. Bursts
+  over any other background are only tested.
 - The rest of the evidence against a group is only tested, and so is that an innocent pool is ever
   cleared.
 

@@ -58,6 +58,22 @@ pub fn responds(samples: [Sample]) -> Bool {
 // Whether the set seems to wake together, though perhaps not clearly enough to blame it.
 pub fn may_wake_together(samples: [Sample]) -> Bool { exceeds(samples, 1, deviations: 2) }
 
+// This many bursts are a reason for doubt, though not for blame.
+pub const min_bursts = 3
+
+// Counts the trials that woke two or more of the set, and over twice as many as any control period.
+//
+// Just beating the control periods wouldn't do, since chance puts the three busiest periods in
+// trials in one run of eight, however long. Doubling them gets rarer as a run goes on.
+pub fn bursts(samples: [Sample]) -> Int {
+  claim if samples.all(each => each.control == 0) {
+    result == samples.count(each => each.trial >= 2)
+  }
+
+  busiest = samples.map(each => each.control).max() else return 0
+  samples.count(each => each.trial >= 2 and each.trial > 2 * busiest)
+}
+
 // Whether a job wakes more of the set than the one thread that it needs.
 pub fn wakes_together(samples: [Sample]) -> Bool {
   // It takes ten trials that each woke at least two more threads than their control period did.

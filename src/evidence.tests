@@ -38,7 +38,13 @@ test "five trials that wake two threads are a reason for doubt" {
   expect not may_wake_together(repeated(4, 2, 0) + repeated(36, 1, 0))
 }
 
+test "a burst wakes two or more, and over twice as many as the busiest control period" {
+  (busiest, least) = each((0, 2), (1, 3), (3, 7), (24, 49))
+  expect bursts(repeated(4, least, 0) + repeated(5, least - 1, 0) + repeated(1, 1, busiest)) == 4
+}
+
 test "no samples show nothing" {
+  expect bursts([]) == 0
   expect not responds([])
   expect woken_per_job([], 8) == 0
 }

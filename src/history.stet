@@ -172,6 +172,15 @@ pub fn History.responds(self, threads: [ThreadId]) -> Bool {
   evidence.responds(@samples(threads))
 }
 
+// Counts the trials that woke several of the threads, as no control period did.
+pub fn History.bursts(self, threads: [ThreadId]) -> Int {
+  claim if every thread in threads { @is_steady(thread) } {
+    result == @trials_that_woke_two(threads)
+  }
+
+  evidence.bursts(@samples(threads))
+}
+
 // Whether the thread wakes for most jobs.
 pub fn History.is_regular(self, thread: ThreadId) -> Bool {
   claim if result { @ever_woke_more_in_trial(thread) }

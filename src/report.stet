@@ -220,6 +220,13 @@ fn doubts(survey: Survey) -> List<Text> {
     )
   }
 
+  bursts = survey.sets().map(set => history.bursts(set)).max() else 0
+  if bursts >= evidence.min_bursts {
+    reasons.push(
+      "{bursts} trials woke several threads together, as no control period did. Try more --trials."
+    )
+  }
+
   // Those would explain any lack of evidence, so the vaguer reasons are only given without them.
   if not reasons.is_empty() {
     reasons

@@ -306,6 +306,18 @@ test "nor is a pool that only a few jobs wake together, if its background never 
   expect runs_with(:no_group, subject, each(40, 80)) == 0
 }
 
+test "an innocent pool is seldom doubted for its background's bursts, and not in a long run" {
+  timer = each(Timer.together(1000), :together(2000), :apart(1000), :random(500), :random(100))
+  subject = Pool { workers: each(2, 8, 50), wakes: :in_turn(1), timer }
+  var rng = random.new(1)
+  for (trials, runs, most) in [(40, 100, 10), (400, 20, 0)] {
+    doubted = List
+      .filled_by(runs, _ => report_on(subject.draw(trials, edit rng)).text)
+      .count(text => text.contains("trials woke several"))
+    expect doubted <= most
+  }
+}
+
 test "whatever its timers, a pool that wakes one worker for each job isn't blamed" {
   timer = each(timers)
   var blamed = 0
@@ -427,4 +439,10 @@ test "three trials that wake a quiet pool together are enough for doubt" {
         + "Try more --trials.\n"
     )
   }
+}
+
+test "a run that needs both a shorter window and more trials asks for both" {
+  rounds = rounds_of(4, (_, _) => 1, (round, thread) => Int(thread == 1 or round < 3))
+  text = report_on(survey_of(History.of(rounds), [watched(0, pool)])).text
+  expect text.contains("Try a shorter --window.") and text.contains("3 trials woke several")
 }
