@@ -27,6 +27,12 @@ STYLES = {
     "bells": "a dispatcher that tells threads in turn, each through an eventfd of its own",
 }
 
+# What's done with a connection before it's closed.
+HANG_UPS = {
+    "at-once": lambda connection: None,
+    "answered": lambda connection: connection.sendall(b"done\n"),
+}
+
 parser = argparse.ArgumentParser(description=__doc__)
 parser.add_argument("style", choices=STYLES)
 parser.add_argument("workers", type=int)
@@ -43,6 +49,7 @@ parser.add_argument("--fork", action="store_true", help="make a relay's workers 
 parser.add_argument("--read-bells", action="store_true", help="block on a bell, with no epoll")
 parser.add_argument("--ring-all", type=int, help="ring every bell for one job in this many")
 parser.add_argument("--mute", action="store_true", help="never reply on a socket")
+parser.add_argument("--hang-up", choices=HANG_UPS, help="close without reading the whole job")
 parser.add_argument("--host", default="127.0.0.1", help="or ::1, for IPv6")
 parser.add_argument("--add-listener", type=float, help="listen on a second socket after this long")
 parser.add_argument("--lifetime", type=float, default=120)
@@ -66,6 +73,8 @@ def open_listener(family, address):
 
     def answer_job():
         with listener.accept()[0] as connection, contextlib.suppress(ConnectionError):
+            if options.hang_up:
+                return HANG_UPS[options.hang_up](connection)
             while connection.recv(4096):
                 work()
                 if not options.mute:
