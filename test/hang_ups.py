@@ -1,7 +1,26 @@
 #!/usr/bin/env python3
 """Measures real pools that close a connection without reading the job."""
+import os
+
 from harness import herd, pool
 
-for manner in ["at-once", "answered"]:
-    with pool("epoll", 8, f"{manner}.sock", "--hang-up", manner) as pid:
-        herd(pid, "--unix", f"{manner}.sock", code=1, has=[f"Cause: the socket {manner}.sock "])
+port = int(os.environ["PORT"])
+
+# This is too large for a socket's buffers, so the service is sure to close before it's all sent.
+with open("large.job", "wb") as job:
+    job.write(bytes(8_000_000))
+
+for manner in ["at-once", "answered", "part-read", "deaf"]:
+    path = f"{manner}.sock"
+    for option, where, name in [("--unix", path, "socket"), ("--port", port, "listener on port")]:
+        with pool("epoll", 8, where, "--hang-up", manner) as pid:
+            for job in [(), ("--job-file", "large.job")]:
+                herd(pid, option, where, *job, "--trials", 20, "--window", "30ms", code=1,
+                     has=[f"Cause: the {name} {where} "])
+
+    # Such a service is still told from another that has taken its path over.
+    with pool("epoll", 2, os.path.abspath(f"old-{path}")) as pid:
+        with pool("epoll", 2, f"new-{path}", "--hang-up", manner):
+            os.rename(f"new-{path}", f"old-{path}")
+            herd(pid, "--unix", f"old-{path}", code=2, has=["a listener that isn't the service's"])
+    port += 1

@@ -31,6 +31,8 @@ STYLES = {
 HANG_UPS = {
     "at-once": lambda connection: None,
     "answered": lambda connection: connection.sendall(b"done\n"),
+    "part-read": lambda connection: connection.recv(1),
+    "deaf": lambda connection: (connection.shutdown(socket.SHUT_RD), time.sleep(0.002)),
 }
 
 parser = argparse.ArgumentParser(description=__doc__)
