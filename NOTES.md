@@ -58,8 +58,10 @@
   `--no-reply`, and the job is over when the service closes it.
 - The service has to be in this program's network namespace, and hold every listener that a job
   could reach. A Unix socket that was bound by a relative path or through a link is matched by its
-  file name. The first job isn't sent until its connection is seen to have reached the service, which
-  mustn't close it before then.
+  file name. No job is sent until a connection is seen to be open at the service's listener.
+- A service may close a connection without reading the job, and the trial still counts. If that's too
+  soon for the connection to be seen, a Unix listener is known by its path. If that was relative, one
+  of the named processes has to have begun the listening, or the run stops.
 - The run is refused if a process that wasn't named is asleep on the pipe or listener, in `read`,
   `accept` or epoll. One that only holds it, as a supervisor does, is allowed.
 - If a socket's listeners change during a run, they're checked again before the next job, and the run

@@ -10,7 +10,9 @@ import ./service
 import ./watchers { Object }
 
 // A Unix socket's `bound` has the paths of its listeners, as the service wrote them.
-type Address = unix(path: Path, bound: List<Text>) | tcp(port: net.Port, family: Family)
+type Address =
+  | unix(path: Path, bound: List<Text>, service_processes: List<Int>)
+  | tcp(port: net.Port, family: Family)
 
 // A mark for each listener that decides where a connection goes, and for each connection.
 data Occupants { listeners: Set<Text>, clients: Set<Text> }
@@ -67,7 +69,7 @@ fn check_path(path: Path, holdings: Holdings) -> Checked {
   objects = holdings.listeners(listeners.map(listener => listener.inode))
     else fail Problem { message: "the service isn't the only listener at {path}, or isn't one" }
   holdings.refuse_outsiders(objects, "{path}")
-  address: Address = :unix(path, listeners.map(each => each.path))
+  address: Address = :unix(path, listeners.map(each => each.path), holdings.tables.keys())
   Checked { address, objects, listeners: unix_listener_marks(path, all) }
 }
 
@@ -104,7 +106,7 @@ pub fn SocketEntry.is_checked(self) -> Bool { @known.listeners == @checked.liste
 // Fails unless the service holds the listeners that are there now.
 pub fn SocketEntry.check_again(edit self, holdings: Holdings) {
   @checked = match @checked.address {
-    :unix(path, _) => check_path(path, holdings)
+    :unix(path, _, _) => check_path(path, holdings)
     :tcp(port, _) => check_port(port, holdings)
   }
 
@@ -114,7 +116,7 @@ pub fn SocketEntry.check_again(edit self, holdings: Holdings) {
 
 fn Address.connect(self) -> net.Conn {
   match self {
-    :unix(path, _) => net.connect_at(path)
+    :unix(path, _, _) => net.connect_at(path)
     :tcp(port, :ipv4) => net.connect("127.0.0.1", port)
     // A listener on :: takes IPv4 too, which is the only way in if loopback has no IPv6 address.
     :tcp(port, :ipv6) => net.connect("::1", port) catch _ { net.connect("127.0.0.1", port) }
@@ -123,7 +125,7 @@ fn Address.connect(self) -> net.Conn {
 
 fn Address.occupants(self) -> Occupants {
   match self {
-    :unix(path, bound) => {
+    :unix(path, bound, _) => {
       all = read_unix_sockets()
       clients = Set.of(all.filter(each => bound.has(each.path)).map(each => each.inode))
       Occupants { listeners: unix_listener_marks(path, all), clients }
@@ -140,22 +142,40 @@ pub fn SocketEntry.start_watching_traffic(edit self) { @known = @checked.address
 
 pub fn SocketEntry.saw_other_traffic(self) -> Bool {
   // The table doesn't say whose a Unix connection is, so an unfinished job's own is allowed for.
-  own = if @checked.address is :unix(_, _) and @connection is not none { 1 } else { 0 }
+  own = if @checked.address is :unix(_, _, _) and @connection is not none { 1 } else { 0 }
   @checked.address.occupants().clients.difference(@known.clients).size > own
 }
 
+// The kernel takes a socket out of its table a moment before it tells the other end.
+const time_to_close = 100ms
+
 // The table goes on listing a listener's path after the file has been replaced, so only a
 // connection shows where the path leads. Its far end is listed with the path of the listener that
-// took it.
-fn SocketEntry.confirm_connection(self) {
-  :unix(path, _) = @checked.address else return
+// took it. Returns false if the service has closed that end already.
+fn SocketEntry.confirm_connection(self, connection: net.Conn) -> Bool {
+  :unix(path, bound, service_processes) = @checked.address else return true
 
   // The table is read in pieces, so one look can miss a row.
   for _ in 0..3 {
     // Every connection that's still to be accepted has the inode 0.
     if @checked.address.occupants().clients
         .any(inode => inode == "0" or not @known.clients.has(inode)) {
-      return
+      return true
+    }
+  }
+
+  // An end that has closed isn't listed, but the connection still knows its listener's path, unless
+  // that was relative, and which process began to listen. That may be a supervisor.
+  if tasks.limit_waits(time_to_close, () => Net.wait_for_close(connection)) is :closed {
+    if Sockets.peer_address(connection) is some(:path(reached)) {
+      if bound.has(reached) { return false }
+    } else if Sockets.peer_credentials(connection) is :known(peer)
+        and service_processes.has(peer.process) {
+      return false
+    } else {
+      fail Problem {
+        message: "the service closed the connection too soon to tell whose listener {path} leads to",
+      }
     }
   }
 
@@ -170,10 +190,16 @@ pub fn SocketEntry.send_job(edit self, job: [u8]) {
     fail Problem { message: "couldn't connect: {e}" }
   }
 
-  if not @has_reached_service { @confirm_connection() }
-  @has_reached_service = true
+  if not @has_reached_service { @has_reached_service = @confirm_connection(connection) }
   if Sockets.local_address(connection)?.endpoint() is some(own) { @known.clients.add("{own.port}") }
-  connection.add(job) catch e { fail Problem { message: "couldn't send a job: {e}" } }
+
+  // A service may hang up without reading the job. The connection was then all that it needed.
+  if @has_reached_service {
+    connection.add(job) catch e {
+      if e.cause is not :gone { fail Problem { message: "couldn't send a job: {e}" } }
+    }
+  }
+
   if not @expects_reply { Net.shutdown(connection) }
   @connection = connection
 }

@@ -20,7 +20,17 @@ for manner in ["at-once", "answered", "part-read", "deaf"]:
 
     # Such a service is still told from another that has taken its path over.
     with pool("epoll", 2, os.path.abspath(f"old-{path}")) as pid:
-        with pool("epoll", 2, f"new-{path}", "--hang-up", manner):
+        with pool("epoll", 2, os.path.abspath(f"new-{path}"), "--hang-up", manner):
             os.rename(f"new-{path}", f"old-{path}")
             herd(pid, "--unix", f"old-{path}", code=2, has=["a listener that isn't the service's"])
     port += 1
+
+# Its path is enough to confirm a listener, though the process that made it isn't named.
+with pool("epoll", 8, os.path.abspath("whole.sock"), "--hang-up", "at-once") as pid:
+    with open(f"/proc/{pid}/task/{pid}/children") as children:
+        herd(*children.read().split(), "--unix", "whole.sock", "--trials", 20, code=1)
+
+    # A relative path isn't, so this stranger could be the service.
+    with pool("epoll", 2, "relative.sock", "--hang-up", "at-once"):
+        os.rename("relative.sock", "whole.sock")
+        herd(pid, "--unix", "whole.sock", code=2, has=["closed the connection too soon to tell"])
