@@ -1,0 +1,23 @@
+#!/usr/bin/env python3
+"""Measures real pools over 200 trials. Run it by hand: PROGRAM=tmp/main PORT=23400 slow/long_runs.py"""
+import os
+import sys
+
+sys.path.insert(0, os.path.join(os.path.dirname(os.path.abspath(__file__)), "..", "test"))
+from harness import herd, pool
+
+port = int(os.environ["PORT"])
+LONG_RUN = ("--port", port, "--trials", 200)
+
+# More trials don't clear a pair whose timers hide its jobs.
+with pool("relay", 2, port, "--fork", "--timeout", 0.025, "--spin", 0.008) as pid:
+    herd(pid, *LONG_RUN, code=3, has=["Inconclusive: .* shorter --window"])
+
+# They find a pool that every tenth job wakes together.
+with pool("bells", 50, port, "--ring-all", 10) as pid:
+    herd(pid, *LONG_RUN, code=1, has=["Group 1: .* of 50 threads"])
+
+# And they clear one that only its timer wakes together.
+with pool("exclusive", 8, port, "--tick", 1, "--lifetime", 200) as pid:
+    runs = [herd(pid, *LONG_RUN, code={0, 3}) for _ in range(3)]
+    assert sum("No group" in run for run in runs) >= 2, runs
