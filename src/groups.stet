@@ -438,6 +438,8 @@ fn Survey.possible_listeners(self) -> List<ThreadId> {
 
 // Returns every set of threads that has to be looked at before a service is cleared.
 pub fn Survey.sets(self) -> List<List<ThreadId>> {
+  claim every watched in @watched { result.has(watched.threads()) }
+  claim every sleep: Sleep { result.has(@possible_sleepers(sleep)) }
   claim every first: ThreadId {
     every second: ThreadId {
       if @are_linked(first, second) {
