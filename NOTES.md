@@ -1,10 +1,6 @@
 # Notes
 
 ## Open questions about the spec
-- **May a pool that wakes for every job stay inconclusive in a long run?** A pair behind a dispatcher,
-  or in edge-triggered epoll, whose timers take turns gives the same counts as an innocent pair in
-  which the job goes to whichever woke last and makes it sleep twice. Rules 1 and 4 clash there.
-  Rule 1 is kept, so the pair is neither blamed nor cleared.
 - **Should a dispatcher be excused on a descriptor that it shares with its workers?** It counts as a
   watcher there, as the owner asked. So if they all watch a pipe that tells them to stop, handing each
   job to one worker is still reported as a group. Rule 8 is worded to allow that.
@@ -13,22 +9,21 @@
   pool that always picks the same worker can need a shorter `--window`. Still cleared: a lone thread
   with a fast timer that every job wakes, along with a different worker each time. Closing that would
   refuse most services that have one housekeeping thread among their workers.
-- **Should work that's put off until after the window count?** A service that takes a job from a pipe,
-  and wakes all its workers 60 ms later, looks idle meanwhile and is cleared. With a longer delay its
-  jobs overlap unseen, against rule 2. Catching that needs a longer wait after every trial.
-- **Should a replaced worker's successor stand in for it?** It doesn't, so a pool that replaces its
-  workers during a run can be inconclusive however many trials there are, against rule 4.
-- **Is it enough to treat unseen jobs as background?** The spec discards overlapping trials, but some
-  of other people's jobs don't show in /proc (README.md lists them), and those trials are kept.
+- **Is it enough for rule 7 that bursts are only seen over a quieter background?** A pool that only a
+  few jobs wake together is still cleared if one control period woke half as many of its threads.
 
 ## Rules that must always hold
 1. Nobody is blamed for wakeups that would have happened without the job.
-2. A trial in which jobs overlapped never counts, and no job is sent while the last is running.
+2. A trial in which jobs were seen to overlap never counts, and no job is sent while the last is seen
+   to be running. `--window` has to cover any work that a service puts off, and other people's jobs
+   that /proc can't show count as background.
 3. A descriptor is named as the cause only when its watchers really did wake together.
-4. Given enough trials, a pool that wakes for every job is found, even a pool of two, unless that
-   would break rule 1. No thread is counted in two groups.
+4. Given enough trials, a pool that wakes for every job is found, even a pool of two. But it may stay
+   inconclusive if its counts match an innocent pair's, if it replaces its workers, or if its timers
+   need a shorter `--window`, and a dispatcher isn't one of the pool. No thread is in two groups.
 5. A projection agrees with what was measured, and never wastes more workers than the pool has.
-6. Jobs go only to a local pipe or socket that the named service holds, and can read.
+6. Jobs go only to a local pipe or socket that the named service holds, and can read. Another
+   process can still get some if it waits there unseen, or starts to listen just as one is sent.
 7. A service is never cleared just because its background made the jobs hard to see.
 8. Nobody is blamed just for handing a job from the entry to one worker, if the dispatcher can be
    seen, and the two don't wait on the same descriptor.
@@ -61,11 +56,11 @@
   file name. No job is sent until a connection is seen to be open at the service's listener.
 - A service may close a connection without reading the job, and the trial still counts. If that's too
   soon for the connection to be seen, a Unix listener is known by its path. If that was relative, one
-  of the named processes has to have begun the listening, or the run stops.
+  of the service's processes has to have begun the listening, or the run stops.
 - The run is refused if a process that wasn't named is asleep on the pipe or listener, in `read`,
   `accept` or epoll. One that only holds it, as a supervisor does, is allowed.
 - If a socket's listeners change during a run, they're checked again before the next job, and the run
-  stops unless the service holds them all. A listener that appears just as a job is sent can get it.
+  stops unless the service holds them all.
 - A named pipe is opened once, so a reader with no other writer sees its end when the run finishes.
 - An epoll instance that's shared by a fork looks like one for each process, which affects the advice
   and whether the entry is the cause or a suspect. So with EPOLLET or EPOLLONESHOT, a thread with an

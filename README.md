@@ -35,7 +35,8 @@ Shared, but not blamed:
 Try `exclusive` in place of `epoll` to see the cure. Name one or more processes, whose descendants
 are included, and one way in: `--pipe PATH`, `--unix PATH` or `--port N`. The job is a line
 (`--job`) or exact bytes (`--job-file`), such as an HTTP request. `--window` has to be longer than a
-job takes. `--threads` lists every thread's context switches, and `--help` has the rest.
+job takes, including any work that the service puts off. `--threads` lists every thread's context
+switches, and `--help` has the rest.
 
 It exits with 0 if the trials gave evidence against a group, 1 if a group woke together, and 2 if it
 couldn't measure. With too little evidence either way it exits with 3, and says what to try.
@@ -71,6 +72,7 @@ couldn't measure. With too little evidence either way it exits with 3, and says 
    set, and over twice as many as any control period did. Three bursts blame nobody, but the set
    isn't cleared, and the report asks for more `--trials`. A rare timer does that to an innocent pool
    in up to one run of twenty, until the run is long enough for control periods to show it too.
+   So can each worker's first job, if it wakes a runtime's helper threads, so warm the service up.
 
 ## How far to trust exit 0
 
@@ -86,12 +88,14 @@ rates come from simulated pools. These things can still hide a group more often 
 - **A worker that's taken for the dispatcher,** because it's the only one that's seen to wait on the
   entry. If each job wakes it and one other thread, and they share no descriptor, they're cleared.
 
-A service that replaces its workers during the run isn't cleared, so turn that off in the test copy.
+A service that replaces its workers during the run isn't cleared, and its group may never be found,
+so turn that off in the test copy.
 
 Other backgrounds make a run inconclusive, and more `--trials` or a shorter `--window` usually
 settles it. An innocent pool with separate timers of 100 ms or less takes about 200 trials to clear.
 Some pools need the shorter window, or their timers slowed: those whose timers are about as short as
-the window, those that give each job to the worker that woke last, and a pair behind a dispatcher whose timers take turns.
+the window, those that give each job to the worker that woke last, and a pair whose timers take turns,
+behind a dispatcher or in edge-triggered epoll. Its counts match an innocent pair's.
 
 ## What /proc can't show
 
@@ -114,10 +118,10 @@ the window, those that give each job to the worker that woke last, and a pair be
 
 The proofs start from the counts, waits and descriptors that were read, and end at the verdict and
 the numbers that go into the report. They're about runs that don't panic. Below, a *set* is the
-watchers of one descriptor, or the threads that sleep in one way, less any dispatcher. A background is *steady* if a
-thread slept equally often in every control period. A job *wakes* a thread here only if it makes it
-sleep more often. Unless a rule says so, it doesn't cover a wakeup that takes the place of a timer's,
-or a thread that didn't live through every kept round.
+watchers of one descriptor, or the threads other than a dispatcher that sleep in one way. A
+background is *steady* if a thread slept equally often in every control period. A job *wakes* a
+thread here only if it makes it sleep more often. Unless a rule says so, it doesn't cover a wakeup
+that takes the place of a timer's, or a thread that didn't live through every kept round.
 
 Proved about the trials:
 - No job is sent unless, since the last one, the wait for its end has succeeded and the service has
@@ -161,8 +165,8 @@ Proved about the verdict:
   place of a timer. One that takes turns on the entry only counts if it slept through some control
   period.
 - It isn't cleared if two threads of a set each woke in over nine tenths of the control periods.
-- It isn't cleared if three trials each woke two or more of a set with a steady background. Bursts
-  over any other background are only tested.
+- It isn't cleared if three trials each woke two or more of a set with a steady background. For a set
+  of sleepers, any thread with no usual wait has to be steady too. Other bursts are only tested.
 - The rest of the evidence against a group is only tested, and so is that an innocent pool is ever
   cleared.
 
@@ -179,11 +183,12 @@ open. A socket's listeners are looked at before each period, and checked again b
 they've changed. A copy that starts to listen between that look and the job can get that one job.
 It's proved that no job is sent after a change was seen and not checked, and that the check passes
 only if the service has a descriptor that can read the pipe's inode, or one for every listener that
-was found. Finding those listeners, looking for other processes that wait on them or on the pipe, and
-refusing when a check fails, are only tested.
+was found. Finding those listeners, confirming where a Unix socket's path leads, looking for other
+processes that wait on the entry, and refusing when a check fails, are only tested.
 
 Also only tested: reading /proc, finding the watchers and how they wait, that periods are equally
 long and in random order, how often chance blames or clears a pool, the share of a core, the report's
 text and exit code, and the code in src/main.stet that joins these steps. The tests draw runs of
 pools with many kinds of timer, and the scripts in test/ measure real pools of up to 2,000 threads.
+slow/long_runs.py has the longer runs, and is run by hand.
 The system call numbers for processors other than x86-64 haven't been tried on a real machine.
