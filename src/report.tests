@@ -446,3 +446,23 @@ test "a run that needs both a shorter window and more trials asks for both" {
   text = report_on(survey_of(History.of(rounds), [watched(0, pool)])).text
   expect text.contains("Try a shorter --window.") and text.contains("3 trials woke several")
 }
+
+// Reads the first group's processor time at today's size, in microseconds.
+fn cpu_figure(report: Report) -> F64? {
+  row = report.text.lines().first_where(line => line.contains("(now)")) else panic("no group")
+  (try row.words().get(3)).to_float()
+}
+
+test "a little housekeeping doesn't cancel the cost of a herd" {
+  // Each wakeup costs 10 us. In every third period, one worker also computes for 1 ms.
+  periods = List.filled_by(80, number => Period {
+    activity: Map.of(pool, id => {
+      (wakeups, chores) = (number % 2, Int(number % 3 == 0 and id == number / 6 % 4 + 1))
+      (id, Counters { voluntary: wakeups + chores, cpu_ns: wakeups * 10_000 + chores * 1_000_000 })
+    }),
+  })
+
+  var rounds = Rounds.new()
+  for pair in periods.chunks(2) { rounds.add(Round { control: pair[0], trial: pair[1] }) }
+  expect cpu_figure(report_on(survey_of(History.of(rounds), [watched(0, pool)]))) == 30.0
+}

@@ -87,3 +87,13 @@ def herd(*arguments, code, has=(), lacks=()):
     for pattern in lacks:
         assert not re.search(pattern, output), f"{arguments}: didn't expect {pattern}\n{output}"
     return output
+
+
+def cpu_figure(output):
+    """Returns the first group's CPU us/job at today's size, or None if there's no figure."""
+    figure = re.search(r"\(now\) \d+ +[\d.]+ *([\d.]*)", output)[1]
+    return float(figure) if figure else None
+
+
+def is_close(figure, quiet):
+    return figure is not None and quiet / 2 <= figure <= 2 * quiet

@@ -43,6 +43,7 @@ parser.add_argument("--tick", type=float, help="wake every worker together, this
 parser.add_argument("--random-timeout", type=float, help="or time out each wait, with this mean")
 parser.add_argument("--timeout", type=float, help="or time out each wait after just this long")
 parser.add_argument("--untimed", type=int, default=0, help="this many worker processes have no timer")
+parser.add_argument("--chore", type=float, default=0, help="how long each timeout computes")
 parser.add_argument("--spin", type=float, default=0, help="how long each job computes")
 parser.add_argument("--work", type=float, default=0, help="how long every other job sleeps")
 parser.add_argument("--max-jobs", type=int, help="replace a relay's worker after this many jobs")
@@ -111,6 +112,12 @@ def until_tick():
     return options.tick - time.monotonic() % options.tick if options.tick else options.timeout
 
 
+def do_chore():
+    end = time.thread_time() + options.chore
+    while time.thread_time() < end:
+        pass
+
+
 def serve(wait, take, max_jobs=None):
     taken = 0
     while taken != max_jobs:
@@ -120,6 +127,8 @@ def serve(wait, take, max_jobs=None):
                 taken += 1
             except BlockingIOError:
                 pass
+        elif options.chore:
+            do_chore()
 
 
 def epoll_on(*registrations):
