@@ -69,6 +69,11 @@ pub fn project(history: History, group: [ThreadId], asked: [PoolSize]) -> List<W
     any waste in result { waste.pool == size }
   }
 
+  // A group's wakeups are never said to cost nothing.
+  claim every waste in result {
+    if waste.cpu_ns is some(ns) { ns > 0 }
+  }
+
   claim every waste in result {
     waste.wakeups
         == needless_wakeups(history.woken_per_job(group), PoolSize(group.size), waste.pool)

@@ -466,3 +466,65 @@ test "a little housekeeping doesn't cancel the cost of a herd" {
   for pair in periods.chunks(2) { rounds.add(Round { control: pair[0], trial: pair[1] }) }
   expect cpu_figure(report_on(survey_of(History.of(rounds), [watched(0, pool)]))) == 30.0
 }
+
+// Returns the figures of 20 runs of a pool, as multiples of what its needless wakeups cost.
+fn figures_of(subject: Pool, trials: Int) -> List<F64?> {
+  (others, jobs) = match subject.wakes {
+    :in_turn(few) => (few - 1, 1)
+    :all_at_times(jobs) => (subject.workers - 1, jobs)
+    :all | :first | :latest => (subject.workers - 1, 1)
+  }
+
+  true_us = sample_runs.mean_wakeup_us() * F64(others) / F64(jobs)
+  var rng = random.new(1)
+  List
+    .filled_by(20, _ => report_on(subject.draw(trials, edit rng)))
+    .filter(report => report.verdict is :group_found)
+    .map(report => cpu_figure(report).map(us => us / true_us))
+}
+
+fn close_runs(figures: [F64?]) -> Int {
+  figures.count(figure => figure is some(ratio) and 0.5 <= ratio <= 2.0)
+}
+
+test "housekeeping in a minority of periods leaves the figure close, whatever the job's own work" {
+  (workers, timer) = each(
+    (2, Timer.random(500)),
+    (8, Timer.random(1000)),
+    (8, Timer.together(1000)),
+    (8, Timer.together(200)),
+    (8, Timer.apart(1000)),
+    (8, Timer.restarted(300)),
+    (64, Timer.random(1000)),
+  )
+
+  for (job_us, chore_us) in [(60, 0), (60, 1000), (60, 20_000), (800, 1000), (5000, 1000)] {
+    subject = Pool { workers, wakes: :all, timer, job_us, chore_us }
+    for trials in [40, 200] {
+      figures = figures_of(subject, trials)
+      expect close_runs(figures) >= 18 and not figures.has(some(0.0))
+    }
+  }
+}
+
+test "the figure is an average over all jobs, including those that wake one worker" {
+  (workers, wakes) =
+    each((8, Wakes.all_at_times(10)), (50, Wakes.all_at_times(10)), (8, Wakes.in_turn(2)))
+
+  subject = Pool {
+    workers,
+    wakes,
+    timer: each(Timer.quiet, :random(2000)),
+    layout: :dispatched,
+    job_us: each(0, 60, 5000),
+    chore_us: 1000,
+  }
+
+  expect close_runs(figures_of(subject, 200)) >= 18
+}
+
+test "whatever the background, a figure is near the truth or isn't given" {
+  subject = Pool { workers: each(2, 8), wakes: :all, timer: each(timers), chore_us: 1000 }
+  figures = figures_of(subject, each(40, 200)).filter_map(figure => figure)
+  expect figures.count(ratio => ratio < 1.0 / 3.0 or ratio > 3.0) <= 2 and not figures.has(0.0)
+}

@@ -89,9 +89,16 @@ pub data Pool {
   layout: Layout = :epoll,
   job_sleeps: Size = 1,  // How often the worker that does a job goes to sleep.
   bystanders: Int = 0,   // Threads that sleep like the workers and have timers, but take no jobs.
+  job_us: Size = 60,     // How long a job computes.
+  chore_us: Size = 0,    // How long a worker computes each time its timer fires.
 }
 
 const window_ms = 50.5  // A real period runs a little over.
+
+// What a wakeup costs, as measured on a real herd. The first on each core costs the most.
+const wakeup_us = [3, 25, 5, 41, 4, 12, 8]
+
+pub fn mean_wakeup_us() -> F64 { F64(wakeup_us.sum()) / F64(wakeup_us.size) }
 
 // Returns how long each thread's timer has to go, at a moment that's picked at random.
 fn Pool.times_to_go(self, phases: [F64], edit rng: random.Rng) -> List<F64> {
@@ -125,26 +132,43 @@ fn Timer.firings(self, first_ms: F64, edit rng: random.Rng) -> Size {
   count
 }
 
-// `job` is the number of the period's job, if it has one.
-fn Pool.draw_period(self, job: Int?, phases: [F64], edit rng: random.Rng) -> Period {
+fn Pool.draw_period(
+  self,
+  round: Int,
+  has_job: Bool,
+  phases: [F64],
+  edit rng: random.Rng,
+) -> Period {
   to_go = @times_to_go(phases, edit rng)
-  woken: List<Int> = match (job, @wakes) {
-    (none, _) => []
-    (some(_), :all) => List.filled_by(@workers, index => index)
-    (some(_), :first) => [0]
-    (some(number), :in_turn(few)) => List.filled_by(few, at => (number * few + at) % @workers)
-    (some(number), :all_at_times(jobs)) if number % jobs == 0 => List.filled_by(@workers, at => at)
-    (some(number), :all_at_times(_)) => [number % @workers]
-    (some(_), :latest) => [to_go[..@workers].find_max_by(ms => ms) else panic("a pool has workers")]
+  woken: List<Int> = match @wakes {
+    _ if not has_job => []
+    :all => List.filled_by(@workers, index => index)
+    :first => [0]
+    :in_turn(few) => List.filled_by(few, at => (round * few + at) % @workers)
+    :all_at_times(jobs) if round % jobs == 0 => List.filled_by(@workers, at => at)
+    :all_at_times(_) => [round % @workers]
+    :latest => [to_go[..@workers].find_max_by(ms => ms) else panic("a pool has workers")]
   }
 
-  period(to_go.size + Int(@layout.has_dispatcher()), thread => {
-    index = thread - 1
-    if index == to_go.size { return Int(job is not none) }
-    if not woken.has(index) { return @timer.firings(to_go[index], edit rng) }
-    first_ms = if @timer is :restarted(ms) { F64(ms) } else { to_go[index] }
-    @timer.firings(first_ms, edit rng) + if index == woken[0] { @job_sleeps } else { 1 }
+  counters = List.filled_by(to_go.size + Int(@layout.has_dispatcher()), index => {
+    if index == to_go.size { return Counters { voluntary: Int(has_job), cpu_ns: 0 } }
+    is_woken = woken.has(index)
+    first_ms = if is_woken and @timer is :restarted(ms) { F64(ms) } else { to_go[index] }
+    firings = @timer.firings(first_ms, edit rng)
+    (sleeps, work_us) = if woken.first() == index {
+      (@job_sleeps, @job_us)
+    } else {
+      (Int(is_woken), 0)
+    }
+
+    wakeups_us = (firings + Int(is_woken)) * wakeup_us[(round + index) % wakeup_us.size]
+    Counters {
+      voluntary: firings + sleeps,
+      cpu_ns: 1000 * (wakeups_us + firings * @chore_us + work_us),
+    }
   })
+
+  Period { activity: Map.of_pairs(List.filled_by(counters.size, at => (at + 1, counters[at]))) }
 }
 
 // Draws a run. The workers are numbered from 1, and then come the bystanders and any dispatcher.
@@ -152,8 +176,8 @@ pub fn Pool.draw(self, trials: Int, edit rng: random.Rng) -> Survey {
   phases = List.filled_by(@workers + @bystanders, _ => rng.float())
   var rounds = Rounds.new()
   for round in 0..trials {
-    trial = @draw_period(round, phases, edit rng)
-    rounds.add(Round { trial, control: @draw_period(none, phases, edit rng) })
+    trial = @draw_period(round, has_job: true, phases, edit rng)
+    rounds.add(Round { trial, control: @draw_period(round, has_job: false, phases, edit rng) })
   }
 
   history = History.of(rounds)
