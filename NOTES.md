@@ -27,6 +27,9 @@
 7. A service is never cleared just because its background made the jobs hard to see.
 8. Nobody is blamed just for handing a job from the entry to one worker, if the dispatcher can be
    seen, and the two don't wait on the same descriptor.
+9. Processor time that the workers would have spent without the job neither adds to a group's waste
+   nor cancels it, within the limits in README.md. If the background is too heavy for that, no time is
+   given. Noise is never shown as a waste of 0.
 
 ## Other rules
 - One thread of each group is taken to be needed for a job, and the rest are needless. A service that
@@ -65,4 +68,5 @@
 - An epoll instance that's shared by a fork looks like one for each process, which affects the advice
   and whether the entry is the cause or a suspect. So with EPOLLET or EPOLLONESHOT, a thread with an
   instance of its own isn't taken to be told of every job.
-- Processor time is left out of a projection if the kernel has no schedstat.
+- Processor time is left out of a projection if the kernel has no schedstat. The report doesn't
+  blame the background for that.

@@ -74,6 +74,38 @@ couldn't measure. With too little evidence either way it exits with 3, and says 
    in up to one run of twenty, until the run is long enough for control periods to show it too.
    So can each worker's first job, if it wakes a runtime's helper threads, so warm the service up.
 
+## How the processor time is reached
+
+It's what the needless wakeups cost, averaged over all jobs. It leaves out the job's own work, and
+*chores*, which are whatever the workers compute now and then without a job.
+
+1. A thread's *cost* in a period is its processor time above its steady background, which is the
+   time that under a tenth of its control periods fall below.
+2. A cost over a *ceiling* is taken for a chore. The search for one starts from a low cost, and
+   doubles it for as long as trials have clearly more costs above it than control periods do. The
+   ceiling is twice where that stops. A thread's round is left out if either period had a chore.
+3. The busiest thread under the ceiling in each trial is taken to have done the job, and is left out.
+   A second ceiling is found from the rest, for chores that cost less than a job.
+4. A thread's *share* is the mean of what the remaining trials cost beyond their control periods,
+   whether or not the thread woke. The figure is that share for each thread of the group but one.
+
+The figure is **withheld** unless the share is above 0, and above the cost of two fifths of the
+threads' control periods. The report then says that the background hid the processor time, and still
+gives the needless wakeups. So a waste is never shown as 0. One under a microsecond gets decimals.
+
+With chores in a minority of periods, it's nearly always from half to twice the quiet service's
+figure. These can still skew it:
+
+- **Needless wakeups that are seldom far costlier than the rest** pass for chores, so it's too low,
+  until ten or more trials have one. Use more `--trials`.
+- **Chores that cost about as much as a costly wakeup** can't be told from one. If they fall in a
+  third of the periods or more, the figure can be under half, mostly for a pair or timers in step.
+- **Chores that cost a little more than a job** can be taken for it, and the job's work is then
+  counted as waste. That can double or triple the figure in an odd run.
+- **Work that a wakeup sets off,** such as a check of overdue timers, counts as its cost. A small
+  timeout that a job's wakeup puts off counts against it.
+- **The machine.** A wakeup costs several times as much on an idle core as on a busy one.
+
 ## How far to trust exit 0
 
 Chance clears a pool that wakes for every job about once in a thousand runs, or less. If it has
@@ -173,9 +205,15 @@ Proved about the verdict:
 Proved about a projection:
 - A group's estimate is at least one thread and at most all of them. How close it is is only tested.
 - Needless wakeups match that estimate, less one, at today's size, and never exceed the pool less one.
-- Wasted processor time at today's size is the mean of what trials cost beyond their control periods,
-  without each trial's busiest thread, or 0 if that's negative. It's left out just when a time is
-  missing. At other sizes it's in proportion to the pool less one.
+- Wasted processor time at today's size is the share for each thread but one. The share is the mean
+  of what trials cost beyond their control periods, without the costs over either ceiling and each
+  trial's busiest thread under the first. At other sizes it's in proportion to the pool less one.
+- It's never 0. It's left out just when a time is missing, or by the test for withholding it.
+- A ceiling is twice the level where its search stops. The search only passes a level if trials have
+  over twice as many costs just above it (up to four times it) as control periods do, or if ten trials
+  had more costs above it than their control periods. It always passes if trials have over twice as
+  many just above it as control periods have up to eight times it. The rest of that choice, where the
+  search starts, and how close the figure comes, are only tested.
 - Neither falls as the pool grows, and there's a row for today's size and each one that was asked for.
 
 Checked at run time: that the service holds the pipe or socket. A pipe is checked once, and stays
@@ -190,5 +228,5 @@ Also only tested: reading /proc, finding the watchers and how they wait, that pe
 long and in random order, how often chance blames or clears a pool, the share of a core, the report's
 text and exit code, and the code in src/main.stet that joins these steps. The tests draw runs of
 pools with many kinds of timer, and the scripts in test/ measure real pools of up to 2,000 threads.
-slow/long_runs.py has the longer runs, and is run by hand.
+The scripts in slow/ have the longer runs, and are run by hand.
 The system call numbers for processors other than x86-64 haven't been tried on a real machine.

@@ -46,6 +46,10 @@ pub fn responds(samples: [Sample]) -> Bool {
     any sample in samples { sample.trial > sample.control }
   }
 
+  claim if result {
+    samples.count(sample => sample.trial > sample.control) >= min_samples
+  }
+
   winners = samples.map(each => Sample {
     trial: Int(each.trial > each.control),
     control: Int(each.control > each.trial),
@@ -126,6 +130,16 @@ pub fn regulars_wake_together(samples: [Sample], size: ThreadCount) -> Bool {
 // The test of `exceeds`, for amounts that aren't whole threads.
 fn stands_out(amounts: [F64], deviations: F64) -> Bool {
   amounts.sum() > deviations * amounts.sum(amount => amount * amount).sqrt()
+}
+
+// Returns the amount that under a tenth of these are below. A timer that fires in half of the
+// periods can raise the median, and the least would let one late timer spoil a steady count.
+pub fn floor_of(amounts: [Size]) -> Size {
+  claim 10 * amounts.count(each => each <= result) >= amounts.size
+  claim amounts.is_empty() or 10 * amounts.count(each => each < result) < amounts.size
+
+  if amounts.is_empty() { return 0 }
+  amounts.sorted()[(amounts.size - 1) / 10]
 }
 
 // What one round says against a group. A thread's floor is the count of switches that it seldom

@@ -3,6 +3,7 @@ part history_terms, history_lemmas
 
 import ./evidence { Sample, Sighting, ThreadCount }
 import ./trials { Counters, Rounds, ThreadId }
+import ./waste { Cost, CpuTime }
 
 // One thread's counters, with an item in each list for each round that was kept.
 pub data Track {
@@ -31,13 +32,6 @@ fn usual_switches(switches: [Size]) -> Size {
 
   if switches.is_empty() { return 0 }
   switches.sorted()[(switches.size - 1) / 2]
-}
-
-// Returns a thread's floor. A timer that fires in half of the periods can raise the median, and a
-// job's wakeup would then pass for none. The least would let one late timer spoil a steady count.
-fn floor_of(switches: [Size]) -> Size {
-  if switches.is_empty() { return 0 }
-  switches.sorted()[(switches.size - 1) / 10]
 }
 
 fn baseline_of(trials: [Counters], controls: [Counters], thread_count: Int) -> Size? {
@@ -87,7 +81,7 @@ fn track_of(rounds: Rounds, thread: ThreadId, thread_count: Int) -> Track? {
     trials,
     controls,
     allowance: usual_switches(background),
-    floor: floor_of(background),
+    floor: evidence.floor_of(background),
     baseline,
   }
 }
@@ -282,41 +276,53 @@ pub fn History.woken_per_job(self, threads: [ThreadId]) -> Int {
   )
 }
 
-fn History.wasted_ns_in(self, threads: [ThreadId], round: Int) -> Int? {
-  require 0 <= round < @round_count
-
-  claim (result is not none) == @has_times(threads, round)
-  claim if result is some(ns) { ns == @needless_ns(threads, round) }
-
-  var costs = List<(Size, Size)>()
-  for at, thread in threads {
-    invariant costs.size == at and every index, cost in costs {
-      @trial_ns(threads[index], round) == cost.0 and @control_ns(threads[index], round) == cost.1
-    }
-
-    track = @track(thread)
-    costs.push((try track.trials[round].cpu_ns, try track.controls[round].cpu_ns))
-  }
-
-  (in_trial, in_control) = try costs.max_by(cost => cost.0)
-  costs.sum(cost => cost.0 - cost.1) - (in_trial - in_control)
+// Returns the processor time of a thread's steady background, which is the floor of its times.
+fn History.steady_ns(self, thread: ThreadId) -> Size {
+  evidence.floor_of(@track(thread).controls.filter_map(period => period.cpu_ns))
 }
 
-// Estimates the processor time, in nanoseconds, that a job costs the threads that didn't do it. In
-// each trial the busiest thread is taken to have done it. Returns none if the kernel didn't say.
-pub fn History.wasted_ns_per_job(self, threads: [ThreadId]) -> Size? {
-  require @round_count > 0
-
+// Returns each thread's cost in each round, or none if the kernel didn't say.
+fn History.costs(self, threads: [ThreadId]) -> List<List<Cost>>? {
   claim (result is not none) == every round in 0..@round_count { @has_times(threads, round) }
-  claim if result is some(ns) {
-    ns
-      == max(range_list(0, @round_count).sum(round => @needless_ns(threads, round)), 0)
-        / @round_count
+  claim if result is some(rounds) {
+    rounds.size == @round_count
+      and every round, costs in rounds { @are_costs(costs, threads, round) }
   }
 
-  var total = 0
-  for round in 0..@round_count { total += try @wasted_ns_in(threads, round) }
+  steady = threads.map(thread => @steady_ns(thread))
+  var rounds = List<List<Cost>>()
+  for round in 0..@round_count { rounds.push(try @costs_in(round, threads, steady)) }
 
-  // Noise can make the control periods cost more than the trials did.
-  Size(max(total, 0) / @round_count)
+  rounds
+}
+
+fn History.costs_in(self, round: Int, threads: [ThreadId], steady: [Size]) -> List<Cost>? {
+  require 0 <= round < @round_count
+  proved require steady == threads.map(thread => @steady_ns(thread))
+
+  claim (result is not none) == @has_times(threads, round)
+  claim if result is some(costs) { @are_costs(costs, threads, round) }
+
+  var costs = List<Cost>()
+  for at, thread in threads {
+    invariant @are_costs(costs, threads[..at], round)
+
+    track = @track(thread)
+    costs.push(Cost {
+      trial: (try track.trials[round].cpu_ns) - steady[at],
+      control: (try track.controls[round].cpu_ns) - steady[at],
+    })
+  }
+
+  costs
+}
+
+// Estimates the processor time that a job costs the threads that didn't do it.
+pub fn History.wasted_per_job(self, threads: [ThreadId]) -> CpuTime {
+  claim (result is not :unreported) == every round in 0..@round_count { @has_times(threads, round) }
+  claim if @costs(threads) is some(costs) { result == waste.per_job(costs, threads.size) }
+  claim if result is :measured(ns) { ns >= threads.size - 1 }
+
+  costs = @costs(threads) else return :unreported
+  waste.per_job(costs, threads.size)
 }

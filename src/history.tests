@@ -26,20 +26,20 @@ test "threads that never wake don't change the estimate" {
 test "a thread that sleeps many times for one job counts once" {
   history = History.of(rounds_of(4, (_, _) => 0, (_, thread) => if thread == 2 { 9 } else { 0 }))
   expect history.woken_per_job(pool) == 100
-  expect history.wasted_ns_per_job(pool) == 0
+  expect history.wasted_per_job(pool) == :hidden
 }
 
 test "waste leaves out the job itself and the background" {
   rounds =
     rounds_of(4, (_, _) => 2, (round, thread) => if thread == round % 4 + 1 { 50 } else { 1 })
-  expect History.of(rounds).wasted_ns_per_job(pool) == 30_000
+  expect History.of(rounds).wasted_per_job(pool) == :measured(30_000)
 }
 
 test "waste is unknown without processor times" {
   period = Period { activity: Map.of_pairs([(1, Counters {}), (2, Counters {})]) }
   var rounds = Rounds.new()
   rounds.add(Round { trial: period, control: period })
-  expect History.of(rounds).wasted_ns_per_job([1, 2]) is none
+  expect History.of(rounds).wasted_per_job([1, 2]) == :unreported
 }
 
 test "a thread that missed a period has no track" {
@@ -62,7 +62,7 @@ test "the allowance covers at least half of the control periods, and no less wou
 test "under a tenth of the control periods are below the floor, and no higher one would do" (
   switches: List<Size>,
 ) {
-  floor = floor_of(switches)
+  floor = evidence.floor_of(switches)
   expect switches.is_empty() or 10 * switches.count(each => each < floor) < switches.size
   expect 10 * switches.count(each => each <= floor) >= switches.size
 }

@@ -102,19 +102,19 @@ spec fn History.control_ns(self, thread: ThreadId, round: Int) -> Int? {
 }
 
 spec fn History.has_times(self, threads: [ThreadId], round: Int) -> Bool {
-  threads.size > 0 and every thread in threads {
+  every thread in threads {
     @trial_ns(thread, round) is not none and @control_ns(thread, round) is not none
   }
 }
 
-spec fn History.extra_ns(self, thread: ThreadId, round: Int) -> Int {
-  (@trial_ns(thread, round) else 0) - (@control_ns(thread, round) else 0)
-}
-
-// What a trial cost beyond its control period, apart from the thread that was busiest in it.
-spec fn History.needless_ns(self, threads: [ThreadId], round: Int) -> Int {
-  busiest = threads.find_max_by(thread => @trial_ns(thread, round) else 0) else return 0
-  threads.sum(thread => @extra_ns(thread, round)) - @extra_ns(threads[busiest], round)
+// Says that these are what the threads computed in a round, beyond their steady backgrounds.
+spec fn History.are_costs(self, costs: [Cost], threads: [ThreadId], round: Int) -> Bool {
+  costs.size == threads.size and every at, thread in threads {
+    @trial_ns(thread, round) is some(in_trial)
+      and @control_ns(thread, round) is some(in_control)
+      and costs[at].trial == in_trial - @steady_ns(thread)
+      and costs[at].control == in_control - @steady_ns(thread)
+  }
 }
 
 spec fn History.is_above_allowance(self, id: ThreadId, round: Int, in_trial: Bool) -> Bool {

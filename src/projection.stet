@@ -77,19 +77,19 @@ pub fn project(history: History, group: [ThreadId], asked: [PoolSize]) -> List<W
   claim every waste in result {
     waste.wakeups
         == needless_wakeups(history.woken_per_job(group), PoolSize(group.size), waste.pool)
-      and match history.wasted_ns_per_job(group) {
-        some(ns) => waste.cpu_ns == needless_ns(ns, PoolSize(group.size), waste.pool)
-        none => waste.cpu_ns is none
+      and match history.wasted_per_job(group) {
+        :measured(ns) => waste.cpu_ns == needless_ns(ns, PoolSize(group.size), waste.pool)
+        :hidden | :unreported => waste.cpu_ns is none
       }
   }
 
   size = PoolSize(group.size)
   woken = history.woken_per_job(group)
-  wasted_ns = history.wasted_ns_per_job(group)
+  cpu_time = history.wasted_per_job(group)
   pool_sizes(size, asked).map(pool => Waste {
     pool,
     wakeups: needless_wakeups(woken, size, pool),
-    cpu_ns: wasted_ns.map(ns => needless_ns(ns, size, pool)),
+    cpu_ns: if cpu_time is :measured(ns) { needless_ns(ns, size, pool) } else { none },
   })
 }
 

@@ -96,7 +96,8 @@ fn project(survey: Survey, group: Group, style: Style) -> List<Text> {
     ]
     if waste.cpu_ns is some(ns) {
       micros = F64(ns) / 1000.0
-      row.append([micros.to_fixed(0), (micros * F64(style.jobs_per_second) / 10_000.0).to_fixed(1)])
+      row.push(micros.to_fixed(if ns < 1000 { 3 } else { 0 }))  // So that it isn't rounded to 0.
+      row.push((micros * F64(style.jobs_per_second) / 10_000.0).to_fixed(1))
     }
 
     rows.push(row)
@@ -122,6 +123,10 @@ fn group_section(survey: Survey, number: Int, group: Group, style: Style) -> Tex
   lines.append(explain(survey, group, style))
   lines.push("Waste, if the workers are idle and the same share of them wakes:")
   lines.append(project(survey, group, style))
+  if survey.history.wasted_per_job(group.members) is :hidden {
+    lines.push("The background hid the processor time. Try a shorter --window, or slower timers.")
+  }
+
   "Group {number}: each job wakes {woken} of {group.members.size} threads\n  {lines.join("\n  ")}\n"
 }
 

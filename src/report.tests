@@ -467,15 +467,21 @@ test "a little housekeeping doesn't cancel the cost of a herd" {
   expect cpu_figure(report_on(survey_of(History.of(rounds), [watched(0, pool)]))) == 30.0
 }
 
+// Returns what a job costs a pool with no timers, less its busiest worker, in microseconds.
+fn quiet_us(subject: Pool) -> F64 {
+  var rng = random.new(1)
+  history = Pool { ..subject, timer: :quiet }.draw(70, edit rng).history
+  wasted_ns = List.filled_by(70, round => {
+    times = history.tracks.values().filter_map(track => track.trials[round].cpu_ns)
+    times.sum() - (times.max() else 0)
+  })
+
+  F64(wasted_ns.sum()) / 70_000.0
+}
+
 // Returns the figures of 20 runs of a pool, as multiples of what its needless wakeups cost.
 fn figures_of(subject: Pool, trials: Int) -> List<F64?> {
-  (others, jobs) = match subject.wakes {
-    :in_turn(few) => (few - 1, 1)
-    :all_at_times(jobs) => (subject.workers - 1, jobs)
-    :all | :first | :latest => (subject.workers - 1, 1)
-  }
-
-  true_us = sample_runs.mean_wakeup_us() * F64(others) / F64(jobs)
+  true_us = quiet_us(subject)
   var rng = random.new(1)
   List
     .filled_by(20, _ => report_on(subject.draw(trials, edit rng)))
@@ -490,6 +496,7 @@ fn close_runs(figures: [F64?]) -> Int {
 test "housekeeping in a minority of periods leaves the figure close, whatever the job's own work" {
   (workers, timer) = each(
     (2, Timer.random(500)),
+    (2, Timer.apart(250)),
     (8, Timer.random(1000)),
     (8, Timer.together(1000)),
     (8, Timer.together(200)),
@@ -527,4 +534,27 @@ test "whatever the background, a figure is near the truth or isn't given" {
   subject = Pool { workers: each(2, 8), wakes: :all, timer: each(timers), chore_us: 1000 }
   figures = figures_of(subject, each(40, 200)).filter_map(figure => figure)
   expect figures.count(ratio => ratio < 1.0 / 3.0 or ratio > 3.0) <= 2 and not figures.has(0.0)
+}
+
+test "a heavy background hides the processor time, and nothing else" {
+  var rng = random.new(1)
+  subject = Pool { workers: 8, wakes: :all, timer: :random(30), chore_us: 1000 }
+  report = report_on(subject.draw(200, edit rng))
+  expect report.verdict == :group_found and report.text.contains("Cause: port 80")
+  expect cpu_figure(report) is none and report.text.contains("(now) 8           7.0\n")
+  expect report.text.contains(
+    "127.0\n  The background hid the processor time. Try a shorter --window, or slower timers.\n"
+  )
+}
+
+test "a waste of under a microsecond isn't rounded to 0" {
+  var rounds = Rounds.new()
+  for _ in 0..10 {
+    rounds.add(Round {
+      trial: Period { activity: Map.of(pool, id => (id, Counters { voluntary: 1, cpu_ns: 100 })) },
+      control: Period { activity: Map.of(pool, id => (id, Counters { cpu_ns: 0 })) },
+    })
+  }
+
+  expect cpu_figure(report_on(survey_of(History.of(rounds), [watched(0, pool)]))) == 0.3
 }

@@ -98,8 +98,6 @@ const window_ms = 50.5  // A real period runs a little over.
 // What a wakeup costs, as measured on a real herd. The first on each core costs the most.
 const wakeup_us = [3, 25, 5, 41, 4, 12, 8]
 
-pub fn mean_wakeup_us() -> F64 { F64(wakeup_us.sum()) / F64(wakeup_us.size) }
-
 // Returns how long each thread's timer has to go, at a moment that's picked at random.
 fn Pool.times_to_go(self, phases: [F64], edit rng: random.Rng) -> List<F64> {
   now = rng.float()
