@@ -382,6 +382,19 @@ test "a dispatcher that hands each job to one worker is cleared, though they all
   expect report.text.contains("Each job wakes about 2.0 of 5 threads")
 }
 
+test "it's cleared though it watches the workers' stop pipe too" {
+  history = quiet_history(5, (round, thread) => thread == 5 or thread == round % 4 + 1)
+  own = [watched(0, [5])] + pool.map(id => watched(id, [id]))
+  report = report_on(survey_of(history, own + [watched(9, pool + [5])]))
+  expect report.verdict == :no_group
+  expect report.text.contains("Each job wakes about 2.0 of 5 threads")
+  expect report.text.contains("""
+    Shared, but not blamed:
+      eventfd 9 (fd 5 in process 100, 5 watchers)
+        Its watchers weren't seen to wake together.
+    """)
+}
+
 test "a pair isn't cleared when a job's wakeup leaves a worker's count as its timer would have" {
   // Each job wakes both, but the second one's wakeup takes the place of a timeout's.
   first_timer = each(0, 2)

@@ -50,6 +50,7 @@ parser.add_argument("--max-jobs", type=int, help="replace a relay's worker after
 parser.add_argument("--epoll-dispatcher", action="store_true", help="it blocks on the entry otherwise")
 parser.add_argument("--fork", action="store_true", help="make a relay's workers processes")
 parser.add_argument("--read-bells", action="store_true", help="block on a bell, with no epoll")
+parser.add_argument("--watch-stop", action="store_true", help="bells and dispatcher share a stop pipe")
 parser.add_argument("--ring-all", type=int, help="ring every bell for one job in this many")
 parser.add_argument("--mute", action="store_true", help="never reply on a socket")
 parser.add_argument("--hang-up", choices=HANG_UPS, help="close without reading the whole job")
@@ -157,13 +158,14 @@ def set_up_process():
 
 
 def start_dispatcher(take, tell_workers):
-    wait = epoll_on((entry, 0)) if options.epoll_dispatcher else lambda: True
+    wait = epoll_on((entry, 0), *stops) if options.epoll_dispatcher else lambda: True
     start_thread(lambda: serve(wait, lambda: (take(), tell_workers())))
 
 
 set_up_process()
 entry, take_job = open_entry()
 stop_pipe, _ = os.pipe()  # Shared by every worker, and never written.
+stops = [(stop_pipe, 0)] if options.watch_stop else []
 
 if options.style == "relay":
     bell = os.eventfd(0, os.EFD_NONBLOCK)
@@ -186,7 +188,7 @@ elif options.style == "bells":
             os.eventfd_write(bell, 1)
 
     def answer_own(bell):
-        wait = (lambda: True) if options.read_bells else epoll_on((bell, 0))
+        wait = (lambda: True) if options.read_bells else epoll_on((bell, 0), *stops)
         serve(wait, lambda: os.eventfd_read(bell))
 
     start_dispatcher(take_job, ring)
