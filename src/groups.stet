@@ -271,10 +271,8 @@ spec fn reaches(groups: [Group], threads: [ThreadId]) -> Bool {
   any id in threads { is_in_a_group(id, groups) }
 }
 
-// Says that a dispatcher is only blamed as one of a descriptor's watchers.
 spec fn spares_the_dispatcher(survey: Survey, group: Group) -> Bool {
-  (every id in group.members { not survey.is_dispatcher(id) })
-    or any watched in survey.watched { watched.threads() == group.members }
+  every id in group.members { not survey.is_dispatcher(id) }
 }
 
 pub fn Survey.find_groups(self) -> List<Group> {

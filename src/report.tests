@@ -395,6 +395,26 @@ test "it's cleared though it watches the workers' stop pipe too" {
     """)
 }
 
+test "whatever else a dispatcher watches, the verdict is the same and it's in no group" {
+  subject = Pool {
+    workers: each(2, 8),
+    wakes: each(Wakes.first, :in_turn(1), :in_turn(2), :all_at_times(10), :all),
+    timer: each(Timer.quiet, :together(250), :random(100), :together(25)),
+    layout: :cluster,
+  }
+
+  var rng = random.new(1)
+  var survey = subject.draw(40, edit rng)
+  dispatcher = subject.workers + 1
+  survey.watched.push(watched(99, List.filled_by(each(1, subject.workers), index => index + 1)))
+  verdict = report_on(survey).verdict
+  for at in reverse 1..survey.watched.size {
+    survey.watched[at].watchers.append(watched(0, [dispatcher]).watchers)
+    expect report_on(survey).verdict == verdict
+    expect survey.find_groups().all(group => not group.members.has(dispatcher))
+  }
+}
+
 test "a pair isn't cleared when a job's wakeup leaves a worker's count as its timer would have" {
   // Each job wakes both, but the second one's wakeup takes the place of a timeout's.
   first_timer = each(0, 2)
