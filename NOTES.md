@@ -1,16 +1,7 @@
 # Notes
 
 ## Open questions about the spec
-- **Should a dispatcher be excused on a descriptor that it shares with its workers?** It counts as a
-  watcher there, as the owner asked. So if they all watch a pipe that tells them to stop, handing each
-  job to one worker is still reported as a group. Rule 8 is worded to allow that.
-- **Should one fast timer be enough to refuse a set?** The owner's rule takes two. For rule 7, one is
-  also enough if another thread of the set woke in every trial (README.md, step 8), so an innocent
-  pool that always picks the same worker can need a shorter `--window`. Still cleared: a lone thread
-  with a fast timer that every job wakes, along with a different worker each time. Closing that would
-  refuse most services that have one housekeeping thread among their workers.
-- **Is it enough for rule 7 that bursts are only seen over a quieter background?** A pool that only a
-  few jobs wake together is still cleared if one control period woke half as many of its threads.
+None.
 
 ## Rules that must always hold
 1. Nobody is blamed for wakeups that would have happened without the job.
@@ -24,9 +15,12 @@
 5. A projection agrees with what was measured, and never wastes more workers than the pool has.
 6. Jobs go only to a local pipe or socket that the named service holds, and can read. Another
    process can still get some if it waits there unseen, or starts to listen just as one is sent.
-7. A service is never cleared just because its background made the jobs hard to see.
+7. A service is never cleared just because its background made the jobs hard to see, with two
+   exceptions, which README.md lists as limits. One is a lone thread with a fast timer that every job
+   wakes along with a different worker each time. The other is a pool that only a few jobs wake
+   together, if some control period woke half as many of its threads.
 8. Nobody is blamed just for handing a job from the entry to one worker, if the dispatcher can be
-   seen, and the two don't wait on the same descriptor.
+   seen.
 9. Processor time that the workers would have spent without the job neither adds to a group's waste
    nor cancels it, within the limits in README.md. If the background is too heavy for that, no time is
    given. Noise is never shown as a waste of 0.
@@ -50,6 +44,8 @@
   with any dispatcher, since it may be a second watcher of the entry (rule 7).
 - A group's estimate, and its count of trials that woke it together, are the larger of what the two
   tests in README.md see.
+- A descriptor is the cause if the workers on it wait on nothing else, whatever a dispatcher that also
+  watches it waits on.
 - A thread that could be in several groups goes to the entry's, and then to the descriptor with the
   fewest watchers. Watchers that are left over can make a group, with their descriptor as a suspect.
 - Each job on a socket has a new connection. It's half-closed when the reply begins, or at once with

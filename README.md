@@ -57,8 +57,10 @@ couldn't measure. With too little evidence either way it exits with 3, and says 
    watchers woke together is the **cause** if jobs come in through it and it's registered to wake
    them all, or if they wait on nothing else. Otherwise it's a **suspect**.
 6. Threads that sleep in the same way are tested too, since /proc can't show every link. But if just
-   one thread is seen to wait on the entry, it's the **dispatcher**, and is left out of those sets.
-   It still counts as a watcher of any other descriptor, and in the total for each job.
+   one thread is seen to wait on the entry, it's the **dispatcher**. It's in no group, and its wakeups
+   count neither for nor against any descriptor's watchers. It's still in the number of watchers
+   that's shown, and in the total for each job. It's also tested along with any thread that has no
+   usual wait, before a service is cleared.
 7. A service is cleared only on evidence that jobs don't wake two threads, among the watchers of each
    object and among the threads that sleep in each way. Either enough trials left all but one of
    them as quiet as in their quieter control periods, or the estimate is under two. Both take three
@@ -118,7 +120,9 @@ rates come from simulated pools. These things can still hide a group more often 
   or if any control period woke half as many of its threads. For a pair, one stray wakeup does that.
 - **Wakeups that the service puts off** until after the window, while it looks idle.
 - **A worker that's taken for the dispatcher,** because it's the only one that's seen to wait on the
-  entry. If each job wakes it and one other thread, and they share no descriptor, they're cleared.
+  entry. If each job wakes it and one other thread, they're cleared, even if a descriptor that they
+  share woke both. A larger group is reported one thread short. A real dispatcher's own needless
+  wakeups are never counted either.
 
 A service that replaces its workers during the run isn't cleared, and its group may never be found,
 so turn that off in the test copy.
@@ -127,7 +131,8 @@ Other backgrounds make a run inconclusive, and more `--trials` or a shorter `--w
 settles it. An innocent pool with separate timers of 100 ms or less takes about 200 trials to clear.
 Some pools need the shorter window, or their timers slowed: those whose timers are about as short as
 the window, those that give each job to the worker that woke last, and a pair whose timers take turns,
-behind a dispatcher or in edge-triggered epoll. Its counts match an innocent pair's.
+behind a dispatcher or in edge-triggered epoll. Its counts match an innocent pair's. So can an
+innocent pool that always picks the same worker, beside one thread with a fast timer (step 8).
 
 ## What /proc can't show
 
@@ -138,8 +143,7 @@ behind a dispatcher or in edge-triggered epoll. Its counts match an innocent pai
   is refused, so name all of the service.
 - Whether a thread that woke did useful work. Only a dispatcher is excused, so some hand-offs still
   look like a group if the threads sleep alike: later stages, several threads that take jobs in, and
-  a dispatcher in `poll` or `select`. So do a dispatcher and a worker that both watch some other
-  descriptor, even one that never fires.
+  a dispatcher in `poll` or `select`.
 - A pipe's job that leaves every thread in its usual kind of wait, as one on an event loop's timer
   does. A socket's job is followed until its connection closes.
 - Somebody else's job on a connection that was already open, or on one that opens and closes within
@@ -150,7 +154,7 @@ behind a dispatcher or in edge-triggered epoll. Its counts match an innocent pai
 
 The proofs start from the counts, waits and descriptors that were read, and end at the verdict and
 the numbers that go into the report. They're about runs that don't panic. Below, a *set* is the
-watchers of one descriptor, or the threads other than a dispatcher that sleep in one way. A
+watchers of one descriptor, or the threads that sleep in one way, in each case without a dispatcher. A
 background is *steady* if a thread slept equally often in every control period. A job *wakes* a
 thread here only if it makes it sleep more often. Unless a rule says so, it doesn't cover a wakeup
 that takes the place of a timer's, or a thread that didn't live through every kept round.
@@ -166,7 +170,7 @@ Proved about the trials:
 - A thread's allowance is its median control period.
 
 Proved about blame:
-- Every group passed a test of waking together, and so did the watchers of every descriptor that's
+- Every group passed a test of waking together, and so did the set of every descriptor that's
   given as its cause or as a suspect. Choosing between cause and suspect is only tested.
 - Threads pass only if ten trials each woke two or more of them beyond their control period, or if
   two of them that are told of every job each wake for most jobs, and did so in the same trial.
@@ -175,8 +179,8 @@ Proved about blame:
   `poll` or `select` when nobody's seen to watch the entry.
 - So a set never passes if only one of its threads ever woke more in a trial than in its control
   period, or if its background is steady and each job wakes at most one of it.
-- A group is only given no cause and no suspect if no descriptor whose watchers passed has two of it.
-- A dispatcher is only ever in a group that's made up of one descriptor's watchers.
+- A group is only given no cause and no suspect if no descriptor whose set passed has two of it.
+- A dispatcher is in no group.
 - No thread is in two groups, or is listed twice among a descriptor's watchers.
 
 Proved about finding a group:

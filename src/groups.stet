@@ -139,12 +139,18 @@ fn Survey.told_of_every_job(self) -> Set<ThreadId> {
 pub fn Survey.is_entry(self, watched: Watched) -> Bool { @entry.has(watched.object) }
 
 // Returns the entry's only watcher. Every job has to pass through it, so its wakeup is needed.
-fn Survey.dispatcher(self) -> ThreadId? {
+pub fn Survey.dispatcher(self) -> ThreadId? {
   claim every id: ThreadId { (result == id) == @is_dispatcher(id) }
 
   watchers = @watched.filter(each => @is_entry(each)).flat_map(each => each.watchers)
   first = try watchers.first()
   if watchers.all(each => each.thread == first.thread) { first.thread } else { none }
+}
+
+// The watchers that a descriptor is judged by. A dispatcher wakes for every job whatever else it
+// watches, so it says nothing about them.
+spec fn Survey.workers_on(self, watched: Watched) -> [ThreadId] {
+  watched.threads_except(@dispatcher())
 }
 
 fn shares_a_thread(watched: Watched, threads: Set<ThreadId>) -> Bool {
@@ -155,19 +161,21 @@ fn shares_a_thread(watched: Watched, threads: Set<ThreadId>) -> Bool {
 // /proc doesn't say which one did. So waking together isn't enough to convict one. It must also
 // be known to wake them all when a job arrives, or be the only thing that they wait on.
 fn Survey.is_convicted(self, watched: Watched) -> Bool {
-  members = Set.of(watched.threads())
+  members = Set.of(watched.threads_except(@dispatcher()))
   (@is_entry(watched) and watched.watchers.count(watcher => watcher.manner.invites_a_herd) >= 2)
     or @watched.count(other => shares_a_thread(other, members)) == 1
 }
 
-// Says that a group woke together, and that so did the watchers of any descriptor that it names. If
+// Says that a group woke together, and that so did the workers on any descriptor that it names. If
 // it names none, no such descriptor has two of its threads.
 spec fn is_founded(survey: Survey, group: Group) -> Bool {
   survey.woke_together(group.members) and match group.cause {
-    :descriptor(watched) => watched.threads() == group.members
-    :suspects(suspects) => every watched in suspects { survey.woke_together(watched.threads()) }
+    :descriptor(watched) => survey.workers_on(watched) == group.members
+    :suspects(suspects) => every watched in suspects {
+      survey.woke_together(survey.workers_on(watched))
+    }
     :unseen(_) => every watched in survey.watched {
-      if survey.woke_together(watched.threads()) {
+      if survey.woke_together(survey.workers_on(watched)) {
         watched.watchers.count(watcher => group.members.has(watcher.thread)) < 2
       }
     }
@@ -175,12 +183,12 @@ spec fn is_founded(survey: Survey, group: Group) -> Bool {
 }
 
 fn Survey.group_on(self, watched: Watched, candidates: [Watched]) -> Group {
-  proved require @woke_together(watched.threads())
-  proved require every candidate in candidates { @woke_together(candidate.threads()) }
+  proved require @woke_together(@workers_on(watched))
+  proved require every candidate in candidates { @woke_together(@workers_on(candidate)) }
 
-  claim is_founded(self, result) and result.members == watched.threads()
+  claim is_founded(self, result) and result.members == @workers_on(watched)
 
-  members = watched.threads()
+  members = watched.threads_except(@dispatcher())
   if @is_convicted(watched) { return Group { members, cause: :descriptor(watched) } }
   member_set = Set.of(members)
   Group { members, cause: :suspects(candidates.filter(each => shares_a_thread(each, member_set))) }
@@ -220,9 +228,10 @@ fn Survey.group_of(self, members: [ThreadId], sleep: Sleep) -> Group {
   claim is_founded(self, result) and result.members == members
 
   member_set = Set.of(members)
+  dispatcher = @dispatcher()
   suspects = @watched.filter(
     each => each.watchers.count(watcher => member_set.has(watcher.thread)) >= 2
-      and @woke_together(each.threads())
+      and @woke_together(each.threads_except(dispatcher))
   )
 
   Group { members, cause: if suspects.is_empty() { :unseen(sleep) } else { :suspects(suspects) } }
@@ -284,7 +293,7 @@ pub fn Survey.find_groups(self) -> List<Group> {
 
   // Watchers or sleepers that woke together are never passed over. They may be split among groups.
   claim every watched in @watched {
-    if @woke_together(watched.threads()) { reaches(result, watched.threads()) }
+    if @woke_together(@workers_on(watched)) { reaches(result, @workers_on(watched)) }
   }
 
   claim every sleep: Sleep {
@@ -293,9 +302,10 @@ pub fn Survey.find_groups(self) -> List<Group> {
 
   // The job's own descriptor has the first claim on a thread. After that, a descriptor with fewer
   // watchers explains more than one that the whole service shares.
+  dispatcher = @dispatcher()
   candidates = @watched
     .sorted_by(watched => (not @is_entry(watched), watched.watchers.size))
-    .filter(watched => @woke_together(watched.threads()))
+    .filter(watched => @woke_together(watched.threads_except(dispatcher)))
 
   var groups = List<Group>(), placed = Set<ThreadId>()
   for at, watched in candidates {
@@ -303,18 +313,19 @@ pub fn Survey.find_groups(self) -> List<Group> {
     invariant are_apart(groups)
     invariant every id: ThreadId { placed.has(id) == is_in_a_group(id, groups) }
     invariant every group in groups { spares_the_dispatcher(self, group) }
-    invariant every done in candidates[..at] { reaches(groups, done.threads()) }
+    invariant every done in candidates[..at] { reaches(groups, @workers_on(done)) }
 
-    if shares_a_thread(watched, placed) { continue }
+    workers = watched.threads_except(dispatcher)
+    if workers.any(id => placed.has(id)) { continue }
     spec earlier = groups
-    spec member = watched.threads()[0]
+    spec member = workers[0]
     groups.push(@group_on(watched, candidates))
     prove is_in_a_group(member, groups)
     prove every id: ThreadId {
       if is_in_a_group(id, earlier) { is_in_a_group(id, groups) }
     }
 
-    placed.extend(watched.threads())
+    placed.extend(workers)
   }
 
   spec linked = groups
@@ -362,10 +373,11 @@ spec fn Survey.may_listen(self, id: ThreadId) -> Bool {
   @threads.get(id) is some(thread) and (thread.wait is :running or @is_dispatcher(id))
 }
 
-// Says that two threads share a descriptor, may sleep in the same way, or may both watch the entry.
+// Says that two workers share a descriptor or may sleep in the same way, or that two threads may
+// both watch the entry.
 spec fn Survey.are_linked(self, first: ThreadId, second: ThreadId) -> Bool {
   (any watched in @watched {
-    watched.threads().has(first) and watched.threads().has(second)
+    @workers_on(watched).has(first) and @workers_on(watched).has(second)
   })
     or (any sleep: Sleep { @may_sleep(first, sleep) and @may_sleep(second, sleep) })
     or (@may_listen(first) and @may_listen(second))
@@ -436,7 +448,7 @@ fn Survey.possible_listeners(self) -> List<ThreadId> {
 
 // Returns every set of threads that has to be looked at before a service is cleared.
 pub fn Survey.sets(self) -> List<List<ThreadId>> {
-  claim every watched in @watched { result.has(watched.threads()) }
+  claim every watched in @watched { result.has(@workers_on(watched)) }
   claim every sleep: Sleep { result.has(@possible_sleepers(sleep)) }
   claim every first: ThreadId {
     every second: ThreadId {
@@ -446,7 +458,8 @@ pub fn Survey.sets(self) -> List<List<ThreadId>> {
     }
   }
 
-  var sets = @watched.map(watched => watched.threads())
+  dispatcher = @dispatcher()
+  var sets = @watched.map(watched => watched.threads_except(dispatcher))
   sets.append(Sleep.all.map(sleep => @possible_sleepers(sleep)))
   sets.push(@possible_listeners())
   sets

@@ -31,10 +31,13 @@ test "a dispatcher is the entry's only watcher, however many listeners the entry
   expect survey.dispatcher() == dispatcher
 }
 
-test "a dispatcher still counts among the watchers of another descriptor" {
-  bell = watched(1, [1, 2])
-  expect survey_of(quiet_history(2, (_, _) => true), [watched(0, [1]), bell]).find_groups()
-    == [Group { members: [1, 2], cause: :suspects([bell]) }]
+test "a dispatcher isn't one of the group on another descriptor, but is still listed as a watcher" {
+  history = quiet_history(3, (_, _) => true)
+  expect survey_of(history, [watched(0, [1]), watched(1, [1, 2])]).find_groups().is_empty()
+
+  bell = watched(1, [1, 2, 3])
+  expect survey_of(history, [watched(0, [1]), bell]).find_groups()
+    == [Group { members: [2, 3], cause: :descriptor(bell) }]
 }
 
 test "descriptors that can't be told apart are only suspects" {

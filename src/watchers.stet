@@ -26,6 +26,12 @@ pub data Watched { object: Object, watchers: List<Watcher> }
 
 pub fn Watched.threads(self) -> List<ThreadId> { @watchers.map(watcher => watcher.thread) }
 
+pub fn Watched.threads_except(self, excused: ThreadId?) -> List<ThreadId> {
+  claim every id: ThreadId { result.has(id) == (@threads().has(id) and excused != id) }
+
+  @threads().filter(id => excused != id)
+}
+
 const epoll_input = 0x1 | 0x2 | 0x40              // EPOLLIN, EPOLLPRI, EPOLLRDNORM
 const epoll_exclusive = 1 << 28                   // EPOLLEXCLUSIVE
 const epoll_reports_once = (1 << 30) | (1 << 31)  // EPOLLONESHOT, EPOLLET
