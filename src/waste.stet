@@ -68,11 +68,7 @@ fn ceiling_of(rounds: [List<Cost>]) -> Int {
   claim result % 2 == 0 and is_reached(rounds, result / 2) and not jobs_exceed(rounds, result / 2)
 
   var level = low_cost(rounds)
-  while jobs_exceed(rounds, level) {
-    invariant level >= low_cost(rounds) and is_reached(rounds, level)
-
-    level *= 2
-  }
+  while jobs_exceed(rounds, level) { level *= 2 }
 
   2 * level
 }
@@ -112,10 +108,6 @@ fn without_job(costs: [Cost], ceiling: Int) -> List<Cost> {
   spec job = candidates[busiest]
   others = candidates[..busiest] + candidates[busiest + 1..]
   prove costs.has(job) and every cost in costs { cost.trial <= job.trial or cost.trial > ceiling }
-  prove candidates == candidates[..busiest] + [job] + candidates[busiest + 1..]
-  prove every cost: Cost {
-    others.count(each => each == cost) == candidates.count(each => each == cost) - Int(cost == job)
-  }
 
   prove every cost: Cost {
     candidates.count(each => each == cost)
