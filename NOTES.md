@@ -1,7 +1,9 @@
 # Notes
 
 ## Open questions about the spec
-None.
+- **Should a few very costly trials count as waste if no control period has the like?** A rare chore
+  can fall only in trials, and then looks just like a rare job whose needless wakeups are costly. Both
+  are left out until ten trials have one, so that kind of waste reads too low in a short run.
 
 ## Rules that must always hold
 1. Nobody is blamed for wakeups that would have happened without the job.
