@@ -1,9 +1,9 @@
 # Notes
 
 ## Open questions about the spec
-- **Should a few very costly trials count as waste if no control period has the like?** A rare chore
-  can fall only in trials, and then looks just like a rare job whose needless wakeups are costly. Both
-  are left out until ten trials have one, so that kind of waste reads too low in a short run.
+- **Is time projected for waste that doesn't grow, if only the smaller size's time was withheld?** Such
+  waste "repeats the largest size's row", but time "isn't projected if either size's was withheld".
+  The second is taken to win, so those rows have wakeups and no time.
 
 ## Rules that must always hold
 1. Nobody is blamed for wakeups that would have happened without the job.
@@ -14,9 +14,11 @@
 4. Given enough trials, a pool that wakes for every job is found, even a pool of two. But it may stay
    inconclusive if its counts match an innocent pair's, if it replaces its workers, or if its timers
    need a shorter `--window`, and a dispatcher isn't one of the pool. No thread is in two groups.
-5. A projection agrees with what was measured, and never wastes more workers than the pool has.
-6. Jobs go only to a local pipe or socket that the named service holds, and can read. Another
-   process can still get some if it waits there unseen, or starts to listen just as one is sent.
+5. A projection agrees with what was measured. A group's never wastes more workers than the pool has.
+   A summary's counts helper threads too, and gains at most one wakeup for each added worker.
+6. Jobs go only to a local pipe or socket that the service holds, and can read. With `--start`, that's
+   the service that was started for that size. Another process can still get some if it waits there
+   unseen, or starts to listen just as one is sent.
 7. A service is never cleared just because its background made the jobs hard to see, with two
    exceptions, which README.md lists as limits. One is a lone thread with a fast timer that every job
    wakes along with a different worker each time. The other is a pool that only a few jobs wake
@@ -26,6 +28,10 @@
 9. Processor time that the workers would have spent without the job neither adds to a group's waste
    nor cancels it, within the limits in README.md. If the background is too heavy for that, no time is
    given. Noise is never shown as a waste of 0.
+10. Unless herd is killed outright, nothing that it started outlives it, short of detaching itself. It
+    never signals a process that it didn't start, directly or through the command.
+11. Waste is never said not to grow just because the background hid it. A cleared size counts as
+    zero, so rule 7's exceptions carry over.
 
 ## Other rules
 - One thread of each group is taken to be needed for a job, and the rest are needless. A service that
@@ -68,3 +74,10 @@
   instance of its own isn't taken to be told of every job.
 - Processor time is left out of a projection if the kernel has no schedstat. The report doesn't
   blame the background for that.
+- A larger size with no more threads leaves growth unsettled even if both sizes were cleared. A size's
+  threads are all that the service had at the end of its run, including the command's shell.
+- Only the two compared sizes decide growth. Any other may be inconclusive.
+- Waste of exactly one and a half times the smaller size's doesn't grow.
+- The second without a change of threads has to fit in `--patience`. If there's time, herd also waits
+  until the entry has been held for a second, in case the workers are started after it's opened.
+- SIGHUP and SIGQUIT stop a run with `--start` as SIGINT does. A further signal doesn't hurry the stop.
