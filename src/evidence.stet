@@ -163,6 +163,21 @@ pub fn rules_out_a_group(sightings: [Sighting]) -> Bool {
   exceeds(lone, 0) or stands_out(sightings.map(each => 2.0 - each.woken), 3.0)
 }
 
+// Returns the least and the most of a set's `size` threads that a job could be waking, in
+// hundredths. They're three standard errors either side of the mean of the rounds' estimates.
+pub fn woken_range(sightings: [Sighting], size: ThreadCount) -> (Int, Int) {
+  require sightings.size >= min_samples
+
+  rounds = F64(sightings.size)
+  mean = sightings.sum(each => each.woken) / rounds
+  variance = sightings.sum(each => (each.woken - mean).powi(2)) / (rounds - 1.0)
+  margin = 3.0 * (variance / rounds).sqrt()
+  (
+    (100.0 * (mean - margin)).round().to_int_clamped(0, 100 * size),
+    (100.0 * (mean + margin)).round().to_int_clamped(0, 100 * size),
+  )
+}
+
 // Estimates how many of the set's `size` threads a job wakes, in hundredths of a thread.
 //
 // A thread that the background woke can't be seen to wake for the job as well. So this takes the

@@ -515,3 +515,26 @@ pub fn Survey.rules_out_groups(self) -> Bool {
 
   not @has_two_of(@always_woken()) and @sets().all(set => @history.rules_out_a_group(set))
 }
+
+// Returns the threads outside the groups that could still be waking needlessly. `placed` has the
+// groups' threads.
+pub fn Survey.uncleared_beside(self, placed: Set<ThreadId>) -> List<ThreadId> {
+  var uncleared = Set<ThreadId>()
+  for set in @sets() {
+    others = set.filter(id => not placed.has(id))
+    masked = others.filter(id => @history.may_wake_for_every_job(id))
+    if masked.size >= 2
+        or @history.bursts(others) >= evidence.min_bursts
+        or not @history.rules_out_a_group(others) {
+      uncleared.extend(others)
+    } else if others.size < set.size {
+      // One thread is no group, but it may belong to one in its set. If it's seen to wake for jobs,
+      // then it wasn't the background that kept it out.
+      uncleared.extend(
+        masked.filter(id => not @history.is_regular(id) and not @history.responds([id]))
+      )
+    }
+  }
+
+  uncleared.keys()
+}

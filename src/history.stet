@@ -222,6 +222,11 @@ pub fn History.has_fast_timer(self, thread: ThreadId) -> Bool {
   10 * @track(thread).controls.count(period => period.voluntary > 0) > 9 * @round_count
 }
 
+// Whether every job may have woken the thread, if only in place of a timer.
+pub fn History.may_wake_for_every_job(self, thread: ThreadId) -> Bool {
+  @has_fast_timer(thread) or @woke_in_every_trial(thread, quiet: 0)
+}
+
 fn History.sightings(self, threads: [ThreadId]) -> List<Sighting> {
   var sightings = List.filled_by(@round_count, round => Sighting {
     is_lone: threads.count(id => @track(id).trials[round].voluntary > @track(id).floor) <= 1,
@@ -252,6 +257,11 @@ fn History.sightings(self, threads: [ThreadId]) -> List<Sighting> {
 // Whether the trials gave evidence that jobs don't wake these threads together.
 pub fn History.rules_out_a_group(self, threads: [ThreadId]) -> Bool {
   threads.size < 2 or evidence.rules_out_a_group(@sightings(threads))
+}
+
+// Returns the least and the most of the threads that a job could be seen to wake, in hundredths.
+pub fn History.woken_range(self, threads: [ThreadId]) -> (Int, Int) {
+  evidence.woken_range(@sightings(threads), ThreadCount(threads.size))
 }
 
 // Estimates how many of the threads a job wakes, in hundredths of a thread.
