@@ -2,7 +2,7 @@
 import unicode
 import ./evidence
 import ./groups { Group, Survey }
-import ./projection { PoolSize }
+import ./projection { PoolSize, Waste }
 import ./trials { Counters, Overlap, ThreadId }
 import ./watchers { Manner, Watched }
 
@@ -17,11 +17,12 @@ pub data Style {
   pools: List<PoolSize> = [],
   jobs_per_second: Int = 100,
   lists_threads: Bool = false,
+  projects_groups: Bool = true,
 }
 
 pub data Report { verdict: Verdict, text: Text }
 
-fn hundredths(amount: Int) -> Text { (F64(amount) / 100.0).to_fixed(1) }
+pub fn hundredths(amount: Int) -> Text { (F64(amount) / 100.0).to_fixed(1) }
 
 // Writes sorted ids with their runs shortened, as in "3-6, 9".
 fn id_ranges(ids: [ThreadId]) -> Text {
@@ -85,28 +86,42 @@ fn explain(survey: Survey, group: Group, style: Style) -> List<Text> {
   lines
 }
 
-fn project(survey: Survey, group: Group, style: Style) -> List<Text> {
-  var rows: List<List<Text>> = [
-    ["pool", "needless/job", "CPU us/job", "% of a core at {style.jobs_per_second} jobs/s"],
-  ]
-  for waste in projection.project(survey.history, group.members, style.pools) {
-    var row: List<Text> = [
-      if waste.pool == group.members.size { "(now) {waste.pool}" } else { "{waste.pool}" },
-      hundredths(waste.wakeups),
-    ]
-    if waste.cpu_ns is some(ns) {
-      micros = F64(ns) / 1000.0
-      row.push(micros.to_fixed(if ns < 1000 { 3 } else { 0 }))  // So that it isn't rounded to 0.
-      row.push((micros * F64(style.jobs_per_second) / 10_000.0).to_fixed(1))
-    }
-
-    rows.push(row)
+pub fn waste_row(label: Str, waste: Waste, style: Style) -> List<Text> {
+  var row: List<Text> = [label, hundredths(waste.wakeups)]
+  if waste.cpu_ns is some(ns) {
+    micros = F64(ns) / 1000.0
+    row.push(micros.to_fixed(if ns < 1000 { 3 } else { 0 }))  // So that it isn't rounded to 0.
+    row.push((micros * F64(style.jobs_per_second) / 10_000.0).to_fixed(1))
   }
 
-  unicode.format_table(rows, [:right, :right, :right, :right])
+  row
+}
+
+// `heading` goes above the rows' labels.
+pub fn waste_table(heading: Str, rows: List<List<Text>>, style: Style) -> List<Text> {
+  headings: List<Text> = [
+    heading,
+    "needless/job",
+    "CPU us/job",
+    "% of a core at {style.jobs_per_second} jobs/s",
+  ]
+  unicode.format_table([headings] + rows, [:right, :right, :right, :right])
     .trim_end()
     .lines()
     .map(line => copy line)
+}
+
+fn project(survey: Survey, group: Group, style: Style) -> List<Text> {
+  var rows = List<List<Text>>()
+  for waste in projection.project(survey.history, group.members, style.pools) {
+    if waste.pool == group.members.size {
+      rows.push(waste_row("(now) {waste.pool}", waste, style))
+    } else if style.projects_groups {
+      rows.push(waste_row("{waste.pool}", waste, style))
+    }
+  }
+
+  waste_table("pool", rows, style)
 }
 
 fn group_section(survey: Survey, number: Int, group: Group, style: Style) -> Text {

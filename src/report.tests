@@ -56,6 +56,15 @@ test "without processor times, only the wakeups are projected" {
   expect lines.last_items(5) == ["(now) 4 3.0", "8 7.0", "16 15.0", "32 31.0", "64 63.0"]
 }
 
+test "a report on one of several sizes has no projected rows" {
+  survey = survey_of(quiet_history(4, (_, _) => true), [watched(0, pool)])
+  style = Style { entry_name: "port 80", pools: each([], [101]), projects_groups: false }
+  expect write(survey, [], 0, style).text.lines().last_items(2) == [
+    "     pool  needless/job  CPU us/job  % of a core at 100 jobs/s",
+    "  (now) 4           3.0          30                        0.3",
+  ]
+}
+
 test "a pool that takes turns, one of which has a timer" {
   rounds = rounds_of(
     4,
