@@ -30,7 +30,7 @@ pub data Measurement { rounds: Rounds, rest: Rest }
 
 const looks_at_rest = 12
 
-fn pause(time: Duration) {
+pub fn pause(time: Duration) {
   if time > 0s and tasks.sleep(time) is not :woke { fail Problem { message: "interrupted" } }
 }
 

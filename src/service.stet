@@ -51,6 +51,11 @@ fn live_status(thread: ThreadId) -> Text? {
   if procfs.is_live(status) { status } else { none }
 }
 
+// Whether any of the process's threads has yet to end.
+pub fn is_running(process: Int) -> Bool {
+  numbers_in("/proc/{process}/task").any(thread => live_status(thread) is not none)
+}
+
 // Returns the children of every process that this user can see.
 fn read_children() -> Map<Int, List<Int>> {
   var children = Map<Int, List<Int>>()

@@ -1,0 +1,90 @@
+// Starts a service from the user's command, waits until it's ready, and stops it.
+import exec
+import tasks
+import ./measure
+import ./problem { Problem }
+import ./service
+import ./trials { ThreadId }
+
+pub const placeholder = `{workers}`
+
+// A tree has every process that the command starts, even an orphan or one in a new session, and no
+// other. If the command ends by itself, the tree stops the rest as `stop` would.
+fn start(command: Str, workers: Int, patience: Duration) -> exec.Child {
+  line = "exec >&2; {command.replace(placeholder, "{workers}")}"
+  options = exec.Start { error: :inherit, group: :tree(0s), ends_group: :after(patience) }
+  match exec.start(exec.any_program("/bin/sh", ["-c", line]), options) {
+    :started(child) => child
+    :not_runnable => fail Problem { message: "/bin/sh couldn't run the command" }
+    :failed(cause) => fail Problem { message: "the command couldn't be started: {cause}" }
+  }
+}
+
+// Returns how the command ended, if it had before it was told to.
+fn stop(child: exec.Child, patience: Duration) -> exec.StopResult? {
+  tasks.uncanceled(forever, () => {
+    // If /proc can't say, the command is signaled anyway.
+    is_running = service.is_running(Exec.pid(child)) catch _ { true }
+    if not is_running { return exec.wait_for_end(child) }
+
+    // A large service can take longer to die than `exec.stop` waits.
+    if exec.stop(child, :term, patience) is :timed_out { _ = exec.wait_for_end(child) }
+    none
+  })
+}
+
+table describe(ending: exec.StopResult) -> Text {
+  :exited(code)       => "the command ended early, with exit code {code}"
+  :killed(signal)     => "the command ended early, by signal {signal}"
+  :gone or :timed_out => "the command ended early"
+}
+
+// Starts the command, and gives its process to `work`. However that ends, the service is gone by
+// the time that this returns.
+pub fn run<R>(
+  command: Str,
+  workers: Int,
+  patience: Duration,
+  work: fn(Int) -> R fails Problem,
+) -> R {
+  child = start(command, workers, patience)
+  outcome = work(Exec.pid(child)) catch problem {
+    // If the command has ended, that's why the work failed.
+    ending = stop(child, patience) else fail problem
+    fail Problem { message: describe(ending) }
+  }
+
+  _ = stop(child, patience)
+  outcome
+}
+
+const steady_time = 1s
+const look_interval = 25ms
+
+// Waits until the service holds the entry, and has gained or lost no thread for a second. `look`
+// returns its threads, and why it can't be seen to hold the entry, if it can't.
+pub fn await_ready(patience: Duration, look: fn() -> (Set<ThreadId>, Problem?) fails Problem) {
+  started = Clock.monotonic()
+  var known = Set<ThreadId>(), changed_at = started, unheld_at = started
+  loop {
+    now = Clock.monotonic()
+    (threads, obstacle) = look()
+    if threads != known { (known, changed_at) = (threads, Clock.monotonic()) }
+    if obstacle is not none { unheld_at = now }
+
+    // Workers are often started just after the entry is opened, so while there's time to spare,
+    // opening it counts as a change too.
+    is_late = now - started >= patience
+    steady_since = if is_late { changed_at } else { max(changed_at, unheld_at) }
+    if obstacle is none and now - steady_since >= steady_time { return }
+
+    if is_late {
+      reason = obstacle?.message else "it hadn't kept the same threads for a second"
+      fail Problem {
+        message: "the service wasn't ready within {patience}: {reason}. If it's slow to start, try a longer --patience",
+      }
+    }
+
+    measure.pause(look_interval)
+  }
+}
