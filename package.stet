@@ -5,3 +5,5 @@ limits src/main.stet
   may read /proc, $--job-file, $--unix
   may edit $--pipe
   may connect to $--unix, 127.0.0.1:$--port, [::1]:$--port
+  may run /bin/sh -c *
+  only src/launch may use exec.any_program

@@ -1,13 +1,17 @@
-// herd PID... (--pipe PATH | --unix PATH | --port N)
+// herd (PID... | --start COMMAND --workers N...) (--pipe PATH | --unix PATH | --port N)
 //
-// Sends single jobs to a running service, and reports the threads that wake together for them.
+// Sends single jobs to a service, and reports the threads that wake together for them. If it starts
+// the service itself, it does so at several pool sizes, and says whether the waste grows.
 import cli
 import io
 import net
 import system
+import ./endpoints { Holdings }
 import ./evidence
 import ./groups { Survey }
+import ./growth { Run }
 import ./history { History }
+import ./launch
 import ./measure { Measurement, Plan }
 import ./pipe_entry { PipeEntry }
 import ./problem { Problem }
@@ -15,7 +19,10 @@ import ./projection { PoolSize }
 import ./report { Report, Style }
 import ./service { Service }
 import ./socket_entry { SocketEntry }
+import ./summary
+import ./tally
 import ./target { Entry, Target }
+import ./trials { ThreadId }
 import ./waits
 import ./watchers { Object }
 
@@ -31,15 +38,18 @@ claim before Target.send_job(_) {
 // And there's no other way to send one.
 claim never uses Net.write except [Target.send_job]
 
-type Processes = List<Int> where it.size > 0
+type Workers = Int where 2 <= it <= 4_194_304
 type TrialCount = Int where it >= evidence.min_samples
 type Rate = Int where it >= 1
 type Timespan = Duration where it > 0s, "has to be more than 0s"
 
 // Measures how many threads wake for each job. It sends real jobs, so use a test copy of the
-// service, and name its processes. Their descendants are included.
+// service, and name its processes. Their descendants are included. Or give --start and --workers,
+// to see whether the waste grows with the pool.
 data Options {
-  processes: Processes,
+  processes: List<Int>,
+  start: Text?,             // run the service by this shell command, with {workers} as its size
+  workers: List<Workers>,   // a pool size to start it at
   pipe: cli.File?,          // send jobs through this named pipe
   unix: cli.File?,          // send jobs through this Unix stream socket
   port: net.Port?,          // send jobs to this TCP port on loopback
@@ -48,43 +58,73 @@ data Options {
   job_file: cli.File?,      // the job, as a file of exact bytes
   trials: TrialCount = 40,  // how many jobs to measure
   window: Timespan = 50ms,  // the length of each trial and control period
-  patience: Timespan = 5s,  // how long the service may take to come back to rest
+  patience: Timespan = 5s,  // how long the service may take to start, come to rest or stop
   pools: List<PoolSize>,    // a pool size to project (default: four doublings)
   rate: Rate = 100,         // the jobs per second to project
   threads: Bool,            // also list every thread's context switches
 }
-  where Int(pipe is not none) + Int(unix is not none) + Int(port is not none) == 1,
+  where processes.is_empty() == (start is not none), "give either PIDs or --start",
+    workers.is_empty() == (start is none), "give --start and --workers together",
+    start?.contains(launch.placeholder) != false,
+    "the --start command has to have \{workers} in it",
+    workers.is_empty() or workers.any(size => 2 * size <= largest(workers)),
+    "give --workers for two or more sizes, the largest at least twice the smallest",
+    pools.all(pool => pool > largest(workers)), "each --pool has to be above the largest --workers",
+    Int(pipe is not none) + Int(unix is not none) + Int(port is not none) == 1,
     "give one of --pipe, --unix and --port",
     job is none or job_file is none, "give only one of --job and --job-file"
 
 Options is cli.Cli {
   processes as "PID"
+  start as "--start COMMAND"
   pipe as "--pipe PATH"
   unix as "--unix PATH"
   job as "--job TEXT"
   pools as "--pool N"
 }
 
+fn largest(sizes: [Workers]) -> Int { sizes.max() else 0 }
+
 fn read_job(options: Options) -> List<u8> {
   file = options.job_file else return concat([options.job else "job", "\n"])
   io.read(file.path()) catch e { fail Problem { message: e.unquoted() } }
 }
 
-// Returns the way in for jobs, and what the report calls it.
-fn open_entry(options: Options, running: Service) -> (Entry, Text) {
-  holdings = target.read_holdings(running)
-  if options.pipe is some(pipe) {
-    return (:pipe(PipeEntry.open(pipe.path(), holdings)), "the pipe {pipe.path()}")
-  }
-
+fn open_entry(options: Options, holdings: Holdings) -> Entry {
+  if options.pipe is some(pipe) { return :pipe(PipeEntry.open(pipe.path(), holdings)) }
   expects_reply = not options.no_reply
   if options.unix is some(socket) {
-    entry = SocketEntry.at_path(socket.path(), expects_reply, holdings)
-    return (:socket(entry), "the socket {socket.path()}")
+    return :socket(SocketEntry.at_path(socket.path(), expects_reply, holdings))
   }
 
   port = options.port else panic("the options have one entry")
-  (:socket(SocketEntry.at_port(port, expects_reply, holdings)), "the listener on port {port}")
+  :socket(SocketEntry.at_port(port, expects_reply, holdings))
+}
+
+// Fails unless the service holds the entry. A pipe isn't opened, since closing it again could end
+// the service's input.
+fn check_entry(options: Options, holdings: Holdings) {
+  if options.pipe is some(pipe) {
+    _ = pipe_entry.check_path(pipe.path(), holdings)
+  } else {
+    _ = open_entry(options, holdings)
+  }
+}
+
+fn entry_name(options: Options) -> Text {
+  if options.pipe is some(pipe) { return "the pipe {pipe.path()}" }
+  if options.unix is some(socket) { return "the socket {socket.path()}" }
+  "the listener on port {options.port else panic("the options have one entry")}"
+}
+
+fn style_of(options: Options) -> Style {
+  Style {
+    entry_name: entry_name(options),
+    pools: options.pools,
+    jobs_per_second: options.rate,
+    lists_threads: options.threads,
+    projects_groups: options.start is none,
+  }
 }
 
 // Links the threads that were measured to what they wait on.
@@ -96,32 +136,79 @@ fn survey_of(measurement: Measurement, entry: List<Object>) -> Survey {
   Survey { history, threads, watched, entry }
 }
 
-fn run(options: Options) -> Report {
-  job = read_job(options)
-  running = Service.find(options.processes)
-  (entry, entry_name) = open_entry(options, running)
+// `threads` is how many the service had at the end, whether or not they were measured.
+data Findings { survey: Survey, report: Report, threads: Int }
+
+fn examine(options: Options, running: Service, job: [u8]) -> Findings {
+  entry = open_entry(options, target.read_holdings(running))
   var subject = Target { service: running, entry, job, patience: options.patience }
   plan = Plan { rounds: options.trials, window: options.window, patience: options.patience }
   measurement = measure.run(edit subject, plan)
 
   survey = survey_of(measurement, subject.entry.objects())
   unmeasured = measurement.rounds.threads_seen().size - survey.threads.size
-  style = Style {
-    entry_name,
-    pools: options.pools,
-    jobs_per_second: options.rate,
-    lists_threads: options.threads,
+  written = report.write(survey, measurement.rounds.discarded, unmeasured, style_of(options))
+  Findings { survey, report: written, threads: measurement.rest.threads.size }
+}
+
+fn print(text: Str) {
+  io.write_stdout(text) catch e { fail Problem { message: "the report was lost: {e}" } }
+}
+
+// Returns a starting service's threads, and why it can't be seen to hold the entry, if it can't.
+fn look_at_start(options: Options, running: Service) -> (Set<ThreadId>, Problem?) {
+  var threads = Set<ThreadId>()
+  {
+    look = running.look()
+    threads = Set.of(look.keys())
+    check_entry(options, target.read_own_holdings(running, look))
+  } catch problem {
+    // A script's early steps may be unreadable, so only the command's end is final.
+    if not running.roots.any(root => service.is_running(root)) { fail problem }
+    return (threads, problem)
   }
 
-  report.write(survey, measurement.rounds.discarded, unmeasured, style)
+  (threads, none)
+}
+
+fn run_size(options: Options, command: Str, workers: Workers, job: [u8]) -> Run {
+  launch.run(command, workers, options.patience, process => {
+    running = Service.find([process])
+    launch.await_ready(options.patience, () => look_at_start(options, running))
+    findings = examine(options, running, job)
+    print("With {workers} workers:\n{findings.report.text}\n")
+    Run {
+      workers,
+      threads: findings.threads,
+      tally: tally.of(findings.survey, findings.report.verdict),
+    }
+  })
+}
+
+fn run_sizes(options: Options, command: Str, job: [u8]) -> u8 {
+  var runs = List<Run>()
+  for workers in Set.of(options.workers).keys().sorted() {
+    runs.push(run_size(options, command, workers, job) catch problem {
+      fail Problem { message: "with {workers} workers: {problem.message}" }
+    })
+  }
+
+  written = summary.write(runs, style_of(options))
+  print(written.text)
+  written.exit_code
+}
+
+fn run(options: Options) -> u8 {
+  job = read_job(options)
+  if options.start is some(command) { return run_sizes(options, command, job) }
+  findings = examine(options, Service.find(options.processes), job)
+  print(findings.report.text)
+  findings.report.verdict.exit_code
 }
 
 fn main() -> u8 {
   options = cli.read<Options>("herd") catch e { return cli.report(e) }
-  findings = run(options) catch problem {
-    return io.report(2, "herd: {system.unquoted_line(problem.message)}")
+  run(options) catch problem {
+    io.report(2, "herd: {system.unquoted_line(problem.message)}")
   }
-
-  io.write_stdout(findings.text) catch e { return io.report(2, "herd: the report was lost: {e}") }
-  findings.verdict.exit_code
 }

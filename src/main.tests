@@ -22,3 +22,23 @@ test "command lines that are refused" with scenarios {
     expect complaint("7 --pipe p") == "herd: the system calls of fake aren't known\n"
   })
 }
+
+test "command lines for several sizes that are refused, with nothing started" with scenarios {
+  scenarios.run(main, autostart: false, () => {
+    start = `--port 80 --start serve{workers}`
+    expect complaint("7 {start} --workers 4 --workers 16").contains("either PIDs or --start")
+    expect complaint("--port 80 --workers 4 --workers 16").contains("--start")
+    expect complaint("7 --port 80 --workers 4 --workers 16").contains("--start and --workers")
+    expect complaint(start).contains("--start and --workers")
+    expect complaint("--port 80 --start serve --workers 4 --workers 16").contains(`{workers}`)
+    expect complaint("{start} --workers 8").contains("at least twice")
+    expect complaint("{start} --workers 8 --workers 8").contains("at least twice")
+    expect complaint("{start} --workers 8 --workers 15").contains("at least twice")
+    expect complaint("{start} --workers 1 --workers 8").contains("--workers")
+    expect complaint("{start} --workers 2 --workers 4194305").contains("--workers")
+    expect complaint("{start} --workers 4 --workers 16 --pool 16").contains("--pool")
+    expect complaint("{start} --workers 4 --workers 16 --pool 64 --pool 8").contains("--pool")
+    expect complaint("{start} --workers 4 --workers 8 --job-file b").contains("no such file")
+    expect Exec.calls.is_empty()
+  })
+}

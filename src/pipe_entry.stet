@@ -23,14 +23,19 @@ fn stat_pipe(path: Path) -> io.Stat {
   fail Problem { message: "{path} isn't a named pipe" }
 }
 
-pub fn PipeEntry.open(path: Path, holdings: Holdings) -> PipeEntry {
+// Fails unless the service holds the pipe. It doesn't open it.
+pub fn check_path(path: Path, holdings: Holdings) -> List<Object> {
   stat = stat_pipe(path)
   objects = holdings.pipe(stat.device, stat.inode)
     else fail Problem { message: "the service doesn't have {path} open for reading" }
   holdings.refuse_outsiders(objects, "{path}")
+  objects
+}
 
+pub fn PipeEntry.open(path: Path, holdings: Holdings) -> PipeEntry {
+  objects = check_path(path, holdings)
   match take Exec.open_stream(path, :writes) {
-    :ok(writer) => PipeEntry { objects, path, writer, last_write: stat.modified }
+    :ok(writer) => PipeEntry { objects, path, writer, last_write: stat_pipe(path).modified }
     :failed(:closed) => fail Problem { message: "nobody is reading {path}" }
     :failed(reason) => fail Problem { message: io.error(path, reason).unquoted() }
   }

@@ -1,7 +1,7 @@
 // The real service that's measured, and the way in for its jobs.
 import tasks
 import unix
-import ./endpoints { Holdings }
+import ./endpoints { Holdings, Mount }
 import ./measure { Subject }
 import ./pipe_entry { PipeEntry }
 import ./service { Service }
@@ -19,19 +19,28 @@ pub fn Entry.objects(self) -> List<Object> {
   }
 }
 
+// Mount ids are unique across namespaces. This program's own list covers a service in a chroot.
+fn read_mounts(processes: [Int]) -> Map<Int, Mount> {
+  var mountinfo = ""
+  for process in [Process.pid()] + processes {
+    if service.read_if_present("/proc/{process}/mountinfo") is some(text) { mountinfo.add(text) }
+  }
+
+  endpoints.parse_mounts(mountinfo)
+}
+
+// Leaves out who else is waiting, which takes a look at every thread on the machine.
+pub fn read_own_holdings(running: Service, look: Look) -> Holdings {
+  Holdings { tables: service.read_tables(look), mounts: read_mounts(running.roots) }
+}
+
 pub fn read_holdings(running: Service) -> Holdings {
   tables = service.read_tables(running.look())
   inodes = Set.of(tables.values().flat_map(table => table.map((_, descriptor) => descriptor.inode)))
   outsiders =
     running.read_outsiders().filter(each => each.object is :file(_, inode) and inodes.has(inode))
-
-  // Mount ids are unique across namespaces. This program's own list covers a service in a chroot.
-  var mountinfo = ""
-  for process in running.roots + [Process.pid()] + outsiders.map(each => each.watchers[0].process) {
-    if service.read_if_present("/proc/{process}/mountinfo") is some(text) { mountinfo.add(text) }
-  }
-
-  Holdings { tables, mounts: endpoints.parse_mounts(mountinfo), outsiders }
+  mounts = read_mounts(running.roots + outsiders.map(each => each.watchers[0].process))
+  Holdings { tables, mounts, outsiders }
 }
 
 pub data Target { service: Service, entry: Entry, job: List<u8>, patience: Duration }

@@ -2,11 +2,14 @@
 import contextlib
 import os
 import re
+import shlex
 import socket
 import subprocess
 import sys
+import tempfile
 import threading
 import time
+import uuid
 
 
 def is_asleep(process):
@@ -97,3 +100,48 @@ def cpu_figure(output):
 
 def is_close(figure, quiet):
     return figure is not None and quiet / 2 <= figure <= 2 * quiet
+
+
+def pool_command(style, *arguments, workers="{workers}"):
+    """Returns a command for --start that runs test/pool.py."""
+    script = os.path.join(os.path.dirname(os.path.abspath(__file__)), "pool.py")
+    start = shlex.join([sys.executable, script, style])
+    return f"{start} {workers} {shlex.join(map(str, arguments))}"
+
+
+def processes_marked(mark):
+    found = []
+    for process in filter(str.isdigit, os.listdir("/proc")):
+        with contextlib.suppress(OSError), open(f"/proc/{process}/environ", "rb") as variables:
+            if mark.encode() in variables.read():
+                found.append(process)
+    return found
+
+
+def sweep(command, sizes, *arguments, code, meanwhile=lambda process: None):
+    """Runs herd at several sizes, and checks that it leaves nothing running. Returns its output and errors."""
+    mark = uuid.uuid4().hex
+    line = [os.environ["PROGRAM"], "--start", command, *(f"--workers={size}" for size in sizes)]
+    # Errors go to a file, since a pipe would stay open until the last of the service had gone.
+    with tempfile.TemporaryFile("w+") as log:
+        with subprocess.Popen([*line, *map(str, arguments)], env={**os.environ, "HERD_RUN": mark},
+                              stdout=subprocess.PIPE, stderr=log, text=True) as process:
+            try:
+                meanwhile(process)
+                output = process.communicate(timeout=200)[0]
+            finally:
+                process.kill()
+        assert not processes_marked(mark), f"{command}: processes were left"
+        log.seek(0)
+        errors = log.read()
+    codes = code if isinstance(code, set) else {code}
+    assert process.returncode in codes, f"{command}: exit code {process.returncode}\n{output}{errors}"
+    return output, errors
+
+
+def summary_rows(output):
+    """Returns the needless wakeups for each measured size, and for each projected one."""
+    summary = output[output.rindex("workers  needless/job"):]
+    rows = re.findall(r"^ *(\(proj\.\) )?(\d+) +([\d.]+|inconclusive)", summary, re.MULTILINE)
+    return tuple({int(size): wakeups for mark, size, wakeups in rows if bool(mark) == is_projected}
+                 for is_projected in (False, True))

@@ -52,6 +52,9 @@ parser.add_argument("--fork", action="store_true", help="make a relay's workers 
 parser.add_argument("--read-bells", action="store_true", help="block on a bell, with no epoll")
 parser.add_argument("--watch-stop", action="store_true", help="bells and dispatcher share a stop pipe")
 parser.add_argument("--ring-all", type=int, help="ring every bell for one job in this many")
+parser.add_argument("--ring-first", type=int, help="ring this many bells for every job")
+parser.add_argument("--exclusive", action="store_true", help="threads register with EPOLLEXCLUSIVE")
+parser.add_argument("--helpers", type=int, default=0, help="threads that one eventfd tells of each job")
 parser.add_argument("--mute", action="store_true", help="never reply on a socket")
 parser.add_argument("--hang-up", choices=HANG_UPS, help="close without reading the whole job")
 parser.add_argument("--host", default="127.0.0.1", help="or ::1, for IPv6")
@@ -95,7 +98,8 @@ def open_entry():
     if options.where.endswith(".sock"):
         return open_listener(socket.AF_UNIX, options.where)
 
-    os.mkfifo(options.where)
+    with contextlib.suppress(FileExistsError):
+        os.mkfifo(options.where)
     pipe = os.open(options.where, os.O_RDWR)
 
     def read_job():
@@ -167,6 +171,15 @@ entry, take_job = open_entry()
 stop_pipe, _ = os.pipe()  # Shared by every worker, and never written.
 stops = [(stop_pipe, 0)] if options.watch_stop else []
 
+if options.helpers:
+    helpers_bell = os.eventfd(0, os.EFD_NONBLOCK)
+    for _ in range(options.helpers):
+        start_thread(lambda: serve(epoll_on((helpers_bell, 0)), lambda: os.eventfd_read(helpers_bell)))
+
+    def take_job(take=take_job):
+        take()
+        os.eventfd_write(helpers_bell, 1)
+
 if options.style == "relay":
     bell = os.eventfd(0, os.EFD_NONBLOCK)
 
@@ -183,8 +196,8 @@ elif options.style == "bells":
 
     def ring():
         job = next(jobs)
-        is_for_all = options.ring_all and job % options.ring_all == 0
-        for bell in bells if is_for_all else [bells[job % len(bells)]]:
+        is_for_all = options.ring_first or options.ring_all and job % options.ring_all == 0
+        for bell in bells[:options.ring_first] if is_for_all else [bells[job % len(bells)]]:
             os.eventfd_write(bell, 1)
 
     def answer_own(bell):
@@ -209,7 +222,7 @@ else:
     os.set_blocking(entry, options.style == "blocking")
     make_wait = {
         "epoll": lambda: epoll_on((entry, 0), (stop_pipe, 0)),
-        "threads": lambda: epoll_on((entry, 0)),
+        "threads": lambda: epoll_on((entry, select.EPOLLEXCLUSIVE if options.exclusive else 0)),
         "exclusive": lambda: epoll_on((entry, select.EPOLLEXCLUSIVE), (stop_pipe, 0)),
         "blocking": lambda: lambda: True,
         "select": lambda: lambda: select.select([entry], [], [], until_tick())[0],
