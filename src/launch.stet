@@ -1,5 +1,6 @@
 // Starts a service from the user's command, waits until it's ready, and stops it.
 import exec
+import sockets
 import tasks
 import ./measure
 import ./problem { Problem }
@@ -49,13 +50,27 @@ pub fn run<R>(
 ) -> R {
   child = start(command, workers, patience)
   outcome = work(Exec.pid(child)) catch problem {
-    // If the command has ended, that's why the work failed.
-    ending = stop(child, patience) else fail problem
-    fail Problem { message: describe(ending) }
+    // A signal or the command's end can make the work fail in any way, so they come first.
+    ending = stop(child, patience)
+    fail_if_signaled()
+    fail Problem { message: describe(ending else fail problem) }
   }
 
   _ = stop(child, patience)
+  fail_if_signaled()
   outcome
+}
+
+fn fail_if_signaled() {
+  if tasks.is_canceled() { fail Problem { message: "interrupted by a signal" } }
+}
+
+// Cancels `work` if this program is told to end. Unlike with `sockets.until_signal`, a second
+// Ctrl-C doesn't cut the service's stop short.
+pub fn cancel_on_signal<R: Owned>(work: fn() -> R fails Problem) -> R {
+  sockets.receive_signals([:int, :term, :hup, :quit], signals => tasks.cancel_when(work, () => {
+    _ = signals.next()
+  }))
 }
 
 const steady_time = 1s

@@ -1,4 +1,6 @@
 import exec { FakeExec, FakeStreams, Script, Scripts }
+import sim
+import sockets
 import system { FakeDisk }
 import unix
 
@@ -25,15 +27,20 @@ test "each placeholder becomes the size, and the service is stopped after the wo
   expect Exec.calls == [["/bin/sh", "-c", `exec >&2; serve -n 12 ${HOME} # 12`]]
 }
 
-test "a service that ignores SIGTERM is killed after its patience, even if the work was canceled" {
+test "whenever a signal comes, a service that ignores SIGTERM gets its patience and is then killed"
+    with Signals = sockets.FakeSignals.new() {
+  sim.set_max_delay(0ms)
   Exec.register("/bin/sh", Script { steps: [:sleep(1h)], ignores_signals: true })
+  signaled_at = each(1s, 15s)  // During the work, or the stop.
+  Signals.after(signaled_at, each(:int, :term, :hup, :quit))
+  Signals.after(signaled_at + 1s, :int)
   started = Clock.monotonic()
-  expect tasks.limit_waits(1s, () => run("serve", 4, 20s, process => {
+  expect cancel_on_signal(() => run("serve", 4, 20s, process => {
     show_as_running(process)
-    measure.pause(1m)
-  })) fails Problem { message: "interrupted" }
+    measure.pause(10s)
+  })) fails Problem { message: "interrupted by a signal" }
 
-  expect Exec.signals == stopping and 21s <= Clock.monotonic() - started < 22s
+  expect Exec.signals == stopping and Clock.monotonic() - started == min(signaled_at, 10s) + 20s
 }
 
 test "a command that has ended is the reason for a failure" {

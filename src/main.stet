@@ -200,7 +200,10 @@ fn run_sizes(options: Options, command: Str, job: [u8]) -> u8 {
 
 fn run(options: Options) -> u8 {
   job = read_job(options)
-  if options.start is some(command) { return run_sizes(options, command, job) }
+  if options.start is some(command) {
+    return launch.cancel_on_signal(() => run_sizes(options, command, job))
+  }
+
   findings = examine(options, Service.find(options.processes), job)
   print(findings.report.text)
   findings.report.verdict.exit_code
