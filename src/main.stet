@@ -188,9 +188,15 @@ fn run_size(options: Options, command: Str, workers: Workers, job: [u8]) -> Run 
 fn run_sizes(options: Options, command: Str, job: [u8]) -> u8 {
   var runs = List<Run>()
   for workers in Set.of(options.workers).keys().sorted() {
-    runs.push(run_size(options, command, workers, job) catch problem {
+    {
+      if options.pipe is some(pipe) and not runs.is_empty() {
+        pipe_entry.refuse_leftovers(pipe.path())
+      }
+
+      runs.push(run_size(options, command, workers, job))
+    } catch problem {
       fail Problem { message: "with {workers} workers: {problem.message}" }
-    })
+    }
   }
 
   written = summary.write(runs, style_of(options))

@@ -32,6 +32,22 @@ pub fn check_path(path: Path, holdings: Holdings) -> List<Object> {
   objects
 }
 
+// Fails if a service that has stopped left jobs in the pipe, which the next one would get. They're
+// only kept there while some other process has it open.
+pub fn refuse_leftovers(path: Path) {
+  reader = match take Exec.open_stream(path, :reads) {
+    :ok(reader) => reader
+    :failed(:missing) => return
+    :failed(reason) => fail Problem { message: io.error(path, reason).unquoted() }
+  }
+
+  if Net.peek(reader) is :has_input {
+    fail Problem {
+      message: "the last size left jobs unread in {path}, and another process is holding it open",
+    }
+  }
+}
+
 pub fn PipeEntry.open(path: Path, holdings: Holdings) -> PipeEntry {
   objects = check_path(path, holdings)
   match take Exec.open_stream(path, :writes) {

@@ -28,6 +28,16 @@ with rival(("127.0.0.1", port)) as jobs:
     output, errors = sweep("sleep 60 # {workers}", [4, 16], *QUICK, code=2)
 assert output == "" and "with 4 workers: the service wasn't ready within 5s" in errors and not jobs, errors
 
+# The first size reads no jobs, and they'd go to the second if the pipe were kept open between them.
+os.mkfifo("jobs")
+deaf = "sleep 60 <>jobs # {workers}"
+sweep(deaf, [2, 4], "--pipe", "jobs", "--trials", 10, code=3)
+holder = os.open("jobs", os.O_RDWR | os.O_NONBLOCK)
+sweep(pool_command("threads", "jobs"), [2, 8], "--pipe", "jobs", "--trials", 20, code=1)
+_, errors = sweep(deaf, [2, 4], "--pipe", "jobs", "--trials", 10, code=2)
+assert "with 4 workers: the last size left jobs unread" in errors, errors
+assert os.read(holder, 4096) == b"job\n" * 11
+
 
 def terminate_once_started(process):
     while not os.path.exists("started"):
