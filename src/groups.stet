@@ -516,13 +516,39 @@ pub fn Survey.rules_out_groups(self) -> Bool {
   not @has_two_of(@always_woken()) and @sets().all(set => @history.rules_out_a_group(set))
 }
 
+// Says that if every job may have woken two of a set that are in no group, `uncleared` has all of
+// the set that's in none.
+spec fn Survey.covers_masked_pairs(
+  self,
+  uncleared: Set<ThreadId>,
+  set: [ThreadId],
+  placed: Set<ThreadId>,
+) -> Bool {
+  set.count(
+    id => not placed.has(id) and (@history.always_woke(id, 0) or @history.seldom_rested(id))
+  ) < 2 or every id in set { placed.has(id) or uncleared.has(id) }
+}
+
 // Returns the threads outside the groups that could still be waking needlessly. `placed` has the
 // groups' threads.
-pub fn Survey.uncleared_beside(self, placed: Set<ThreadId>) -> List<ThreadId> {
+pub fn Survey.uncleared_beside(self, placed: Set<ThreadId>) -> Set<ThreadId> {
+  claim every id in result { not placed.has(id) }
+  claim every set in @sets() { @covers_masked_pairs(result, set, placed) }
+
   var uncleared = Set<ThreadId>()
-  for set in @sets() {
+  sets = @sets()
+  for at, set in sets {
+    invariant every id in uncleared { not placed.has(id) }
+    invariant every done in sets[..at] { @covers_masked_pairs(uncleared, done, placed) }
+
     others = set.filter(id => not placed.has(id))
     masked = others.filter(id => @history.may_wake_for_every_job(id))
+    prove every id in masked { @history.always_woke(id, 0) or @history.seldom_rested(id) }
+    prove masked.size
+      == others.count(id => @history.always_woke(id, 0) or @history.seldom_rested(id))
+    prove masked.size == set.count(
+      id => not placed.has(id) and (@history.always_woke(id, 0) or @history.seldom_rested(id))
+    )
     if masked.size >= 2
         or @history.bursts(others) >= evidence.min_bursts
         or not @history.rules_out_a_group(others) {
@@ -536,5 +562,5 @@ pub fn Survey.uncleared_beside(self, placed: Set<ThreadId>) -> List<ThreadId> {
     }
   }
 
-  uncleared.keys()
+  uncleared
 }

@@ -224,6 +224,8 @@ pub fn History.has_fast_timer(self, thread: ThreadId) -> Bool {
 
 // Whether every job may have woken the thread, if only in place of a timer.
 pub fn History.may_wake_for_every_job(self, thread: ThreadId) -> Bool {
+  claim result == (@seldom_rested(thread) or @always_woke(thread, 0))
+
   @has_fast_timer(thread) or @woke_in_every_trial(thread, quiet: 0)
 }
 

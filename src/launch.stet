@@ -48,6 +48,8 @@ pub fn run<R>(
   patience: Duration,
   work: fn(Int) -> R fails Problem,
 ) -> R {
+  claim after start returned _ { stop returned _ }
+
   child = start(command, workers, patience)
   outcome = work(Exec.pid(child)) catch problem {
     // A signal or the command's end can make the work fail in any way, so they come first.

@@ -6,6 +6,7 @@ import cli
 import io
 import net
 import system
+import unix
 import ./endpoints { Holdings }
 import ./evidence
 import ./groups { Survey }
@@ -37,6 +38,16 @@ claim before Target.send_job(_) {
 
 // And there's no other way to send one.
 claim never uses Net.write except [Target.send_job]
+
+// A service is only started once the last has been stopped.
+claim before launch.start(_, _, _) {
+  after launch.start(_, _, _) returned _ { launch.stop returned _ }
+}
+
+// Nothing else starts a process, and only a child can be signaled.
+claim never uses Exec.spawn except [launch.start]
+claim never uses unix.ProcessControl
+claim never uses Exec.adopt_orphans
 
 type Workers = Int where 2 <= it <= 4_194_304
 type TrialCount = Int where it >= evidence.min_samples
@@ -216,6 +227,9 @@ fn run(options: Options) -> u8 {
 }
 
 fn main() -> u8 {
+  // However the run goes, no service is left unstopped.
+  claim after launch.start(_, _, _) returned _ { launch.stop returned _ }
+
   options = cli.read<Options>("herd") catch e { return cli.report(e) }
   run(options) catch problem {
     io.report(2, "herd: {system.unquoted_line(problem.message)}")

@@ -49,6 +49,9 @@ fn explain(doubt: Doubt, compared: Comparison) -> Text {
 
 // `runs` has the smallest size first.
 pub fn write(runs: [Run], style: Style) -> Summary {
+  spec found = Comparison.of(runs).growth()
+  claim result.exit_code == if found is :grows { 1 } else if found is :flat { 0 } else { 3 }
+
   compared = Comparison.of(runs)
   growth = compared.growth()
   rows = runs.map(run => measured_row(run, style))

@@ -13,6 +13,11 @@ pub data Total { wakeups: Size, least: Size, most: Size, cpu_time: CpuTime }
 pub type Tally = cleared | inconclusive | found(Total)
 
 fn total_time(times: [CpuTime]) -> CpuTime {
+  claim (result is :measured(_)) == every time in times { time is :measured(_) }
+  claim if result is :measured(ns) {
+    ns == times.sum(time => if time is :measured(each) { each } else { 0 })
+  }
+
   var total: Size = 0
   for time in times {
     :measured(ns) = time else return time
@@ -25,12 +30,25 @@ fn total_time(times: [CpuTime]) -> CpuTime {
 // Returns the most of the threads that a job could be waking, in hundredths. A job's wakeup can
 // take the place of a timer's, so a thread that seldom sleeps through a period counts in full.
 fn most_woken(history: History, threads: [ThreadId]) -> Int {
+  claim result >= 100 * threads.count(id => history.always_woke(id, 0) or history.seldom_rested(id))
+
   visible = threads.filter(id => not history.may_wake_for_every_job(id))
   (_, most) = history.woken_range(visible)
   100 * (threads.size - visible.size) + most
 }
 
 fn total_of(survey: Survey) -> Total {
+  spec groups = survey.find_groups()
+  claim result.wakeups == groups.sum(group => survey.history.woken_per_job(group.members) - 100)
+
+  // Whatever the background, the range allows for each of these that woke in every trial, or in
+  // nearly every control period.
+  spec placed = groups.flat_map(group => group.members)
+  spec suspects = placed + survey.uncleared_beside(Set.of(placed)).keys()
+  claim result.most + 100 * groups.size
+    >= 100
+      * suspects.count(id => survey.history.always_woke(id, 0) or survey.history.seldom_rested(id))
+
   history = survey.history
   found = survey.find_groups()
   members = found.flat_map(group => group.members)
@@ -40,7 +58,8 @@ fn total_of(survey: Survey) -> Total {
 
   // Finding one group doesn't show that there's no other, or that it has all of its threads.
   unmeasured = history.woken.count(id => not survey.threads.has(id))
-  most = most_woken(history, members + survey.uncleared_beside(Set.of(members))) + 100 * unmeasured
+  uncleared = survey.uncleared_beside(Set.of(members))
+  most = most_woken(history, members + uncleared.keys()) + 100 * unmeasured
 
   Total {
     wakeups,
