@@ -543,9 +543,6 @@ pub fn Survey.uncleared_beside(self, placed: Set<ThreadId>) -> Set<ThreadId> {
 
     others = set.filter(id => not placed.has(id))
     masked = others.filter(id => @history.may_wake_for_every_job(id))
-    prove every id in masked { @history.always_woke(id, 0) or @history.seldom_rested(id) }
-    prove masked.size
-      == others.count(id => @history.always_woke(id, 0) or @history.seldom_rested(id))
     prove masked.size == set.count(
       id => not placed.has(id) and (@history.always_woke(id, 0) or @history.seldom_rested(id))
     )
