@@ -1,10 +1,11 @@
 # herd
 
 Measures how many of a service's idle threads wake for each job, links the needless wakeups to the
-descriptor that they all wait on, and projects the waste at larger pool sizes.
+descriptor that they all wait on, and projects the waste at larger pool sizes. It can also start the
+service at several sizes, and say whether the waste grows.
 
 It sends real jobs, so point it at an idle **test copy** of the service. It needs Linux 5.14 or
-later, and the right to trace the service (usually root), though it only reads /proc.
+later, and the right to trace the service (usually root), though it only reads /proc to measure it.
 
 ## Running it
 
@@ -40,6 +41,73 @@ switches, and `--help` has the rest.
 
 It exits with 0 if the trials gave evidence against a group, 1 if a group woke together, and 2 if it
 couldn't measure. With too little evidence either way it exits with 3, and says what to try.
+
+## Several pool sizes
+
+One size can't show whether adding workers costs anything. To find out, give `--start` in place of
+the processes, and two or more sizes, the largest at least twice the smallest:
+
+    tmp/main --start 'python3 test/pool.py epoll {workers} 8123' --port 8123 \
+      --workers 4 --workers 16 --pool 64
+
+It prints a report for each size, and then adds up their groups:
+
+```
+   workers  needless/job  CPU us/job  % of a core at 100 jobs/s
+         4           3.0         159                        1.6
+        16          15.0         378                        3.8
+(proj.) 64          63.0        1254                       12.5
+The waste grows with the pool.
+```
+
+It exits with 1 if the waste grows, with 0 if it doesn't, even if there are groups, and with 3 if
+that isn't settled. It exits with 2 if a size couldn't be measured, or at SIGINT or SIGTERM.
+
+The command is run by /bin/sh for each size, smallest first, with no input, and with its output on
+standard error. The service is ready once it holds the entry and has gained or lost no thread for a
+second. After its report, all of its processes get SIGTERM, and any that are left get SIGKILL.
+`--patience` is the time for getting ready, and again for stopping.
+
+### The test for growth
+
+It compares the largest size with the largest that's at most half of it. Each has a **range** for its
+needless wakeups. The waste **grows** if the bottom of the larger size's range is over one and a half
+times the top of the smaller's. It **doesn't** if the top of the larger's is at most one and a half
+times the bottom of the smaller's. Otherwise it isn't settled, and nor is it if either size was
+inconclusive, or if the larger had no more threads.
+
+A cleared size's range is just 0. For a size with groups:
+
+1. Each round gives an estimate of how many of the groups' threads its job woke, from the trial less
+   its control period. The range is three standard errors either side of their mean, less one thread
+   for each group. It's widened to hold the figure in the summary, and starts above 0.
+2. A job's wakeup can take the place of a timer's. So for the top, a thread that woke in every trial
+   or in nearly every control period counts as woken by every job.
+3. The background can hide a second group, or part of the first. So the top also counts the threads
+   outside the groups, in any set where they couldn't be cleared (steps 7 to 9 below), and a lone
+   thread with a fast timer that's in a set with a group's. Each thread that woke in a trial but came
+   or went during the run adds one.
+
+If a service is quiet and its jobs are alike, each range is a single figure. Timers widen them, so
+such a service may need more `--trials` or a shorter `--window`.
+
+Waste that doesn't grow is projected as the largest size's row. Waste that grows goes on along the
+straight line through the two sizes, but gains at most one wakeup for each added worker, and its time
+never falls. No time is projected if either size's was withheld.
+
+### Limits
+
+- **The service has to stay in the foreground.** If the command ends, as it does when a service
+  detaches itself, the run stops. A process whose parent has ended isn't measured, though it's still
+  stopped. One that the command has something else start, such as systemd or Docker, is neither.
+- **A process that can't be killed,** such as one under sudo, is given up on with a message.
+- **No file is removed,** so the command has to cope with a pipe or socket that the last size left.
+- **Workers that start over a second apart, or only on demand,** can be missed.
+- **A cleared size counts as wasting nothing,** so all of "How far to trust exit 0" holds here too,
+  and for the threads outside a size's groups.
+- **Only wakeups decide growth,** and only between those two sizes. Waste that levels off above the
+  largest is projected too high, and waste that sets in there is missed.
+- **Each size is started once,** so the ranges don't cover what differs from one start to the next.
 
 ## How it works
 
@@ -219,6 +287,21 @@ Proved about a projection:
   many just above it as control periods have up to eight times it. The rest of that choice, where the
   search starts, and how close the figure comes, are only tested.
 - Neither falls as the pool grows, and there's a row for today's size and each one that was asked for.
+
+Proved about several sizes:
+- Whenever the command is started, the step that stops it is run to its end before the next start,
+  and before herd exits. Nothing else starts a process, and herd has no way to signal any process
+  but through its own child. That the step ends every process, with the right signals at the right
+  times, is only tested. So are readiness, interruptions, and checking a pipe for leftover jobs.
+- A size's needless wakeups are the sum of its groups'. A sum of times is withheld if any of them is.
+- The top of its range counts every thread of a group that woke in every trial or in nearly every
+  control period, less one for each group. It also counts such threads outside the groups, if a set
+  has two of them. The rest of the range, and how often it holds the truth, are only tested.
+- The right two sizes are compared. The waste is said to grow, or not to, just when that's so
+  everywhere in both ranges, neither size was inconclusive and the larger had more threads. That
+  never contradicts the two sizes' own figures, and the summary's exit code follows it.
+- A projection follows the rules above, before it's rounded for the table. There's none if growth is
+  unsettled, and otherwise there's one for each `--pool`. The default sizes are only tested.
 
 Checked at run time: that the service holds the pipe or socket. A pipe is checked once, and stays
 open. A socket's listeners are looked at before each period, and checked again before the next job if
