@@ -10,7 +10,7 @@ port = int(os.environ["PORT"])
 LONG_RUN = ("--port", port, "--trials", 200)
 
 # More trials don't clear a pair whose timers hide its jobs.
-with pool("relay", 2, port, "--fork", "--timeout", 0.025, "--spin", 0.008) as pid:
+with pool("relay", 2, port, "--fork", "--edge", "--timeout", 0.025, "--spin", 0.008) as pid:
     herd(pid, *LONG_RUN, code=3, has=["Inconclusive: .* shorter --window"])
 
 # They find a pool that every tenth job wakes together.

@@ -8,9 +8,9 @@ port = int(os.environ["PORT"])
 REFUSED = {"code": 3, "has": ["Inconclusive: .* shorter --window"]}
 
 # Both workers hear of each job late, and its wakeup mostly takes the place of a timeout's.
-with pool("relay", 2, port, "--fork", "--timeout", 0.025, "--spin", 0.008) as pid:
+with pool("relay", 2, port, "--fork", "--edge", "--timeout", 0.025, "--spin", 0.008) as pid:
     herd(pid, "--port", port, **REFUSED)
-    herd(pid, "--port", port, "--window", "12ms", "--trials", 400, code=1, has=["Cause: eventfd"])
+    herd(pid, "--port", port, "--window", "16ms", "--trials", 400, code=1, has=["Cause: eventfd"])
 
 # This pool is innocent, but its counts could be a guilty one's.
 with pool("exclusive", 8, port + 1, "--tick", 0.02) as pid:

@@ -49,6 +49,7 @@ parser.add_argument("--work", type=float, default=0, help="how long every other 
 parser.add_argument("--max-jobs", type=int, help="replace a relay's worker after this many jobs")
 parser.add_argument("--epoll-dispatcher", action="store_true", help="it blocks on the entry otherwise")
 parser.add_argument("--fork", action="store_true", help="make a relay's workers processes")
+parser.add_argument("--edge", action="store_true", help="every worker of a relay sees each job, however late")
 parser.add_argument("--read-bells", action="store_true", help="block on a bell, with no epoll")
 parser.add_argument("--watch-stop", action="store_true", help="bells and dispatcher share a stop pipe")
 parser.add_argument("--ring-all", type=int, help="ring every bell for one job in this many")
@@ -184,6 +185,8 @@ if options.style == "relay":
     bell = os.eventfd(0, os.EFD_NONBLOCK)
 
     def answer_bell():
+        if options.edge:
+            serve(epoll_on((bell, select.EPOLLET)), lambda: None)
         serve(epoll_on((bell, 0)), lambda: os.eventfd_read(bell), options.max_jobs)
         start_thread(answer_bell)
 
