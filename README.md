@@ -293,7 +293,8 @@ Proved about several sizes:
   and before herd exits. Nothing else starts a process, and herd has no way to signal any process
   but through its own child. That the step ends every process, with the right signals at the right
   times, is only tested. So are readiness, interruptions, and checking a pipe for leftover jobs.
-- A size's needless wakeups are the sum of its groups'. A sum of times is withheld if any of them is.
+- For a size with groups, the needless wakeups are the sum of theirs. Its time, and taking a size as
+  cleared or inconclusive from its report, are only tested.
 - The top of its range counts every thread of a group that woke in every trial or in nearly every
   control period, less one for each group. It also counts such threads outside the groups, if a set
   has two of them. The rest of the range, and how often it holds the truth, are only tested.
