@@ -1,5 +1,4 @@
 // Runs the trials and their control periods.
-import tasks
 import ./problem { Problem }
 import ./trials { Counters, Overlap, Period, Round, Rounds, ThreadId }
 import ./waits { Look, Rest }
@@ -30,8 +29,10 @@ pub data Measurement { rounds: Rounds, rest: Rest }
 
 const looks_at_rest = 12
 
+// `tasks.sleep` would round up to a whole millisecond. A trial sleeps for the odd time that its job
+// leaves, so it would outlast its control period, and catch more of the background.
 pub fn pause(time: Duration) {
-  if time > 0s and tasks.sleep(time) is not :woke { fail Problem { message: "interrupted" } }
+  if time > 0s and Timer.sleep(time) is not :woke { fail Problem { message: "interrupted" } }
 }
 
 // Waits for a random part of a window, so that no timer in the service can keep step with the run.

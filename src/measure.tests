@@ -99,6 +99,37 @@ test "trials and control periods are equally long, however soon a job is over" {
   }
 }
 
+// The simulated clock only moves by whole milliseconds. This one moves by just what's slept.
+type ExactClock { time: MonotonicTime }
+
+ExactClock is Clock {
+  forward now, monotonic_micros
+
+  fn monotonic(self) -> MonotonicTime { @time }
+}
+
+ExactClock is Timer {
+  fn sleep(edit self, time: Duration) -> Timer.sleep {
+    @time += time
+    :woke
+  }
+
+  fn block_core(edit self, time: Duration) { @time += time }
+}
+
+test "they're equally long even if a job takes a fraction of a millisecond to send" {
+  var clock = ExactClock { time: Clock.monotonic() }
+  var pool = FakePool { time_to_send: each(300us, 1700us), started: Clock.monotonic() }
+  with Clock, Timer = edit clock {
+    kept = run(edit pool, plan).rounds.kept
+    expect kept.size == 20
+    for round in kept {
+      expect round.trial.activity.get(0)?.cpu_ns == 50_000_000
+      expect round.control.activity.get(0)?.cpu_ns == 50_000_000
+    }
+  }
+}
+
 test "a trial is as likely to come first as second, and no timer can keep step with the jobs" {
   var pool = FakePool { started: Clock.monotonic() }
   _ = run(edit pool, Plan { ..plan, rounds: 400 })
