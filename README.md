@@ -201,6 +201,8 @@ Some pools need the shorter window, or their timers slowed: those whose timers a
 the window, those that give each job to the worker that woke last, and a pair whose timers take turns,
 behind a dispatcher or in edge-triggered epoll. Its counts match an innocent pair's. So can an
 innocent pool that always picks the same worker, beside one thread with a fast timer (step 8).
+A busy virtual machine can wake threads several milliseconds late. That lengthens every period and
+spreads out timers, so a short window may need more `--trials` there.
 
 ## What /proc can't show
 

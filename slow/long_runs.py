@@ -26,3 +26,9 @@ assert is_close(rare, always / 10), (rare, always)
 with pool("exclusive", 8, port, "--tick", 1, "--lifetime", 200) as pid:
     runs = [herd(pid, *LONG_RUN, code={0, 3}) for _ in range(3)]
     assert sum("No group" in run for run in runs) >= 2, runs
+
+# They also clear one whose timer fires in most periods.
+with pool("exclusive", 8, port, "--tick", 0.02, "--lifetime", 400) as pid:
+    herd(pid, "--port", port, code=3, has=["Inconclusive: .* shorter --window"])
+    runs = [herd(pid, *LONG_RUN, "--window", "10ms", code={0, 3}) for _ in range(9)]
+    assert sum("No group" in run for run in runs) >= 5, runs
