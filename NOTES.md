@@ -1,9 +1,7 @@
 # Notes
 
 ## Open questions about the spec
-- **Is time projected for waste that doesn't grow, if only the smaller size's time was withheld?** Such
-  waste "repeats the largest size's row", but time "isn't projected if either size's was withheld".
-  The second is taken to win, so those rows have wakeups and no time.
+None.
 
 ## Rules that must always hold
 1. Nobody is blamed for wakeups that would have happened without the job.
@@ -32,6 +30,8 @@
     never signals a process that it didn't start, directly or through the command.
 11. Waste is never said not to grow just because the background hid it. A cleared size counts as
     zero, so rule 7's exceptions carry over.
+12. Warm-up jobs count in no figure, and aren't taken for somebody else's. With no warm-up, none of
+    its rules applies.
 
 ## Other rules
 - One thread of each group is taken to be needed for a job, and the rest are needless. A service that
@@ -39,7 +39,13 @@
 - An overlapping job is one that's still running when its period ends, or one that somebody else sent
   during a period. Either discards the trial along with its control period.
 - A local socket is a Unix stream socket, or a TCP port on the loopback address.
-- One job is sent before the trials and isn't counted.
+- One job is sent before the trials, after any warm-up, and isn't counted.
+- Rules 2 and 6 hold in a warm-up too. So "back to back" means as soon as the last job is seen to be
+  over, and on a pipe it has to have been read. Each job has `--patience` for that.
+- In a warm-up, threads that the service starts are taken for idle workers once a window has passed,
+  if they wait in epoll, `poll`, `select`, a read or a futex, and the older threads are at rest.
+- A warm-up lasts from the first look at the service's rest until it's at rest after the last job.
+  Whatever stops the run in that time is said to be during it, even a signal under `--start`.
 - Fewer than ten kept trials are inconclusive. So is a run that finds no group, if its jobs woke
   nobody, or if any set of watchers or of threads that sleep alike lacks evidence against a group.
   A set lacks it if its jobs seem to wake more than one thread, by two standard deviations.
