@@ -51,6 +51,7 @@ claim never uses Exec.adopt_orphans
 
 type Workers = Int where 2 <= it <= 4_194_304
 type TrialCount = Int where it >= evidence.min_samples
+type WarmUpJobs = Int where 0 <= it <= 1_000_000
 type Rate = Int where it >= 1
 type Timespan = Duration where it > 0s, "has to be more than 0s"
 
@@ -67,6 +68,7 @@ data Options {
   no_reply: Bool,           // hang up once a job is sent, without waiting for a reply to begin
   job: Text?,               // the job, as one line (default: job)
   job_file: cli.File?,      // the job, as a file of exact bytes
+  warm_up: WarmUpJobs = 0,  // how many jobs to send first, back to back, without measuring them
   trials: TrialCount = 40,  // how many jobs to measure
   window: Timespan = 50ms,  // the length of each trial and control period
   patience: Timespan = 5s,  // how long the service may take to start, come to rest or stop
@@ -135,6 +137,7 @@ fn style_of(options: Options) -> Style {
     jobs_per_second: options.rate,
     lists_threads: options.threads,
     projects_groups: options.start is none,
+    warm_up_jobs: options.warm_up,
   }
 }
 
@@ -153,7 +156,13 @@ data Findings { survey: Survey, report: Report, threads: Int }
 fn examine(options: Options, running: Service, job: [u8]) -> Findings {
   entry = open_entry(options, target.read_holdings(running))
   var subject = Target { service: running, entry, job, patience: options.patience }
-  plan = Plan { rounds: options.trials, window: options.window, patience: options.patience }
+  plan = Plan {
+    rounds: options.trials,
+    window: options.window,
+    patience: options.patience,
+    warm_up_jobs: options.warm_up,
+  }
+
   measurement = measure.run(edit subject, plan)
 
   survey = survey_of(measurement, subject.entry.objects())

@@ -15,6 +15,11 @@ test "command lines that are refused" with scenarios {
     expect complaint("7 --pipe p --port 80").contains("give one of --pipe")
     expect complaint("7 --pipe p --trials 9").contains("--trials")
     expect complaint("7 --pipe p --window 0s").contains("more than 0s")
+    for jobs in ["-1", "1000001", "lots"] {
+      expect complaint("7 --pipe p --warm-up {jobs}").contains("--warm-up")
+    }
+
+    expect complaint("8 --pipe p --warm-up 1000000") == "herd: there is no process 8\n"
     expect complaint("7 --pipe p --pool 1").contains("--pool")
     expect complaint("7 --pipe p --job a --job-file b").contains("only one of")
     expect complaint("7 --pipe p --job-file b") == "herd: b: no such file or folder\n"
@@ -39,6 +44,7 @@ test "command lines for several sizes that are refused, with nothing started" wi
     expect complaint("{start} --workers 4 --workers 16 --pool 16").contains("--pool")
     expect complaint("{start} --workers 4 --workers 16 --pool 64 --pool 8").contains("--pool")
     expect complaint("{start} --workers 4 --workers 8 --job-file b").contains("no such file")
+    expect complaint("{start} --workers 4 --workers 8 --warm-up -1").contains("--warm-up")
     expect Exec.calls.is_empty()
   })
 }

@@ -23,6 +23,7 @@ pub data Plan {
   rounds: Int,
   window: Duration,    // The length of each trial and control period.
   patience: Duration,  // How long the service may take to come back to rest.
+  warm_up_jobs: Int = 0,
 }
 
 pub data Measurement { rounds: Rounds, rest: Rest }
@@ -45,8 +46,13 @@ fn learn_rest(subject: any Subject, plan: Plan) -> Rest {
   }))
 }
 
+type Stage = warm_up | trials
+
+// The warm-up measures nothing, so it only pauses if the service was busy, and for this long.
+const warm_up_pause = 1ms
+
 // Waits until the last job is over and the service is at rest, and returns how it looked then.
-fn settle(edit subject: any Subject, edit rest: Rest, plan: Plan) -> Look {
+fn settle(edit subject: any Subject, edit rest: Rest, plan: Plan, stage: Stage) -> Look {
   claim if succeeds { rest.is_idle(result) }
 
   var deadline = Clock.monotonic() + plan.patience
@@ -59,10 +65,11 @@ fn settle(edit subject: any Subject, edit rest: Rest, plan: Plan) -> Look {
 
   var has_relearned = false
   loop {
-    pause_at_random(plan)
+    if stage is :trials { pause_at_random(plan) }
     subject.start_watching_traffic()
     look = subject.look()
     if rest.is_idle(look) { return look }
+    if stage is :warm_up { pause(warm_up_pause) }
     if Clock.monotonic() < deadline { continue }
 
     if has_relearned or not rest.is_resized(look) {
@@ -85,7 +92,7 @@ fn send_job_at_rest(edit subject: any Subject, rest: Rest, last_look: Look) {
 }
 
 fn run_period(edit subject: any Subject, edit rest: Rest, plan: Plan, has_job: Bool) -> Period {
-  look = settle(edit subject, edit rest, plan)
+  look = settle(edit subject, edit rest, plan, :trials)
   threads = look.keys()
   before = subject.read_counters(threads)
   end = Clock.monotonic() + plan.window
@@ -111,7 +118,20 @@ fn run_period(edit subject: any Subject, edit rest: Rest, plan: Plan, has_job: B
   Period { activity, ended, overlap }
 }
 
+// Sends each job as soon as the one before it is over, and waits for the last.
+fn warm_up(edit subject: any Subject, plan: Plan) {
+  var rest = learn_rest(subject, plan)
+  for _ in 0..plan.warm_up_jobs {
+    look = settle(edit subject, edit rest, plan, :warm_up)
+    send_job_at_rest(edit subject, rest, look)
+  }
+
+  _ = settle(edit subject, edit rest, plan, :warm_up)
+}
+
 pub fn run(edit subject: any Subject, plan: Plan) -> Measurement {
+  if plan.warm_up_jobs > 0 { warm_up(edit subject, plan) }
+
   var rest = learn_rest(subject, plan), rounds = Rounds.new()
 
   // The first job pays for page faults and lazy setup, so it isn't counted.
@@ -131,7 +151,7 @@ pub fn run(edit subject: any Subject, plan: Plan) -> Measurement {
   }
 
   // A service that replaces a worker still looks idle, so the rest may not know of the new one.
-  look = settle(edit subject, edit rest, plan)
+  look = settle(edit subject, edit rest, plan, :trials)
   if not rest.has_same_threads(look) { rest = learn_rest(subject, plan) }
   Measurement { rounds, rest }
 }

@@ -1,3 +1,4 @@
+import sim
 import ./history { History }
 import ./report { Style, Verdict }
 import ./sample_runs { survey_of, watched }
@@ -236,6 +237,37 @@ test "however the pool changes, the rest that's returned has the threads that ar
   var pool = FakePool { grows_at_job, replaced_at_job, started: Clock.monotonic() }
   threads = run(edit pool, plan).rest.threads
   expect threads == pool.look()
+}
+
+test "warm-up jobs are sent back to back" {
+  sim.set_max_delay(0ms)
+  var pool = FakePool { is_answered: each(false, true), started: Clock.monotonic() }
+  _ = run(edit pool, Plan { ..plan, warm_up_jobs: 500 })
+  expect pool.jobs == 521
+  expect pool.sends[499].since_start - pool.sends[0].since_start == 499ms
+}
+
+type FewJobs = Int where 0 <= it <= 12
+
+test "whatever the timing, warm-up jobs never overlap, and leave the rounds as they'd have been" (
+  warm_up_jobs: FewJobs,
+  job_times: JobTimes,
+  is_answered: Bool,
+) {
+  var pool = FakePool {
+    job_times: job_times.map(ms => Duration.from_ms(ms)),
+    is_answered,
+    started: Clock.monotonic(),
+  }
+
+  rounds = run(edit pool, Plan { ..plan, warm_up_jobs }).rounds
+  expect pool.jobs == warm_up_jobs + 21 and pool.jobs_sent_while_busy == 0
+  expect has_one_job_in_each_trial(rounds)
+
+  late = List
+    .filled_by(20, round => job_times[(warm_up_jobs + 1 + round) % job_times.size])
+    .count(ms => ms > 50)
+  expect rounds.kept.size == 20 - late and rounds.discarded == List.filled(late, Overlap.still_busy)
 }
 
 // A worker had gone to sleep `sleeps` times when its last job came, and did so again at

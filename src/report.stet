@@ -18,6 +18,7 @@ pub data Style {
   jobs_per_second: Int = 100,
   lists_threads: Bool = false,
   projects_groups: Bool = true,
+  warm_up_jobs: Int = 0,
 }
 
 pub data Report { verdict: Verdict, text: Text }
@@ -197,6 +198,12 @@ fn threads_section(survey: Survey) -> Text {
     + unicode.format_table(rows, [:right, :right, :left, :right, :right, :right, :right])
 }
 
+table warm_up_line(jobs: Int) -> Text {
+  0    => ""
+  1    => "Warmed up with 1 job.\n"
+  else => "Warmed up with {jobs} jobs.\n"
+}
+
 fn trials_section(kept: Int, discarded: [Overlap]) -> Text {
   var text = "Kept {kept} of {kept + discarded.size} trials, each with a control period.\n"
   for overlap in Overlap.all {
@@ -245,7 +252,8 @@ fn doubts(survey: Survey) -> List<Text> {
   bursts = survey.sets().map(set => history.bursts(set)).max() else 0
   if bursts >= evidence.min_bursts {
     reasons.push(
-      "{bursts} trials woke several threads together, as no control period did. Try more --trials."
+      "{bursts} trials woke several threads together, as no control period did. "
+        + "Try more --trials, or a longer --warm-up."
     )
   }
 
@@ -328,7 +336,10 @@ pub fn write(survey: Survey, discarded: [Overlap], unmeasured: Int, style: Style
     }
   }
 
-  var sections: List<Text> = [trials_section(survey.history.round_count, discarded)]
+  var sections: List<Text> = [
+    warm_up_line(style.warm_up_jobs) + trials_section(survey.history.round_count, discarded),
+  ]
+
   if survey.history.round_count < evidence.min_samples {
     sections.push(
       "Inconclusive: it takes {evidence.min_samples} trials. "

@@ -41,6 +41,21 @@ test "a herd on the job's descriptor" {
     """
 }
 
+test "a warm-up adds a first line to any report, and changes nothing else" {
+  (warm_up_jobs, count) = each((1, "1 job"), (50, "50 jobs"), (1_000_000, "1000000 jobs"))
+  history = if each(true, false) {
+    quiet_history(4, (_, _) => true)
+  } else {
+    History.of(Rounds.new())
+  }
+
+  survey = survey_of(history, [])
+  cold = report_on(survey)
+  expect cold.text.starts_with("Kept ")
+  expect write(survey, [], 0, Style { entry_name: "port 80", warm_up_jobs })
+    == Report { ..cold, text: "Warmed up with {count}.\n{cold.text}" }
+}
+
 test "without processor times, only the wakeups are projected" {
   var rounds = Rounds.new()
   for _ in 0..10 {
@@ -478,7 +493,7 @@ test "three trials that wake a quiet pool together are enough for doubt" {
     expect report.verdict == :inconclusive
     expect report.text.contains(
       "Inconclusive: {bursts} trials woke several threads together, as no control period did. "
-        + "Try more --trials.\n"
+        + "Try more --trials, or a longer --warm-up.\n"
     )
   }
 }

@@ -56,6 +56,8 @@ parser.add_argument("--ring-all", type=int, help="ring every bell for one job in
 parser.add_argument("--ring-first", type=int, help="ring this many bells for every job")
 parser.add_argument("--exclusive", action="store_true", help="threads register with EPOLLEXCLUSIVE")
 parser.add_argument("--helpers", type=int, default=0, help="threads that one eventfd tells of each job")
+parser.add_argument("--cold", type=int, help="or of only this many jobs, the first")
+parser.add_argument("--log", help="add a byte to this file for each job")
 parser.add_argument("--mute", action="store_true", help="never reply on a socket")
 parser.add_argument("--hang-up", choices=HANG_UPS, help="close without reading the whole job")
 parser.add_argument("--host", default="127.0.0.1", help="or ::1, for IPv6")
@@ -63,12 +65,15 @@ parser.add_argument("--add-listener", type=float, help="listen on a second socke
 parser.add_argument("--lifetime", type=float, default=120)
 options = parser.parse_args()
 jobs_done = 0
+log = os.open(options.log, os.O_WRONLY | os.O_CREAT | os.O_APPEND) if options.log else None
 processes_started = 0  # In a worker process, this is its own number, from 0.
 
 
 def work():
     global jobs_done
     jobs_done += 1
+    if options.log:
+        os.write(log, b".")
     end = time.monotonic() + options.spin
     while time.monotonic() < end:
         pass
@@ -179,7 +184,8 @@ if options.helpers:
 
     def take_job(take=take_job):
         take()
-        os.eventfd_write(helpers_bell, 1)
+        if options.cold is None or jobs_done <= options.cold:
+            os.eventfd_write(helpers_bell, 1)
 
 if options.style == "relay":
     bell = os.eventfd(0, os.EFD_NONBLOCK)
