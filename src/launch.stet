@@ -40,6 +40,8 @@ table describe(ending: exec.StopResult) -> Text {
   :gone or :timed_out => "the command ended early"
 }
 
+const signaled = "interrupted by a signal"
+
 // Starts the command, and gives its process to `work`. However that ends, the service is gone by
 // the time that this returns.
 pub fn run<R>(
@@ -54,17 +56,13 @@ pub fn run<R>(
   outcome = work(Exec.pid(child)) catch problem {
     // A signal or the command's end can make the work fail in any way, so they come first.
     ending = stop(child, patience)
-    fail_if_signaled()
-    fail Problem { message: describe(ending else fail problem) }
+    if tasks.is_canceled() { fail Problem { ..problem, message: signaled } }
+    fail Problem { ..problem, message: describe(ending else fail problem) }
   }
 
   _ = stop(child, patience)
-  fail_if_signaled()
+  if tasks.is_canceled() { fail Problem { message: signaled } }
   outcome
-}
-
-fn fail_if_signaled() {
-  if tasks.is_canceled() { fail Problem { message: "interrupted by a signal" } }
 }
 
 // Cancels `work` if this program is told to end. Unlike with `sockets.until_signal`, a second

@@ -38,7 +38,7 @@ test "whenever a signal comes, a service that ignores SIGTERM gets its patience 
   expect cancel_on_signal(() => run("serve", 4, 20s, process => {
     show_as_running(process)
     measure.pause(10s)
-  })) fails Problem { message: "interrupted by a signal" }
+  })) fails Problem { message: "interrupted by a signal", is_in_warm_up: false }
 
   expect Exec.signals == stopping and Clock.monotonic() - started == min(signaled_at, 10s) + 20s
 }
@@ -47,6 +47,16 @@ test "a command that has ended is the reason for a failure" {
   Exec.register("/bin/sh", Script { code: 7 })
   expect run<Int>("serve", 4, 5s, _ => fail Problem { message: "no threads" }) fails Problem {
     message: "the command ended early, with exit code 7",
+    is_in_warm_up: false,
+  }
+}
+
+test "a command that ended in the warm-up is still said to have" {
+  Exec.register("/bin/sh", Script { code: 7 })
+  problem = Problem { message: "no threads", is_in_warm_up: true }
+  expect run<Int>("serve", 4, 5s, _ => fail problem) fails Problem {
+    message: "the command ended early, with exit code 7",
+    is_in_warm_up: true,
   }
 }
 
@@ -77,6 +87,7 @@ test "a service that isn't ready in time says what was missing" {
   (opens, reason) = each((6s, "no entry"), (4500ms, "it hadn't kept the same threads for a second"))
   expect ready_after(opens, [0s, 4500ms]) fails Problem {
     message: "the service wasn't ready within 5s: {reason}. If it's slow to start, try a longer --patience",
+    is_in_warm_up: false,
   }
 }
 

@@ -215,7 +215,7 @@ fn run_sizes(options: Options, command: Str, job: [u8]) -> u8 {
 
       runs.push(run_size(options, command, workers, job))
     } catch problem {
-      fail Problem { message: "with {workers} workers: {problem.message}" }
+      fail Problem { message: "with {workers} workers: {problem.describe()}" }
     }
   }
 
@@ -241,6 +241,6 @@ fn main() -> u8 {
 
   options = cli.read<Options>("herd") catch e { return cli.report(e) }
   run(options) catch problem {
-    io.report(2, "herd: {system.unquoted_line(problem.message)}")
+    io.report(2, "herd: {system.unquoted_line(problem.describe())}")
   }
 }

@@ -130,7 +130,9 @@ fn warm_up(edit subject: any Subject, plan: Plan) {
 }
 
 pub fn run(edit subject: any Subject, plan: Plan) -> Measurement {
-  if plan.warm_up_jobs > 0 { warm_up(edit subject, plan) }
+  if plan.warm_up_jobs > 0 {
+    warm_up(edit subject, plan) catch problem { fail Problem { ..problem, is_in_warm_up: true } }
+  }
 
   var rest = learn_rest(subject, plan), rounds = Rounds.new()
 

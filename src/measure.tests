@@ -247,6 +247,22 @@ test "warm-up jobs are sent back to back" {
   expect pool.sends[499].since_start - pool.sends[0].since_start == 499ms
 }
 
+test "a job that never ends is put down to the warm-up just if it's one of its jobs" {
+  (stuck_job, is_in_warm_up) = each((1, true), (3, true), (4, false))
+  var pool = FakePool {
+    job_times: List.filled(stuck_job - 1, 1ms) + [1h],
+    is_answered: each(false, true),
+    started: Clock.monotonic(),
+  }
+
+  _ = run(edit pool, Plan { ..plan, warm_up_jobs: 3 }) catch problem {
+    expect problem.is_in_warm_up == is_in_warm_up and pool.jobs == stuck_job
+    return
+  }
+
+  panic("the run should have stopped")
+}
+
 type FewJobs = Int where 0 <= it <= 12
 
 test "whatever the timing, warm-up jobs never overlap, and leave the rounds as they'd have been" (

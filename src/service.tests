@@ -55,6 +55,7 @@ test "a thread that may not be read isn't passed over" {
   Fs.denied = ["/proc/112/task/112/syscall"]
   expect service.look() fails Problem {
     message: "/proc/112/task/112/syscall: access is denied. Run as root, or with the right to trace the service",
+    is_in_warm_up: false,
   }
 }
 

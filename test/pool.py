@@ -58,6 +58,7 @@ parser.add_argument("--exclusive", action="store_true", help="threads register w
 parser.add_argument("--helpers", type=int, default=0, help="threads that one eventfd tells of each job")
 parser.add_argument("--cold", type=int, help="or of only this many jobs, the first")
 parser.add_argument("--log", help="add a byte to this file for each job")
+parser.add_argument("--exit-after", type=int, help="a pool of threads exits after this many jobs")
 parser.add_argument("--mute", action="store_true", help="never reply on a socket")
 parser.add_argument("--hang-up", choices=HANG_UPS, help="close without reading the whole job")
 parser.add_argument("--host", default="127.0.0.1", help="or ::1, for IPv6")
@@ -186,6 +187,12 @@ if options.helpers:
         take()
         if options.cold is None or jobs_done <= options.cold:
             os.eventfd_write(helpers_bell, 1)
+
+if options.exit_after:
+    def take_job(take=take_job):
+        take()
+        if jobs_done >= options.exit_after:
+            os._exit(0)
 
 if options.style == "relay":
     bell = os.eventfd(0, os.EFD_NONBLOCK)
