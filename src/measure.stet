@@ -13,6 +13,9 @@ pub trait Subject {
 
   // Returns false if a job's connection is still open at the deadline.
   await_job(edit self, deadline: MonotonicTime) -> Bool fails Problem
+
+  // Whether a job is still in the pipe.
+  has_unread_job(self) -> Bool fails Problem
   start_watching_traffic(edit self) fails Problem
 
   // Whether anybody else has sent a job since the watch started.
@@ -67,10 +70,20 @@ fn settle(edit subject: any Subject, edit rest: Rest, plan: Plan, stage: Stage) 
   loop {
     if stage is :trials { pause_at_random(plan) }
     subject.start_watching_traffic()
+
+    // A service that reads its pipe on a timer looks idle. Jobs that came back to back would pile
+    // up there, and be done during the trials.
+    is_unread = stage is :warm_up and subject.has_unread_job()
     look = subject.look()
-    if rest.is_idle(look) { return look }
+    if not is_unread and rest.is_idle(look) { return look }
     if stage is :warm_up { pause(warm_up_pause) }
     if Clock.monotonic() < deadline { continue }
+
+    if is_unread {
+      fail Problem {
+        message: "a job was still unread in the pipe after {plan.patience}. Try a longer --patience",
+      }
+    }
 
     if has_relearned or not rest.is_resized(look) {
       fail Problem {

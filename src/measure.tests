@@ -13,6 +13,8 @@ type FakePool {
   is_answered: Bool = false,          // Only the connection shows a job, as with an event loop.
   stranger_every: Duration? = none,   // Somebody else sends jobs, this often.
   time_to_send: Duration = 0s,
+  // A job's time is spent unread in the pipe, with every thread at rest.
+  is_read_late: Bool = false,
   workers: Int = 3,
   grows_at_job: Int? = none,
   replaced_at_job: Int? = none,  // All the workers but the first then get new ids.
@@ -39,7 +41,8 @@ fn FakePool.ids(self) -> List<ThreadId> {
 FakePool is Subject {
   fn look(self) -> Look {
     Map.of_pairs(@ids().map(id => {
-      wait: Wait = if id == 0 and @is_busy() and not @is_answered { :running } else { :epoll(4) }
+      is_running = id == 0 and @is_busy() and not @is_answered and not @is_read_late
+      wait: Wait = if is_running { :running } else { :epoll(4) }
       (id, Thread { process: 1, name: "worker", wait })
     }))
   }
@@ -67,6 +70,8 @@ FakePool is Subject {
     pause(min(deadline, @busy_until) - Clock.monotonic())
     not @is_busy()
   }
+
+  fn has_unread_job(self) -> Bool { @is_read_late and @is_busy() }
 
   fn start_watching_traffic(edit self) {
     @strangers_at_watch = @strangers()
@@ -263,6 +268,26 @@ test "a job that never ends is put down to the warm-up just if it's one of its j
   panic("the run should have stopped")
 }
 
+test "warm-up jobs don't pile up in a pipe" {
+  var pool = FakePool { job_times: [30ms], is_read_late: true, started: Clock.monotonic() }
+  _ = run(edit pool, Plan { ..plan, warm_up_jobs: 50 })
+  expect pool.jobs == 71 and pool.jobs_sent_while_busy == 0
+}
+
+test "a job that's never read stops a warm-up, and nothing else" {
+  var pool = FakePool { job_times: [1h], is_read_late: true, started: Clock.monotonic() }
+  if each(false, true) {
+    expect run(edit pool, plan).rounds.kept.size == 20
+  } else {
+    expect run(edit pool, Plan { ..plan, warm_up_jobs: 50 }) fails Problem {
+      message: "a job was still unread in the pipe after 5s. Try a longer --patience",
+      is_in_warm_up: true,
+    }
+
+    expect pool.jobs == 1
+  }
+}
+
 type FewJobs = Int where 0 <= it <= 12
 
 test "whatever the timing, warm-up jobs never overlap, and leave the rounds as they'd have been" (
@@ -346,6 +371,7 @@ TimedPair is Subject {
   }
 
   fn await_job(edit self, _deadline: MonotonicTime) -> Bool { true }
+  fn has_unread_job(self) -> Bool { false }
   fn start_watching_traffic(edit self) {}
   fn saw_other_traffic(self) -> Bool { false }
 }

@@ -32,16 +32,21 @@ pub fn check_path(path: Path, holdings: Holdings) -> List<Object> {
   objects
 }
 
-// Fails if a service that has stopped left jobs in the pipe, which the next one would get. They're
-// only kept there while some other process has it open.
-pub fn refuse_leftovers(path: Path) {
+// Looks into the pipe, and takes nothing out. That wakes nobody while the service has it open.
+fn has_input(path: Path) -> Bool {
   reader = match take Exec.open_stream(path, :reads) {
     :ok(reader) => reader
-    :failed(:missing) => return
+    :failed(:missing) => return false
     :failed(reason) => fail Problem { message: io.error(path, reason).unquoted() }
   }
 
-  if Net.peek(reader) is :has_input {
+  Net.peek(reader) is :has_input
+}
+
+// Fails if a service that has stopped left jobs in the pipe, which the next one would get. They're
+// only kept there while some other process has it open.
+pub fn refuse_leftovers(path: Path) {
+  if has_input(path) {
     fail Problem {
       message: "the last size left jobs unread in {path}, and another process is holding it open",
     }
@@ -56,6 +61,8 @@ pub fn PipeEntry.open(path: Path, holdings: Holdings) -> PipeEntry {
     :failed(reason) => fail Problem { message: io.error(path, reason).unquoted() }
   }
 }
+
+pub fn PipeEntry.has_unread_job(self) -> Bool { has_input(@path) }
 
 pub fn PipeEntry.start_watching_traffic(edit self) {
   @last_write = stat_pipe(@path).modified

@@ -70,6 +70,8 @@ pub Target is Subject {
     }
   }
 
+  fn has_unread_job(self) -> Bool { @entry is :pipe(pipe) and pipe.has_unread_job() }
+
   fn start_watching_traffic(edit self) {
     match edit @entry {
       :pipe(pipe) => pipe.start_watching_traffic()

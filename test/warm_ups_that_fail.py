@@ -15,6 +15,13 @@ output, errors = sweep(pool_command("threads", port, "--exit-after", 20), [4, 16
                        "--warm-up", 50, code=2)
 assert output == "" and "herd: with 4 workers: during the warm-up: " in errors, errors
 
+# This one holds its pipe, and never reads it.
+os.mkfifo("deaf")
+holder = os.open("deaf", os.O_RDWR | os.O_NONBLOCK)
+_, errors = sweep("sleep 60 <>deaf # {workers}", [2, 4], "--pipe", "deaf", "--warm-up", 50, code=2)
+assert "with 2 workers: during the warm-up: a job was still unread" in errors, errors
+assert os.read(holder, 4096) == b"job\n"
+
 
 def terminate_after_a_job(process):
     while not (os.path.exists("log") and os.path.getsize("log")):
