@@ -42,8 +42,9 @@ None.
 - One job is sent before the trials, after any warm-up, and isn't counted.
 - Rules 2 and 6 hold in a warm-up too. So "back to back" means as soon as the last job is seen to be
   over, and on a pipe it has to have been read. Each job has `--patience` for that.
-- In a warm-up, threads that the service starts are taken for idle workers once a window has passed,
-  if they wait in epoll, `poll`, `select`, a read or a futex, and the older threads are at rest.
+- In a warm-up, a new thread in epoll, `poll`, `select`, a read or a futex is an idle worker, if the
+  older threads are at rest. That's decided a window after the job. On a pipe the thread could be doing
+  the job, so it has to outlast `--patience`, unless it's in epoll or a read that the rest has too.
 - A warm-up lasts from the first look at the service's rest until it's at rest after the last job.
   Whatever stops the run in that time is said to be during it, even a signal under `--start`.
 - Fewer than ten kept trials are inconclusive. So is a run that finds no group, if its jobs woke

@@ -1,7 +1,7 @@
 // Runs the trials and their control periods.
 import ./problem { Problem }
 import ./trials { Counters, Overlap, Period, Round, Rounds, ThreadId }
-import ./waits { Look, Rest }
+import ./waits { JobEnd, Look, Rest }
 
 // A service, and the way that jobs get into it.
 pub trait Subject {
@@ -16,6 +16,7 @@ pub trait Subject {
 
   // Whether a job is still in the pipe.
   has_unread_job(self) -> Bool fails Problem
+  job_end(self) -> JobEnd
   start_watching_traffic(edit self) fails Problem
 
   // Whether anybody else has sent a job since the watch started.
@@ -66,6 +67,7 @@ fn settle(edit subject: any Subject, edit rest: Rest, plan: Plan, stage: Stage) 
     }
   }
 
+  started = Clock.monotonic()
   var has_relearned = false
   loop {
     if stage is :trials { pause_at_random(plan) }
@@ -76,7 +78,17 @@ fn settle(edit subject: any Subject, edit rest: Rest, plan: Plan, stage: Stage) 
     is_unread = stage is :warm_up and subject.has_unread_job()
     look = subject.look()
     if not is_unread and rest.is_idle(look) { return look }
-    if stage is :warm_up { pause(warm_up_pause) }
+    if stage is :warm_up {
+      pause(warm_up_pause)
+
+      // A pool may start a worker for each of many jobs, so that mustn't take all the patience.
+      is_due = plan.window <= Clock.monotonic() - started < plan.patience
+      if is_due and not is_unread and rest.has_changed_workers(look, subject.job_end()) {
+        rest = learn_rest(subject, plan)
+        deadline = Clock.monotonic() + plan.patience
+      }
+    }
+
     if Clock.monotonic() < deadline { continue }
 
     if is_unread {
@@ -85,7 +97,9 @@ fn settle(edit subject: any Subject, edit rest: Rest, plan: Plan, stage: Stage) 
       }
     }
 
-    if has_relearned or not rest.is_resized(look) {
+    is_resized =
+      rest.is_resized(look) or (stage is :warm_up and rest.has_changed_workers(look, :overdue))
+    if has_relearned or not is_resized {
       fail Problem {
         message: "the service didn't come back to rest within {plan.patience}. It has to be idle "
           + "when the run starts. If its jobs are slow, try a longer --window and --patience",

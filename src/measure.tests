@@ -17,6 +17,8 @@ type FakePool {
   is_read_late: Bool = false,
   workers: Int = 3,
   grows_at_job: Int? = none,
+  on_demand: List<Wait> = [],  // Each of the first jobs starts a thread, which stays in this wait.
+  job_thread: Wait? = none,  // A job runs on a thread of its own, in this wait.
   replaced_at_job: Int? = none,  // All the workers but the first then get new ids.
   started: MonotonicTime,
   jobs: Size = 0,
@@ -40,11 +42,22 @@ fn FakePool.ids(self) -> List<ThreadId> {
 
 FakePool is Subject {
   fn look(self) -> Look {
-    Map.of_pairs(@ids().map(id => {
-      is_running = id == 0 and @is_busy() and not @is_answered and not @is_read_late
+    var look = Map.of_pairs(@ids().map(id => {
+      is_running =
+        id == 0 and @is_busy() and not @is_answered and not @is_read_late and @job_thread is none
       wait: Wait = if is_running { :running } else { :epoll(4) }
       (id, Thread { process: 1, name: "worker", wait })
     }))
+
+    for index, wait in @on_demand.first_items(@jobs) {
+      look[200 + index] = Thread { process: 1, name: "late", wait }
+    }
+
+    if @is_busy() and @job_thread is some(wait) {
+      look[1000 + @jobs] = Thread { process: 1, name: "job", wait }
+    }
+
+    look
   }
 
   fn read_counters(self, threads: [ThreadId]) -> Map<ThreadId, Counters> {
@@ -72,6 +85,10 @@ FakePool is Subject {
   }
 
   fn has_unread_job(self) -> Bool { @is_read_late and @is_busy() }
+
+  fn job_end(self) -> JobEnd {
+    if @is_answered { :closed } else { :read }
+  }
 
   fn start_watching_traffic(edit self) {
     @strangers_at_watch = @strangers()
@@ -288,6 +305,33 @@ test "a job that's never read stops a warm-up, and nothing else" {
   }
 }
 
+test "workers that a warm-up starts are part of the rest, and cost no round" {
+  var pool = FakePool {
+    on_demand: [:epoll(4), :epoll(5), :epoll(6), :input(3), :poll, :futex, :futex, :futex],
+    is_answered: each(false, true),
+    started: Clock.monotonic(),
+  }
+
+  measurement = run(edit pool, Plan { ..plan, warm_up_jobs: each(8, 50) })
+  expect measurement.rounds.kept.size == 20 and measurement.rest.threads == pool.look()
+
+  // With a pipe, each of the last five has to outlast the patience.
+  expect Clock.monotonic() - pool.started < if pool.is_answered { 10s } else { 35s }
+}
+
+test "they're part of it even if the window is longer than the patience" {
+  var pool = FakePool { on_demand: [:epoll(5)], started: Clock.monotonic() }
+  measurement = run(edit pool, Plan { ..plan, window: 6s, warm_up_jobs: 1 })
+  expect measurement.rounds.kept.size == 20 and measurement.rest.threads == pool.look()
+}
+
+test "a thread that's doing a pipe's warm-up job isn't taken for a new worker" {
+  wait = each(Wait.futex, Wait.input(9), Wait.poll, Wait.other(230), Wait.running)
+  var pool = FakePool { job_thread: wait, job_times: [each(30ms, 3s)], started: Clock.monotonic() }
+  measurement = run(edit pool, Plan { ..plan, warm_up_jobs: 5 })
+  expect pool.jobs == 26 and pool.jobs_sent_while_busy == 0 and measurement.rest.threads.size == 3
+}
+
 type FewJobs = Int where 0 <= it <= 12
 
 test "whatever the timing, warm-up jobs never overlap, and leave the rounds as they'd have been" (
@@ -372,6 +416,7 @@ TimedPair is Subject {
 
   fn await_job(edit self, _deadline: MonotonicTime) -> Bool { true }
   fn has_unread_job(self) -> Bool { false }
+  fn job_end(self) -> JobEnd { :read }
   fn start_watching_traffic(edit self) {}
   fn saw_other_traffic(self) -> Bool { false }
 }

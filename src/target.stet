@@ -7,7 +7,7 @@ import ./pipe_entry { PipeEntry }
 import ./service { Service }
 import ./socket_entry { SocketEntry }
 import ./trials { Counters, ThreadId }
-import ./waits { Look }
+import ./waits { JobEnd, Look }
 import ./watchers { Object }
 
 pub type Entry = pipe(PipeEntry) | socket(SocketEntry)
@@ -71,6 +71,10 @@ pub Target is Subject {
   }
 
   fn has_unread_job(self) -> Bool { @entry is :pipe(pipe) and pipe.has_unread_job() }
+
+  fn job_end(self) -> JobEnd {
+    if @entry is :pipe(_) { :read } else { :closed }
+  }
 
   fn start_watching_traffic(edit self) {
     match edit @entry {

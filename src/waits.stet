@@ -92,3 +92,32 @@ pub fn Rest.is_resized(self, look: Look) -> Bool {
   not @has_same_threads(look)
     and @count_waits(look).all((wait, _) => wait is :futex or at_rest.has(wait))
 }
+
+// What shows that a warm-up job is over.
+pub type JobEnd =
+  | read     // It has left the pipe.
+  | closed   // The service has closed its connection.
+  | overdue  // The patience has run out.
+
+// Whether a new thread is taken for an idle worker, though it could be doing the job. `is_usual`
+// says that some thread rests in the same wait.
+table is_worker(wait: Wait, is_usual: Bool, end: JobEnd) -> Bool {
+  :epoll(_)                    | _    | _                   => true
+  :input(_)                    | true | _                   => true
+  :input(_) or :poll or :futex | _    | :closed or :overdue => true
+  :other(_)                    | true | :overdue            => true
+  _                            | _    | _                   => false
+}
+
+// Whether threads came or went, those that stayed are at rest, and the new ones are idle workers.
+pub fn Rest.has_changed_workers(self, look: Look, end: JobEnd) -> Bool {
+  var before = copy @threads, after = copy look
+  before.retain((id, _) => look.has(id))
+  after.retain((id, _) => @threads.has(id))
+  at_rest = @count_waits(@threads)
+  not @has_same_threads(look)
+    and Rest { threads: before }.is_idle(after)
+    and look.all(
+      (id, thread) => @threads.has(id) or is_worker(thread.wait, at_rest.has(thread.wait), end)
+    )
+}

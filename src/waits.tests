@@ -29,6 +29,26 @@ test "a pool that grew or shrank is told from a busy one" {
   expect not rest.is_resized(look_of([:input(3), :futex]))
 }
 
+test "workers may come and go, but those that stay have to be at rest" {
+  (rest, end) = (rest_of([:epoll(3), :input(4)]), each(JobEnd.all))
+  added = each(Wait.epoll(5), Wait.input(4))
+  expect rest.has_changed_workers(look_of([:epoll(3), :input(4), added]), end)
+  expect rest.has_changed_workers(look_of([:epoll(3)]), end)
+  expect not rest.has_changed_workers(look_of([:epoll(3), :input(4)]), end)
+  expect not rest.has_changed_workers(look_of([:epoll(3), :futex, added]), end)
+}
+
+test "a new thread that could be doing the job needs more of a sign that it's over" {
+  rest = rest_of([:other(230)])
+  ends_for = [Wait.input(9), :poll, :futex, :other(230), :other(61), :running].map(
+    added => JobEnd.all.filter(
+      end => rest.has_changed_workers(look_of([:other(230), :epoll(4), added]), end)
+    )
+  )
+  expect ends_for
+    == [[:closed, :overdue], [:closed, :overdue], [:closed, :overdue], [:overdue], [], []]
+}
+
 test "a worker that was once caught running is still watched" {
   asleep = look_of([:epoll(3), :epoll(3)])
   one_running = look_of([:epoll(3), :running])

@@ -59,6 +59,7 @@ parser.add_argument("--helpers", type=int, default=0, help="threads that one eve
 parser.add_argument("--cold", type=int, help="or of only this many jobs, the first")
 parser.add_argument("--log", help="add a byte to this file for each job")
 parser.add_argument("--exit-after", type=int, help="a pool of threads exits after this many jobs")
+parser.add_argument("--on-demand", type=int, default=0, help="each of this many jobs adds a thread")
 parser.add_argument("--mute", action="store_true", help="never reply on a socket")
 parser.add_argument("--hang-up", choices=HANG_UPS, help="close without reading the whole job")
 parser.add_argument("--host", default="127.0.0.1", help="or ::1, for IPv6")
@@ -187,6 +188,12 @@ if options.helpers:
         take()
         if options.cold is None or jobs_done <= options.cold:
             os.eventfd_write(helpers_bell, 1)
+
+if options.on_demand:
+    def take_job(take=take_job):
+        take()
+        if jobs_done <= options.on_demand:
+            start_thread(lambda: serve(make_wait(), take_job))
 
 if options.exit_after:
     def take_job(take=take_job):
