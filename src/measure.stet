@@ -147,6 +147,10 @@ fn run_period(edit subject: any Subject, edit rest: Rest, plan: Plan, has_job: B
 
 // Sends each job as soon as the one before it is over, and waits for the last.
 fn warm_up(edit subject: any Subject, plan: Plan) {
+  require plan.warm_up_jobs > 0
+
+  claim if succeeds { send_job_at_rest.calls.size == plan.warm_up_jobs }
+
   var rest = learn_rest(subject, plan)
   for _ in 0..plan.warm_up_jobs {
     look = settle(edit subject, edit rest, plan, :warm_up)
@@ -157,6 +161,11 @@ fn warm_up(edit subject: any Subject, plan: Plan) {
 }
 
 pub fn run(edit subject: any Subject, plan: Plan) -> Measurement {
+  // No period starts until the warm-up is over, so none has a warm-up job sent in it.
+  claim before run_period(_, _, _, _) { plan.warm_up_jobs <= 0 or warm_up returned _ }
+  claim before warm_up(_, _) { run_period never called }
+  claim if plan.warm_up_jobs == 0 { warm_up never called }
+
   if plan.warm_up_jobs > 0 {
     warm_up(edit subject, plan) catch problem { fail Problem { ..problem, is_in_warm_up: true } }
   }
