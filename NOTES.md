@@ -30,8 +30,7 @@ None.
     never signals a process that it didn't start, directly or through the command.
 11. Waste is never said not to grow just because the background hid it. A cleared size counts as
     zero, so rule 7's exceptions carry over.
-12. Warm-up jobs count in no figure, and aren't taken for somebody else's. With no warm-up, none of
-    its rules applies.
+12. Warm-up jobs count in no figure, and aren't taken for somebody else's.
 
 ## Other rules
 - One thread of each group is taken to be needed for a job, and the rest are needless. A service that

@@ -42,6 +42,22 @@ switches, and `--help` has the rest.
 It exits with 0 if the trials gave evidence against a group, 1 if a group woke together, and 2 if it
 couldn't measure. With too little evidence either way it exits with 3, and says what to try.
 
+## Warming up
+
+A worker's first jobs often wake its runtime's helper threads, which can leave a run inconclusive.
+`--warm-up N` first sends N of the usual job, from 0 (the default) to 1000000. They count in no
+figure, and the report begins with a line such as "Warmed up with 50 jobs." The service is measured as
+they leave it, with any workers that it has started. With `--start`, each size gets its own warm-up.
+
+They're sent back to back: each goes as soon as the last one's connection has closed, or it has left
+the pipe, and the service is at rest. For a small pool that's about 1 ms a job, or 5 to 10 ms through
+a port. A job that starts workers adds about seven windows, or on a pipe sometimes `--patience`. If a
+job isn't over within `--patience`, or the service ends, herd exits with 2 and says that it was during
+the warm-up.
+
+A service that queues work while it looks idle (see "What /proc can't show") can fall behind in a
+warm-up. It gets about seven windows to catch up, and what's left then counts as background.
+
 ## Several pool sizes
 
 One size can't show whether adding workers costs anything. To find out, give `--start` in place of
@@ -142,7 +158,7 @@ never falls. No time is projected if either size's was withheld.
    set, and over twice as many as any control period did. Three bursts blame nobody, but the set
    isn't cleared, and the report asks for more `--trials`. A rare timer does that to an innocent pool
    in up to one run of twenty, until the run is long enough for control periods to show it too.
-   So can each worker's first job, if it wakes a runtime's helper threads, so warm the service up.
+   So can each worker's first job, if it wakes a runtime's helper threads, so use `--warm-up`.
 
 ## How the processor time is reached
 
@@ -218,7 +234,8 @@ spreads out timers, so a short window may need more `--trials` there.
   does. A socket's job is followed until its connection closes.
 - Somebody else's job on a connection that was already open, or on one that opens and closes within
   a period and leaves no trace, as a Unix connection does, or one from another address. It falls on
-  trials and control periods alike, and counts as background.
+  trials and control periods alike, and counts as background. So does one that reuses the port of a
+  connection from the last minute, as some do after a warm-up of thousands of jobs.
 
 ## What's proved, and what's tested
 
@@ -231,9 +248,13 @@ that takes the place of a timer's, or a thread that didn't live through every ke
 
 Proved about the trials:
 - No job is sent unless, since the last one, the wait for its end has succeeded and the service has
-  been judged idle. A pipe has nothing to wait for, so there it's only judged idle. Idle means as many
+  been judged idle. A pipe has no end to wait for, so there it's only judged idle. Idle means as many
   threads in each wait as at rest, apart from those that never settled. Learning the rest, and seeing
   a connection close, are only tested.
+- That rule covers warm-up jobs too. A warm-up that finishes has run the step that sends a job just N
+  times, and no trial or control period starts until it has finished. With 0 there's no warm-up.
+  Waiting for a pipe to be read, telling new workers from a job's threads, and that warm-up jobs aren't
+  taken for somebody else's, are only tested.
 - A round with a period that's marked as overlapping is never kept. Every other is kept as it was,
   and each thread that lived through them all is judged on just its own counts in those rounds.
   Marking a period is only tested.
