@@ -7,7 +7,7 @@ from harness import herd, pool
 
 port = int(os.environ["PORT"])
 
-for option, where in [("--port", port), ("--unix", "herd.sock"), ("--pipe", "herd")]:
+for option, where in [("--port", port), ("--unix", "warmed.sock"), ("--pipe", "herd")]:
     log = f"{where}.log"
     with pool("epoll", 8, where, "--log", log) as pid:
         for jobs in [-1, 1000001, "lots"]:

@@ -7,7 +7,7 @@ from harness import herd, pool, pool_command, sweep
 
 port = int(os.environ["PORT"])
 
-for option, where in [("--port", port), ("--unix", "herd.sock"), ("--pipe", "herd")]:
+for option, where in [("--port", port), ("--unix", "exiting.sock"), ("--pipe", "herd")]:
     with pool("threads", 8, where, "--exit-after", 20) as pid:
         herd(pid, option, where, "--warm-up", 50, code=2, has=[r"\Aherd: during the warm-up: .+\n\Z"])
 
