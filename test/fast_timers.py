@@ -10,5 +10,14 @@ port = int(os.environ["PORT"])
 # no tick, so the short window has to leave room for a machine that wakes everyone a few ms late.
 with pool("exclusive", 8, port, "--tick", 0.04) as pid:
     herd(pid, "--port", port, code=3, has=["Inconclusive: .* shorter --window"])
-    runs = [herd(pid, "--port", port, "--window", "10ms", code={0, 3}) for _ in range(9)]
+    short = (pid, "--port", port, "--window", "10ms")
+    runs = [herd(*short, code={0, 1, 3}) for _ in range(9)]
     assert sum("No group" in run for run in runs) >= 5, runs
+
+    # About one run in 2,000 blames it, because by chance nearly all of the ticks fell in trials.
+    # Chance doesn't repeat itself, whereas trials that caught more than their share of the ticks
+    # would show all the more in a longer run.
+    blamed = [run for run in runs if "Group 1" in run]
+    assert len(blamed) <= 1, blamed
+    if blamed:
+        herd(*short, "--trials", 400, code={0, 3})
