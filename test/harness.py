@@ -10,6 +10,7 @@ import tempfile
 import threading
 import time
 import uuid
+from concurrent.futures import ThreadPoolExecutor
 
 
 def is_asleep(process):
@@ -90,6 +91,21 @@ def herd(*arguments, code, has=(), lacks=()):
     for pattern in lacks:
         assert not re.search(pattern, output), f"{arguments}: didn't expect {pattern}\n{output}"
     return output
+
+
+@contextlib.contextmanager
+def adds_under(seconds, style, option, where):
+    """Times the block against a plain run on a herd of eight, which goes beside it to share the load."""
+    def plain_run(pid):
+        herd(pid, option, where, code=1)
+        return time.monotonic()
+
+    with pool(style, 8, where) as pid, ThreadPoolExecutor(1) as executor:
+        plain_end = executor.submit(plain_run, pid)
+        yield
+        end = time.monotonic()
+        added = end - plain_end.result()
+    assert added < seconds, f"{option}: took {added:.1f} s longer than a plain run"
 
 
 def cpu_figure(output):
