@@ -244,7 +244,12 @@ the numbers that go into the report. They're about runs that don't panic. Below,
 watchers of one descriptor, or the threads that sleep in one way, in each case without a dispatcher. A
 background is *steady* if a thread slept equally often in every control period. A job *wakes* a
 thread here only if it makes it sleep more often. Unless a rule says so, it doesn't cover a wakeup
-that takes the place of a timer's, or a thread that didn't live through every kept round.
+that takes the place of a timer's, or a thread that didn't live through every kept round. No rule
+covers a thread that starts and ends within one period, as one for each request may. It's never seen.
+
+Nothing proves that the figures are the service's real waste. They're known to be too low if jobs are
+shared out among several groups, as among SO_REUSEPORT listeners. The cause can then be missed, and
+the verdict on growth can be wrong either way (see REVIEWS.md).
 
 Proved about the trials:
 - No job is sent unless, since the last one, the wait for its end has succeeded and the service has
@@ -253,30 +258,32 @@ Proved about the trials:
   a connection close, are only tested.
 - That rule covers warm-up jobs too. A warm-up that finishes has run the step that sends a job just N
   times, and no trial or control period starts until it has finished. With 0 there's no warm-up.
+  That doesn't prove that the service has done those jobs: it may have queued them, and look idle.
   Waiting for a pipe to be read, telling new workers from a job's threads, and that warm-up jobs aren't
   taken for somebody else's, are only tested.
 - A round with a period that's marked as overlapping is never kept. Every other is kept as it was,
   and each thread that lived through them all is judged on just its own counts in those rounds.
   Marking a period is only tested.
-- A thread's allowance is its median control period.
+- The background that's allowed for in each thread is its median control period.
 
 Proved about blame:
 - Every group passed a test of waking together, and so did the set of every descriptor that's
   given as its cause or as a suspect. Choosing between cause and suspect is only tested.
 - Threads pass only if ten trials each woke two or more of them beyond their control period, or if
   two of them that are told of every job each wake for most jobs, and did so in the same trial.
-  Waking for most jobs means being quiet in under half as many trials as control periods. A thread is
-  told of every job if it has the entry in a level-triggered epoll instance of its own, or is in
-  `poll` or `select` when nobody's seen to watch the entry.
+  Waking for most jobs means being quiet in under half as many trials as control periods. A thread
+  counts as told of every job if it has the entry in a level-triggered epoll instance of its own,
+  without EPOLLEXCLUSIVE, or is in `poll` or `select` when nobody's seen to watch the entry.
 - So a set never passes if only one of its threads ever woke more in a trial than in its control
   period, or if its background is steady and each job wakes at most one of it.
-- A group is only given no cause and no suspect if no descriptor whose set passed has two of it.
+- If two of a group's threads watch a descriptor whose set passed, the group has a cause or a suspect.
 - A dispatcher is in no group.
 - No thread is in two groups, or is listed twice among a descriptor's watchers.
 
 Proved about finding a group:
 - A set with a steady background passes if every job wakes two or more of it. That takes ten trials
-  if it's always the same number, and never more than nine for each thread of the set.
+  if it's always the same number, and never more than nine for each thread of the set. A set that
+  only some jobs wake may never pass.
 - Whatever the background, a set passes if two of it are told of every job and woke in every trial,
   once each has slept through 26 control periods. Finding any other pool with timers is only tested.
 - If a set passes, some group has at least one of its threads. That it has all the right ones is only
@@ -303,13 +310,15 @@ Proved about a projection:
 - Wasted processor time at today's size is the share for each thread but one. The share is the mean
   of what trials cost beyond their control periods, without the costs over either ceiling and each
   trial's busiest thread under the first. At other sizes it's in proportion to the pool less one.
-- It's never 0. It's left out just when a time is missing, or by the test for withholding it.
+- That time is never 0. It's left out just when a thread's time is missing, or by the test for
+  withholding it.
 - A ceiling is twice the level where its search stops. The search only passes a level if trials have
   over twice as many costs just above it (up to four times it) as control periods do, or if ten trials
   had more costs above it than their control periods. It always passes if trials have over twice as
   many just above it as control periods have up to eight times it. The rest of that choice, where the
   search starts, and how close the figure comes, are only tested.
-- Neither falls as the pool grows, and there's a row for today's size and each one that was asked for.
+- Neither the wakeups nor the time falls as the pool grows. There's a row for today's size, and for
+  each one that was asked for.
 
 Proved about several sizes:
 - Whenever the command is started, the step that stops it is run to its end before the next start,
@@ -321,11 +330,13 @@ Proved about several sizes:
 - The top of its range counts every thread of a group that woke in every trial or in nearly every
   control period, less one for each group. It also counts such threads outside the groups, if a set
   has two of them. The rest of the range, and how often it holds the truth, are only tested.
-- The right two sizes are compared. The waste is said to grow, or not to, just when that's so
-  everywhere in both ranges, neither size was inconclusive and the larger had more threads. That
-  never contradicts the two sizes' own figures, and the summary's exit code follows it.
-- A projection follows the rules above, before it's rounded for the table. There's none if growth is
-  unsettled, and otherwise there's one for each `--pool`. The default sizes are only tested.
+- The largest size is compared with the largest that's at most half of it. The waste is said to grow,
+  or not to, just when that's so everywhere in both ranges, neither size was inconclusive and the
+  larger had more threads. That never contradicts the two sizes' figures in the summary, and the
+  summary's exit code follows it.
+- A projection follows the rules in "The test for growth", before it's rounded for the table. There's
+  none if growth is unsettled, and otherwise there's one for each `--pool`. The default sizes are
+  only tested.
 
 Checked at run time: that the service holds the pipe or socket. A pipe is checked once, and stays
 open. A socket's listeners are looked at before each period, and checked again before the next job if
