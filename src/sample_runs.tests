@@ -15,15 +15,16 @@ fn period(thread_count: Int, switches: fn(Int) -> Size) -> Period {
   }
 }
 
-// Returns 20 rounds for threads that are numbered from 1. Both functions take a round and a thread,
+// Returns rounds for threads that are numbered from 1. Both functions take a round and a thread,
 // and return a number of switches. Each switch costs 10 microseconds.
 pub fn rounds_of(
   thread_count: Int,
   background: fn(Int, Int) -> Size,
   job: fn(Int, Int) -> Size,
+  trials: Int = 20,
 ) -> Rounds {
   var rounds = Rounds.new()
-  for round in 0..20 {
+  for round in 0..trials {
     rounds.add(Round {
       trial: period(thread_count, thread => background(round, thread) + job(round, thread)),
       control: period(thread_count, thread => background(round, thread)),
@@ -34,8 +35,8 @@ pub fn rounds_of(
 }
 
 // The same, for a service with no background, where `wakes` says whom a round's job wakes.
-pub fn quiet_history(thread_count: Int, wakes: fn(Int, Int) -> Bool) -> History {
-  History.of(rounds_of(thread_count, (_, _) => 0, (round, thread) => Int(wakes(round, thread))))
+pub fn quiet_history(thread_count: Int, wakes: fn(Int, Int) -> Bool, trials: Int = 20) -> History {
+  History.of(rounds_of(thread_count, (_, _) => 0, (round, id) => Int(wakes(round, id)), trials))
 }
 
 // An eventfd, which each of the threads watches as its descriptor 5.

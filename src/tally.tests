@@ -29,6 +29,13 @@ test "a quiet service's groups add up exactly, each with one thread that's neede
     == :found(Total { wakeups: 500, least: 500, most: 500, cpu_time: :measured(50_000) })
 }
 
+test "a job that goes to one of two herds needs one thread, and not two" {
+  history = quiet_history(12, (round, id) => (id - 1) / 6 == round % 2, trials: 60)
+  objects = [watched(1, [1, 2, 3, 4, 5, 6]), watched(2, [7, 8, 9, 10, 11, 12])]
+  expect tally_of(survey_of(history, objects))
+    == :found(Total { wakeups: 500, least: 500, most: 500, cpu_time: :measured(50_000) })
+}
+
 test "the worker that a job needs doesn't widen the range of its helpers' group" {
   is_in_turn = each(false, true)
   history =

@@ -125,6 +125,16 @@ def pool_command(style, *arguments, workers="{workers}"):
     return f"{start} {workers} {shlex.join(map(str, arguments))}"
 
 
+def copies_command(copies, workers, port):
+    """Returns a command for --start that runs herds on one port. Both numbers are shell arithmetic."""
+    each = pool_command("threads", port, workers=f"$(({workers}))")
+    return f"for _ in $(seq $(({copies}))); do {each} & done; wait"
+
+
+def is_about(figure, expected):
+    return round(abs(float(figure) - expected), 1) <= 0.2
+
+
 def processes_marked(mark):
     found = []
     for process in filter(str.isdigit, os.listdir("/proc")):
