@@ -2,6 +2,7 @@ import random
 import ./report { Style }
 import ./sample_runs { Layout, Pool, Timer, quiet_history, rounds_of, survey_of, watched }
 import ./trials { Counters, Period, Round, Rounds }
+import ./projection
 
 fn tally_of(survey: Survey) -> Tally {
   of(survey, report.write(survey, [], 0, Style { entry_name: "port 80" }).verdict)
@@ -34,6 +35,40 @@ test "a job that goes to one of two herds needs one thread, and not two" {
   objects = [watched(1, [1, 2, 3, 4, 5, 6]), watched(2, [7, 8, 9, 10, 11, 12])]
   expect tally_of(survey_of(history, objects))
     == :found(Total { wakeups: 500, least: 500, most: 500, cpu_time: :measured(50_000) })
+}
+
+// How many of each of three pools of six a job wakes.
+type Woken = Int where 0 <= it <= 6
+type Jobs = List<[Woken; 3]> where 1 <= it.size <= 5
+
+test "whomever jobs wake, the waste is all that each woke of a group but one" (jobs: Jobs) {
+  history = quiet_history(
+    18,
+    (round, id) => (id - 1) % 6 < jobs[round % jobs.size][(id - 1) / 6],
+    trials: 120,
+  )
+
+  survey = survey_of(
+    history,
+    List.filled_by(3, pool => watched(pool + 1, List.filled_by(6, at => 6 * pool + at + 1))),
+  )
+
+  :found(total) = tally_of(survey) else return
+  groups = survey.find_groups()
+  needless = groups.map(group => jobs.sum(job => {
+    max(group.members.count(id => (id - 1) % 6 < job[(id - 1) / 6]) - 1, 0)
+  }))
+
+  // Each group's figures are in whole hundredths.
+  truth = 100 * needless.sum() / jobs.size
+  expect (total.wakeups - truth).abs() <= 2 * groups.size
+  expect total.least <= truth + 1 and truth <= total.most + 1
+
+  for at, group in groups {
+    now = projection.project(history, group.members, [])[0]
+    expect (now.wakeups - 100 * needless[at] / jobs.size).abs() <= 2
+    expect now.cpu_ns is some(ns) and (ns - 10_000 * needless[at] / jobs.size).abs() <= 18
+  }
 }
 
 test "the worker that a job needs doesn't widen the range of its helpers' group" {
