@@ -31,10 +31,11 @@ None.
 11. Waste is never said not to grow just because the background hid it. A cleared size counts as
     zero, so rule 7's exceptions carry over.
 12. Warm-up jobs count in no figure, and aren't taken for somebody else's.
+13. Sharing jobs out among listeners neither hides waste nor invents it.
 
 ## Other rules
-- One thread of each group is taken to be needed for a job, and the rest are needless. A service that
-  means to tell every worker of every job is reported too.
+- A job needs one thread of each group that it woke, and the rest are needless. A service that means
+  to tell every worker of every job is reported too.
 - An overlapping job is one that's still running when its period ends, or one that somebody else sent
   during a period. Either discards the trial along with its control period.
 - A local socket is a Unix stream socket, or a TCP port on the loopback address.

@@ -216,6 +216,39 @@ proof fn share_is_a_thread(added: Int, asleep: Int, size: Int, rounds: Int) {
     and (size < 2 or size * added >= 2 * added)
 }
 
+// Whether every thread of a set slept through a trial, and through the control period beside it.
+pub data Idle { trial: Bool, control: Bool }
+
+// A job that missed a set only shows if the background left it asleep too. This counts the periods
+// in which that could have been seen, and is at least one.
+fn chances_to_miss(rounds: [Idle]) -> Int {
+  max(max(rounds.count(idle => idle.control), rounds.count(idle => idle.trial)), 1)
+}
+
+// Estimates how many of the set's `size` threads a job needs, given how many it wakes. Both are in
+// hundredths. A job needs one if it wakes any, so this is the share of the jobs that do.
+pub fn needed_per_job(rounds: [Idle], woken: Int, size: ThreadCount) -> Int {
+  require size > 0, 0 <= woken <= 100 * size
+
+  claim woken - 100 * (size - 1) <= result <= 100
+  claim if rounds.all(idle => not idle.trial) { result == 100 }
+
+  // A busy background leaves few chances, but fewer jobs than woken / size couldn't wake that many.
+  chances = chances_to_miss(rounds)
+  max(100 * (chances - rounds.count(idle => idle.trial)) / chances, woken / size)
+}
+
+// Returns each round's estimate of the share of jobs that miss the set. The control periods' term
+// adds up to nothing, and is there so that the estimates vary as much as their mean does.
+pub fn missed_jobs(rounds: [Idle]) -> List<F64> {
+  chances = F64(chances_to_miss(rounds))
+  share = F64(rounds.count(idle => idle.trial)) / chances
+  usual = F64(rounds.count(idle => idle.control)) / F64(rounds.size)
+  rounds.map(idle => {
+    (F64(Int(idle.trial)) - share * (F64(Int(idle.control)) - usual)) * F64(rounds.size) / chances
+  })
+}
+
 spec fn excess_of(sample: Sample, margin: Int) -> Int { sample.trial - sample.control - margin }
 
 spec fn total_excess(samples: [Sample], margin: Int) -> Int {

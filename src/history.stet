@@ -1,7 +1,7 @@
 // Compares each thread's context switches with its own background.
 part history_terms, history_lemmas
 
-import ./evidence { Sample, Sighting, ThreadCount }
+import ./evidence { Idle, Sample, Sighting, ThreadCount }
 import ./trials { Counters, Rounds, ThreadId }
 import ./waste { Cost, CpuTime }
 
@@ -261,9 +261,24 @@ pub fn History.rules_out_a_group(self, threads: [ThreadId]) -> Bool {
   threads.size < 2 or evidence.rules_out_a_group(@sightings(threads))
 }
 
+// Says for each round whether all of the threads slept through its trial, and its control period.
+fn History.idle_periods(self, threads: [ThreadId]) -> List<Idle> {
+  List.filled_by(@round_count, round => Idle {
+    trial: threads.all(id => @track(id).trials[round].voluntary == 0),
+    control: threads.all(id => @track(id).controls[round].voluntary == 0),
+  })
+}
+
 // Returns the least and the most of the threads that a job could be seen to wake, in hundredths.
-pub fn History.woken_range(self, threads: [ThreadId]) -> (Int, Int) {
-  evidence.woken_range(@sightings(threads), ThreadCount(threads.size))
+// A job that missed one of `groups` counts as waking one thread of it, so that each needs just one.
+pub fn History.woken_range(self, threads: [ThreadId], groups: [List<ThreadId>]) -> (Int, Int) {
+  var sightings = @sightings(threads)
+  for group in groups {
+    missed = evidence.missed_jobs(@idle_periods(group))
+    for round, edit sighting in sightings { sighting.woken += missed[round] }
+  }
+
+  evidence.woken_range(sightings, ThreadCount(threads.size))
 }
 
 // Estimates how many of the threads a job wakes, in hundredths of a thread.
@@ -286,6 +301,19 @@ pub fn History.woken_per_job(self, threads: [ThreadId]) -> Int {
     evidence.woken_per_job(@samples(active), ThreadCount(active.size)),
     evidence.woken_per_job(regulars_samples, ThreadCount(regulars.size)),
   )
+}
+
+// Estimates the needless wakeups among the threads, in hundredths for each job. A job needs one of
+// them only if it wakes any.
+pub fn History.needless_per_job(self, threads: [ThreadId]) -> Int {
+  require not threads.is_empty()
+
+  claim result <= 100 * (threads.size - 1)
+  claim result >= @woken_per_job(threads) - 100
+  claim if @every_trial_woke(threads) { result == @woken_per_job(threads) - 100 }
+
+  woken = @woken_per_job(threads)
+  woken - evidence.needed_per_job(@idle_periods(threads), woken, ThreadCount(threads.size))
 }
 
 // Returns the processor time of a thread's steady background, which is the floor of its times.

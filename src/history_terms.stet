@@ -87,6 +87,15 @@ pub spec fn History.always_woke(self, thread: ThreadId, quiet: Int) -> Bool {
     and count_up_to(track.controls, 0) >= quiet
 }
 
+// Says that none of the threads woke in a round's trial.
+pub spec fn History.trial_missed(self, threads: [ThreadId], round: Int) -> Bool {
+  every id in threads { @tracks.get(id)?.trials.get(round)?.voluntary == 0 }
+}
+
+pub spec fn History.every_trial_woke(self, threads: [ThreadId]) -> Bool {
+  every round in 0..@round_count { not @trial_missed(threads, round) }
+}
+
 // Says that the thread woke in over nine tenths of the control periods.
 pub spec fn History.seldom_rested(self, thread: ThreadId) -> Bool {
   @tracks.get(thread) is some(track) and 10 * count_up_to(track.controls, 0) < @round_count

@@ -6,17 +6,17 @@ import ./trials { ThreadId }
 // Linux can have, which is the largest pool that's projected by default.
 pub type PoolSize = Int where 2 <= it <= 16 * 4_194_304
 
-// Returns the needless wakeups for each job in a pool of `projected` idle workers, given that a job
-// woke `woken` of `measured`. Both amounts are in hundredths. One worker is needed, and each of the
-// others is taken to be as likely to wake as the measured ones were.
-pub fn needless_wakeups(woken: Int, measured: PoolSize, projected: PoolSize) -> Int {
-  require 100 <= woken <= 100 * measured
+// Returns the needless wakeups for each job in a pool of `projected` idle workers, given that there
+// were `needless` in one of `measured`. Both amounts are in hundredths. Each worker but one is
+// taken to be as likely to wake needlessly as the measured ones were.
+pub fn needless_wakeups(needless: Int, measured: PoolSize, projected: PoolSize) -> Int {
+  require 0 <= needless <= 100 * (measured - 1)
 
   claim 0 <= result <= 100 * (projected - 1)
-  claim if projected == measured { result == woken - 100 }
-  claim if woken == 100 * measured { result == 100 * (projected - 1) }
+  claim if projected == measured { result == needless }
+  claim if needless == 100 * (measured - 1) { result == 100 * (projected - 1) }
 
-  (woken - 100) * (projected - 1) / (measured - 1)
+  needless * (projected - 1) / (measured - 1)
 }
 
 // Returns the processor time that a job wastes in a pool of `projected` idle workers, given that it
@@ -31,15 +31,16 @@ pub fn needless_ns(wasted_ns: Size, measured: PoolSize, projected: PoolSize) -> 
 }
 
 pub proof fn larger_pools_waste_no_less(
-  woken: Int,
+  needless: Int,
   wasted_ns: Size,
   measured: PoolSize,
   smaller: PoolSize,
   larger: PoolSize,
 ) {
-  require 100 <= woken <= 100 * measured, smaller <= larger
+  require 0 <= needless <= 100 * (measured - 1), smaller <= larger
 
-  claim needless_wakeups(woken, measured, smaller) <= needless_wakeups(woken, measured, larger)
+  claim needless_wakeups(needless, measured, smaller)
+    <= needless_wakeups(needless, measured, larger)
   claim needless_ns(wasted_ns, measured, smaller) <= needless_ns(wasted_ns, measured, larger)
 }
 
@@ -76,7 +77,7 @@ pub fn project(history: History, group: [ThreadId], asked: [PoolSize]) -> List<W
 
   claim every waste in result {
     waste.wakeups
-        == needless_wakeups(history.woken_per_job(group), PoolSize(group.size), waste.pool)
+        == needless_wakeups(history.needless_per_job(group), PoolSize(group.size), waste.pool)
       and match history.wasted_per_job(group) {
         :measured(ns) => waste.cpu_ns == needless_ns(ns, PoolSize(group.size), waste.pool)
         :hidden | :unreported => waste.cpu_ns is none
@@ -84,17 +85,17 @@ pub fn project(history: History, group: [ThreadId], asked: [PoolSize]) -> List<W
   }
 
   size = PoolSize(group.size)
-  woken = history.woken_per_job(group)
+  needless = history.needless_per_job(group)
   cpu_time = history.wasted_per_job(group)
   pool_sizes(size, asked).map(pool => Waste {
     pool,
-    wakeups: needless_wakeups(woken, size, pool),
+    wakeups: needless_wakeups(needless, size, pool),
     cpu_ns: if cpu_time is :measured(ns) { needless_ns(ns, size, pool) } else { none },
   })
 }
 
 expect needless_ns(30_000, 4, 101) == 1_000_000
-expect needless_wakeups(800, 8, 64) == 6300
-expect needless_wakeups(300, 5, 9) == 400
+expect needless_wakeups(700, 8, 64) == 6300
+expect needless_wakeups(200, 5, 9) == 400
 expect pool_sizes(3, []) == [3, 6, 12, 24, 48]
 expect pool_sizes(8, [100, 4, 8]) == [4, 8, 100]

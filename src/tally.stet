@@ -29,17 +29,17 @@ fn total_time(times: [CpuTime]) -> CpuTime {
 
 // Returns the most of the threads that a job could be waking, in hundredths. A job's wakeup can
 // take the place of a timer's, so a thread that seldom sleeps through a period counts in full.
-fn most_woken(history: History, threads: [ThreadId]) -> Int {
+fn most_woken(history: History, threads: [ThreadId], groups: [List<ThreadId>]) -> Int {
   claim result >= 100 * threads.count(id => history.always_woke(id, 0) or history.seldom_rested(id))
 
   visible = threads.filter(id => not history.may_wake_for_every_job(id))
-  (_, most) = history.woken_range(visible)
+  (_, most) = history.woken_range(visible, groups)
   100 * (threads.size - visible.size) + most
 }
 
 fn total_of(survey: Survey) -> Total {
   spec groups = survey.find_groups()
-  claim result.wakeups == groups.sum(group => survey.history.woken_per_job(group.members) - 100)
+  claim result.wakeups == groups.sum(group => survey.history.needless_per_job(group.members))
 
   // Whatever the background, the range allows for each of these that woke in every trial, or in
   // nearly every control period.
@@ -51,15 +51,16 @@ fn total_of(survey: Survey) -> Total {
 
   history = survey.history
   found = survey.find_groups()
+  pools = found.map(group => group.members)
   members = found.flat_map(group => group.members)
   needed = 100 * found.size
-  wakeups = found.sum(group => history.woken_per_job(group.members) - 100)
-  (least, _) = history.woken_range(members)
+  wakeups = found.sum(group => history.needless_per_job(group.members))
+  (least, _) = history.woken_range(members, pools)
 
   // Finding one group doesn't show that there's no other, or that it has all of its threads.
   unmeasured = history.woken.count(id => not survey.threads.has(id))
   uncleared = survey.uncleared_beside(Set.of(members))
-  most = most_woken(history, members + uncleared.keys()) + 100 * unmeasured
+  most = most_woken(history, members + uncleared.keys(), pools) + 100 * unmeasured
 
   Total {
     wakeups,
