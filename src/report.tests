@@ -615,3 +615,32 @@ test "a waste of under a microsecond isn't rounded to 0" {
 
   expect cpu_figure(report_on(survey_of(History.of(rounds), [watched(0, pool)]))) == 0.3
 }
+
+test "four listeners that share the jobs out are found in the default trials" {
+  // They get 14, 11, 8 and 7 of the jobs.
+  reached = List.filled(14, 0) + List.filled(11, 1) + List.filled(8, 2) + List.filled(7, 3)
+  history = quiet_history(16, (round, id) => (id - 1) / 4 == reached[round], trials: 40)
+  listeners = List.filled_by(4, at => watched(at, pool.map(id => 4 * at + id)))
+  survey = Survey { ..survey_of(history, listeners), entry: listeners.map(each => each.object) }
+  expect report_on(survey).text.contains("""
+    Group 1: each job wakes 4.0 of 16 threads
+      Threads: 1-16
+      They woke together in 40 of 40 trials.
+      Cause: port 80 (fd 5 in process 100, 4 watchers)
+        4 registered it without EPOLLEXCLUSIVE. Add that flag, or give each its own.
+      Cause: port 80 (fd 5 in process 100, 4 watchers)
+        4 registered it without EPOLLEXCLUSIVE. Add that flag, or give each its own.
+      Waste, if the workers are idle and the same share of them wakes:
+          pool  needless/job  CPU us/job  % of a core at 100 jobs/s
+      (now) 16           3.0          30                        0.3
+    """)
+
+  expect report_on(survey).text.ends_with("""
+    Shared, but not blamed:
+      port 80 (fd 5 in process 100, 4 watchers)
+        Too few jobs reached it to tell. Try more --trials.
+      port 80 (fd 5 in process 100, 4 watchers)
+        Too few jobs reached it to tell. Try more --trials.
+
+    """)
+}

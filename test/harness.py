@@ -38,6 +38,13 @@ def pool(*arguments):
 
 
 @contextlib.contextmanager
+def copies(port, *pools):
+    """Runs pools of threads that each have a listener on one port. Yields their processes."""
+    with contextlib.ExitStack() as stack:
+        yield [stack.enter_context(pool("threads", workers, port, *rest)) for workers, *rest in pools]
+
+
+@contextlib.contextmanager
 def stranger(send_job):
     """Sends a job of its own every 10 ms."""
     is_done = threading.Event()
@@ -112,6 +119,12 @@ def cpu_figure(output):
     """Returns the first group's CPU us/job at today's size, or None if there's no figure."""
     figure = re.search(r"\(now\) \d+ +[\d.]+ *([\d.]*)", output)[1]
     return float(figure) if figure else None
+
+
+def group_totals(output):
+    """Returns how many threads a report's groups have, and their needless wakeups."""
+    rows = re.findall(r"\(now\) (\d+) +([\d.]+)", output)
+    return sum(int(size) for size, _ in rows), sum(float(wakeups) for _, wakeups in rows)
 
 
 def is_close(figure, quiet):
