@@ -3,8 +3,8 @@ import random
 import ./groups { Survey }
 import ./history { History }
 import ./trials { Counters, Period, Round, Rounds }
-import ./waits { Thread, Wait }
-import ./watchers { Manner, Watched, Watcher }
+import ./waits { Look, Thread, Wait }
+import ./watchers { Manner, Object, Watched, Watcher }
 
 fn period(thread_count: Int, switches: fn(Int) -> Size) -> Period {
   Period {
@@ -172,10 +172,15 @@ fn Pool.draw_period(
 
 // Draws a run. The workers are numbered from 1, and then come the bystanders and any dispatcher.
 pub fn Pool.draw(self, trials: Int, edit rng: random.Rng) -> Survey {
+  @draw_copy(List.filled(trials, true), edit rng)
+}
+
+// The same, for one of several copies. `is_reached` says which rounds' jobs come to this one.
+pub fn Pool.draw_copy(self, is_reached: [Bool], edit rng: random.Rng) -> Survey {
   phases = List.filled_by(@workers + @bystanders, _ => rng.float())
   var rounds = Rounds.new()
-  for round in 0..trials {
-    trial = @draw_period(round, has_job: true, phases, edit rng)
+  for round, has_job in is_reached {
+    trial = @draw_period(round, has_job, phases, edit rng)
     rounds.add(Round { trial, control: @draw_period(round, has_job: false, phases, edit rng) })
   }
 
@@ -196,4 +201,36 @@ pub fn Pool.draw(self, trials: Int, edit rng: random.Rng) -> Survey {
         + List.filled_by(phases.size, at => watched(at + 1, [at + 1])),
     )
   }
+}
+
+// Joins copies into one service, in which each has a listener. Their threads and descriptors are
+// numbered on from 0, 100, 200 and so on.
+pub fn side_by_side(copies: [Survey]) -> Survey {
+  empty = Period { activity: Map() }
+  var kept = List.filled(copies[0].history.round_count, Round { trial: empty, control: empty })
+  var threads = Look(), objects = List<Watched>()
+  for at, one in copies {
+    for id, thread in one.threads { threads[100 * at + id] = thread }
+    for id, track in one.history.tracks {
+      for number, edit round in kept {
+        round.trial.activity[100 * at + id] = track.trials[number]
+        round.control.activity[100 * at + id] = track.controls[number]
+      }
+    }
+
+    for each in one.watched {
+      :eventfd(number) = each.object else panic("samples watch only eventfds")
+      objects.push(Watched {
+        object: :eventfd(100 * at + number),
+        watchers: each.watchers.map(
+          watcher => Watcher { ..watcher, thread: 100 * at + watcher.thread, process: 100 + at }
+        ),
+      })
+    }
+  }
+
+  var rounds = Rounds.new()
+  for round in kept { rounds.add(round) }
+  entry = List.filled_by(copies.size, at => Object.eventfd(100 * at))
+  Survey { history: History.of(rounds), threads, watched: objects, entry }
 }

@@ -1,0 +1,119 @@
+// Draws services whose jobs are shared out among copies, each with a listener of its own.
+import random
+import ./groups { Survey }
+import ./report { Report, Style }
+import ./sample_runs { Layout, Pool, Timer, side_by_side }
+import ./tally { Tally }
+
+// The first `herds` of the copies are like `pool`, and the others wake one worker for each job.
+data Copies { count: Int, herds: Int, pool: Pool }
+
+// `jobs` is how many jobs each copy got.
+data Drawn { survey: Survey, jobs: List<Int>, report: Report, tally: Tally }
+
+fn Copies.draw(self, trials: Int, edit rng: random.Rng) -> Drawn {
+  reached = List.filled_by(trials, _ => rng.below(@count))
+  survey = side_by_side(List.filled_by(@count, at => {
+    pool = if at < @herds { @pool } else { Pool { ..@pool, wakes: :in_turn(1) } }
+    pool.draw_copy(reached.map(each => each == at), edit rng)
+  }))
+
+  written = report.write(survey, [], 0, Style { entry_name: "port 80" })
+  jobs = List.filled_by(@count, at => reached.count(each => each == at))
+  Drawn { survey, jobs, report: written, tally: tally.of(survey, written.verdict) }
+}
+
+// The needless wakeups that the drawn jobs really had, in hundredths.
+fn Copies.truth(self, run: Drawn) -> Int {
+  100 * (@pool.workers - 1) * run.jobs[..@herds].sum() / run.jobs.sum()
+}
+
+// Returns the line that a report has under a copy's listener, if that isn't blamed.
+fn Drawn.excuse_for(self, at: Int) -> Str? {
+  unblamed = try @report.text.cut_text("Shared, but not blamed:\n").1
+  after = try unblamed.cut_text("  port 80 (fd 5 in process {100 + at},").1
+  (try after.lines().first_where(line => line.starts_with("    "))).trim()
+}
+
+test "however a quiet service's jobs are shared out, its waste is what they really had" {
+  layout = each(Layout.epoll, :select, :dispatched)
+  var rng = random.new(1)
+  for (count, herds) in [(2, 2), (3, 3), (4, 4), (8, 8), (16, 16), (2, 1), (4, 3)] {
+    for workers in [2, 3, 4, 8] {
+      copies = Copies { count, herds, pool: Pool { workers, wakes: :all, timer: :quiet, layout } }
+      for trials in [40, 40, 40, 200] {
+        run = copies.draw(trials, edit rng)
+        :found(total) = run.tally else panic("nothing was found in {copies}")
+        expect (copies, (total.wakeups - copies.truth(run)).abs() <= 2 * count) == (copies, true)
+      }
+    }
+  }
+}
+
+test "a quiet listener is the cause just if ten jobs woke its watchers together" {
+  (count, herds) = each((2, 1), (4, 4), (4, 2), (8, 1), (8, 8), (16, 12))
+  var rng = random.new(1)
+  for workers in [2, 4, 8] {
+    copies = Copies { count, herds, pool: Pool { workers, wakes: :all, timer: :quiet } }
+    for trials in [10, 40, 40, 200] {
+      run = copies.draw(trials, edit rng)
+      for at, jobs in run.jobs {
+        is_cause = run.report.text.contains("Cause: port 80 (fd 5 in process {100 + at},")
+        expect is_cause == (at < herds and jobs >= 10)
+      }
+
+      members = run.survey.find_groups().flat_map(group => group.members)
+      expect members.all(id => id < 100 * herds)
+    }
+  }
+}
+
+const timers: List<Timer> = [:quiet, :together(1000), :apart(1000), :random(500), :apart(100)]
+
+test "whatever its timers, a herd's listener isn't called innocent, and nor is its service" {
+  timer = each(timers)
+  var rng = random.new(1), excused = 0
+  for (count, herds) in [(4, 4), (4, 1), (16, 1), (16, 16)] {
+    for workers in [2, 4, 8] {
+      copies = Copies { count, herds, pool: Pool { workers, wakes: :all, timer } }
+      for trials in [10, 40, 40, 200] {
+        run = copies.draw(trials, edit rng)
+        expect run.report.verdict is not :no_group
+        for at in 0..herds {
+          excused += Int(run.excuse_for(at) == "Its watchers weren't seen to wake together.")
+        }
+      }
+    }
+  }
+
+  expect excused == 0
+}
+
+test "whatever its timers, the range nearly always has what an equal share of the jobs would waste" {
+  timer = each(timers)
+  var rng = random.new(1), found = 0, missed = 0
+  for (count, herds) in [(2, 1), (4, 4), (4, 3), (8, 8)] {
+    for workers in [2, 4, 8] {
+      copies = Copies { count, herds, pool: Pool { workers, wakes: :all, timer } }
+      for trials in [40, 40, 200, 200] {
+        :found(total) = copies.draw(trials, edit rng).tally else continue
+        found += 1
+        missed += Int(not (total.least <= 100 * (workers - 1) * herds / count <= total.most))
+      }
+    }
+  }
+
+  expect found >= 20 and missed <= 1
+}
+
+test "copies that wake one worker for each job aren't blamed, and are cleared when quiet" {
+  timer = each(timers)
+  var rng = random.new(1)
+  for (count, workers) in [(2, 8), (4, 1), (4, 4), (16, 2)] {
+    copies = Copies { count, herds: 0, pool: Pool { workers, wakes: :all, timer } }
+    for trials in [40, 40, 40, 200] {
+      verdict = copies.draw(trials, edit rng).report.verdict
+      expect verdict is not :group_found and (timer is not :quiet or verdict is :no_group)
+    }
+  }
+}
