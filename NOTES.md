@@ -76,6 +76,8 @@ None.
 - If a socket's listeners change during a run, they're checked again before the next job, and the run
   stops unless the service holds them all.
 - A named pipe is opened once, so a reader with no other writer sees its end when the run finishes.
+- A cured listener that too few jobs reached is reported as such, but doesn't stop a service from being
+  cleared. Only one that's registered to wake two of its watchers does.
 - An epoll instance that's shared by a fork looks like one for each process, which affects the advice
   and whether the entry is the cause or a suspect. So with EPOLLET or EPOLLONESHOT, a thread with an
   instance of its own isn't taken to be told of every job.

@@ -62,6 +62,14 @@ pub fn responds(samples: [Sample]) -> Bool {
 // Whether the set seems to wake together, though perhaps not clearly enough to blame it.
 pub fn may_wake_together(samples: [Sample]) -> Bool { exceeds(samples, 1, deviations: 2) }
 
+// Whether the jobs that reach the set are seen to wake just one of it. With no background, that
+// takes five such jobs at two deviations, and ten at three.
+pub fn wakes_one_at_a_time(samples: [Sample], deviations: Int) -> Bool {
+  lone =
+    samples.map(each => Sample { trial: Int(each.trial == 1), control: Int(each.control == 1) })
+  exceeds(lone, 0, deviations)
+}
+
 // This many bursts are a reason for doubt, though not for blame.
 pub const min_bursts = 3
 

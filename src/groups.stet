@@ -1,5 +1,5 @@
 // Finds the groups of threads that wake together, and what links each of them.
-part rules
+part listeners, rules
 
 import ./evidence { ThreadCount }
 import ./history { History }
@@ -16,9 +16,10 @@ pub table Sleep | description: Str {
 }
 
 pub type Cause =
-  | descriptor(Watched)
+  | descriptors(List<Watched>)  // There's more than one if jobs are shared out among them.
   | suspects(List<Watched>)  // Their watchers woke together, but something else could explain it.
-  | unseen(Sleep)            // No descriptor that /proc shows explains it.
+  | unseen(Sleep)  // No descriptor that /proc shows explains it.
+  | too_few_jobs  // None of their listeners had enough jobs to be judged by itself.
 
 pub data Group { members: List<ThreadId>, cause: Cause }
 
@@ -72,9 +73,9 @@ spec fn Survey.shows_a_herd(self, threads: [ThreadId]) -> Bool {
 pub fn Survey.woke_together(self, threads: [ThreadId]) -> Bool {
   claim if result { threads.size >= 2 and @shows_a_herd(threads) }
 
-  // A group's estimate is at least the one thread that a job needs, so its waste can be projected.
+  // A group's estimate is at least the threads that jobs need, so its waste can be projected.
   claim if result {
-    if @history.woken_per_job(threads) returns woken { woken >= 100 }
+    if @history.needless_per_job(threads) returns needless { needless >= 0 }
   }
 
   // Two regulars that are told of every job are enough.
@@ -84,7 +85,7 @@ pub fn Survey.woke_together(self, threads: [ThreadId]) -> Bool {
     }
   }
 
-  if evidence.wakes_together(@history.samples(threads)) { return true }
+  if evidence.wakes_together(@history.padded_samples(threads)) { return true }
 
   // A background can hide a small group from that test, however many trials there are. But two
   // threads that each wake for most jobs have to share some.
@@ -162,7 +163,7 @@ fn shares_a_thread(watched: Watched, threads: Set<ThreadId>) -> Bool {
 // be known to wake them all when a job arrives, or be the only thing that they wait on.
 fn Survey.is_convicted(self, watched: Watched) -> Bool {
   members = Set.of(watched.threads_except(@dispatcher()))
-  (@is_entry(watched) and watched.watchers.count(watcher => watcher.manner.invites_a_herd) >= 2)
+  (@is_entry(watched) and watched.invites_a_herd())
     or @watched.count(other => shares_a_thread(other, members)) == 1
 }
 
@@ -170,11 +171,14 @@ fn Survey.is_convicted(self, watched: Watched) -> Bool {
 // it names none, no such descriptor has two of its threads.
 spec fn is_founded(survey: Survey, group: Group) -> Bool {
   survey.woke_together(group.members) and match group.cause {
-    :descriptor(watched) => survey.workers_on(watched) == group.members
+    :descriptors(causes) => not causes.is_empty() and every watched in causes {
+      survey.woke_together(survey.workers_on(watched))
+        and every id in survey.workers_on(watched) { group.members.has(id) }
+    }
     :suspects(suspects) => every watched in suspects {
       survey.woke_together(survey.workers_on(watched))
     }
-    :unseen(_) => every watched in survey.watched {
+    :unseen(_) | :too_few_jobs => every watched in survey.watched {
       if survey.woke_together(survey.workers_on(watched)) {
         watched.watchers.count(watcher => group.members.has(watcher.thread)) < 2
       }
@@ -182,16 +186,34 @@ spec fn is_founded(survey: Survey, group: Group) -> Bool {
   }
 }
 
-fn Survey.group_on(self, watched: Watched, candidates: [Watched]) -> Group {
-  proved require @woke_together(@workers_on(watched))
+// Returns the watchers of any of the descriptors, apart from a dispatcher.
+fn Survey.workers_of(self, pool: [Watched]) -> List<ThreadId> {
+  claim result.all_distinct(id => id)
+  claim every id: ThreadId {
+    result.has(id) == any watched in pool { @workers_on(watched).has(id) }
+  }
+
+  dispatcher = @dispatcher()
+  Set.of(pool.flat_map(watched => watched.threads_except(dispatcher))).keys()
+}
+
+// Makes one group of the workers on some descriptors, among which jobs are shared out. Each is
+// still judged by its own workers. `candidates` has all of those whose workers woke together.
+fn Survey.group_on(self, pool: [Watched], candidates: [Watched]) -> Group {
+  proved require @woke_together(@workers_of(pool))
   proved require every candidate in candidates { @woke_together(@workers_on(candidate)) }
+  proved require every watched in @watched {
+    if @woke_together(@workers_on(watched)) { candidates.has(watched) }
+  }
 
-  claim is_founded(self, result) and result.members == @workers_on(watched)
+  claim is_founded(self, result) and result.members == @workers_of(pool)
 
-  members = watched.threads_except(@dispatcher())
-  if @is_convicted(watched) { return Group { members, cause: :descriptor(watched) } }
+  members = @workers_of(pool)
+  causes = pool.filter(each => candidates.has(each) and @is_convicted(each))
+  if not causes.is_empty() { return Group { members, cause: :descriptors(causes) } }
   member_set = Set.of(members)
-  Group { members, cause: :suspects(candidates.filter(each => shares_a_thread(each, member_set))) }
+  suspects = candidates.filter(each => shares_a_thread(each, member_set))
+  Group { members, cause: if suspects.is_empty() { :too_few_jobs } else { :suspects(suspects) } }
 }
 
 table sleep_of(wait: Wait) -> Sleep {
@@ -256,9 +278,11 @@ fn Survey.unlinked_group(self, sleep: Sleep, placed: Set<ThreadId>) -> Group? {
   if not @woke_together(family) { return none }
   prove family.all_distinct(id => id)
   responders = family.filter(id => @history.is_regular(id) or @history.responds([id]))
-  if @woke_together(responders) { return @group_of(responders, sleep) }
+  if @woke_together(responders) and not @shares_jobs_out(family, responders) {
+    return @group_of(responders, sleep)
+  }
 
-  // If each job wakes a different few of a large pool, none of them stands out by itself.
+  // If each job wakes a different few of a large pool, not all of them stand out by themselves.
   members = family.filter(id => @history.woken_per_job([id]) > 0)
   prove members.all_distinct(id => id)
   @group_of(if @woke_together(members) { members } else { family }, sleep)
@@ -307,7 +331,11 @@ pub fn Survey.find_groups(self) -> List<Group> {
     .sorted_by(watched => (not @is_entry(watched), watched.watchers.size))
     .filter(watched => @woke_together(watched.threads_except(dispatcher)))
 
-  var groups = List<Group>(), placed = Set<ThreadId>()
+  var groups = List<Group>()
+  listeners = @herd_listeners()
+  if @woke_together(@workers_of(listeners)) { groups.push(@group_on(listeners, candidates)) }
+
+  var placed = Set.of(groups.flat_map(group => group.members))
   for at, watched in candidates {
     invariant every group in groups { is_founded(self, group) }
     invariant are_apart(groups)
@@ -319,7 +347,7 @@ pub fn Survey.find_groups(self) -> List<Group> {
     if workers.any(id => placed.has(id)) { continue }
     spec earlier = groups
     spec member = workers[0]
-    groups.push(@group_on(watched, candidates))
+    groups.push(@group_on([watched], candidates))
     prove is_in_a_group(member, groups)
     prove every id: ThreadId {
       if is_in_a_group(id, earlier) { is_in_a_group(id, groups) }

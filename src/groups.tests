@@ -5,7 +5,7 @@ const pool: List<Int> = [1, 2, 3, 4]
 
 test "the job's descriptor is the cause, and not another that the same workers share" {
   survey = survey_of(quiet_history(4, (_, _) => true), [watched(1, pool), watched(0, pool)])
-  expect survey.find_groups() == [Group { members: pool, cause: :descriptor(watched(0, pool)) }]
+  expect survey.find_groups() == [Group { members: pool, cause: :descriptors([watched(0, pool)]) }]
 }
 
 test "workers that take turns aren't a group, whatever they share" {
@@ -20,7 +20,7 @@ test "workers that a timer wakes together aren't a group" {
 
 test "behind a dispatcher, the only descriptor that workers wait on is the cause" {
   survey = survey_of(quiet_history(5, (_, _) => true), [watched(0, [5]), watched(1, pool)])
-  expect survey.find_groups() == [Group { members: pool, cause: :descriptor(watched(1, pool)) }]
+  expect survey.find_groups() == [Group { members: pool, cause: :descriptors([watched(1, pool)]) }]
 }
 
 test "a dispatcher is the entry's only watcher, however many listeners the entry has" {
@@ -37,7 +37,7 @@ test "a dispatcher isn't one of the group on another descriptor, but is still li
 
   bell = watched(1, [1, 2, 3])
   expect survey_of(history, [watched(0, [1]), bell]).find_groups()
-    == [Group { members: [2, 3], cause: :descriptor(bell) }]
+    == [Group { members: [2, 3], cause: :descriptors([bell]) }]
 }
 
 test "descriptors that can't be told apart are only suspects" {
@@ -60,7 +60,7 @@ test "beside another descriptor, the entry is the cause only if it can wake two 
   var entry = watched(0, pool[..count], manner)
   entry.watchers.append(watched(0, pool[count..], :exclusive).watchers)
   objects: List<Watched> = [entry, watched(1, pool)]
-  cause: Cause = if is_cause and count == 2 { :descriptor(entry) } else { :suspects(objects) }
+  cause: Cause = if is_cause and count == 2 { :descriptors([entry]) } else { :suspects(objects) }
   expect survey_of(quiet_history(4, (_, _) => true), objects).find_groups()
     == [Group { members: pool, cause }]
 }
@@ -129,9 +129,8 @@ test "any service's groups are apart, and name only descriptors with two watcher
 
   for group in groups {
     named: List<Watched> = match group.cause {
-      :descriptor(object) => [object]
-      :suspects(suspects) => suspects
-      :unseen(_) => []
+      :descriptors(linked) | :suspects(linked) => linked
+      :unseen(_) | :too_few_jobs => []
     }
 
     for object in named { expect woken.count(id => object.threads().has(id)) >= 2 }

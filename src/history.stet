@@ -157,6 +157,49 @@ pub fn History.samples(self, threads: [ThreadId]) -> List<Sample> {
   })
 }
 
+// Like `samples`, but a trial that woke none of the threads counts as waking one. Its job went
+// elsewhere and needed none of them, so it's no more against a group than a job that woke just one.
+pub fn History.padded_samples(self, threads: [ThreadId]) -> List<Sample> {
+  claim result.size == @round_count
+  claim result.count(sample => sample.trial - sample.control > 1) <= @trials_that_woke_two(threads)
+
+  samples = @samples(threads)
+  idle = @idle_periods(threads)
+  List.filled_by(@round_count, round => if idle[round].trial {
+    Sample { ..samples[round], trial: 1 }
+  } else {
+    samples[round]
+  })
+}
+
+// Counts the trials that woke at least two more of the threads than their control periods did.
+pub fn History.trials_together(self, threads: [ThreadId]) -> Int {
+  @samples(threads).count(each => each.trial - each.control > 1)
+}
+
+// Whether the jobs that reach the threads are seen to wake just one, with no sign that some wake
+// more.
+pub fn History.wakes_one_at_a_time(self, threads: [ThreadId], deviations: Int) -> Bool {
+  // An allowance that a timer has raised could hide all but one of the threads that a job woke.
+  above_floors = List.filled_by(@round_count, round => Sample {
+    trial: threads.count(id => @track(id).trials[round].voluntary > @track(id).floor),
+    control: threads.count(id => @track(id).controls[round].voluntary > @track(id).floor),
+  })
+
+  evidence.wakes_one_at_a_time(above_floors, deviations)
+    and not evidence.may_wake_together(@padded_samples(threads))
+}
+
+// Whether some job woke none of the threads.
+pub fn History.is_ever_missed(self, threads: [ThreadId]) -> Bool {
+  @idle_periods(threads).any(idle => idle.trial)
+}
+
+// Whether the background woke the threads too often to show how many jobs miss them.
+pub fn History.hides_misses(self, threads: [ThreadId]) -> Bool {
+  @idle_periods(threads).count(idle => idle.control) < evidence.min_samples
+}
+
 // Whether jobs wake any of the threads.
 pub fn History.responds(self, threads: [ThreadId]) -> Bool {
   claim if result {

@@ -106,6 +106,30 @@ test "whatever its timers, the range nearly always has what an equal share of th
   expect found >= 20 and missed <= 1
 }
 
+test "if no listener has enough jobs, they're one group with no cause, or else inconclusive" {
+  var rng = random.new(1)
+  pool = Pool { workers: 3, wakes: :all, timer: :quiet }
+  expect Copies { count: 16, herds: 16, pool }.draw(40, edit rng).report.text.contains(
+    "  No cause is named, since too few jobs reached each of their listeners. Try more --trials.\n"
+  )
+
+  lone = Copies { count: 16, herds: 1, pool }.draw(40, edit rng)
+  expect lone.tally == :inconclusive
+  expect lone.excuse_for(0) == "Too few jobs reached it to tell. Try more --trials."
+  expect lone.report.text.contains(
+    "Inconclusive: too few jobs reached 1 of the 16 listeners to tell. Try more --trials.\n"
+  )
+}
+
+test "the range allows for a large pool that no job happened to reach" {
+  var rng = random.new(1)
+  small = Pool { workers: 3, wakes: :all, timer: :quiet }.draw(40, edit rng)
+  large =
+    Pool { workers: 21, wakes: :all, timer: :quiet }.draw_copy(List.filled(40, false), edit rng)
+  :found(total) = tally.of(side_by_side([small, large]), :group_found) else panic("it has a total")
+  expect total.least == 200 and total.wakeups == 200 and total.most >= (200 + 2000) / 2
+}
+
 test "copies that wake one worker for each job aren't blamed, and are cleared when quiet" {
   timer = each(timers)
   var rng = random.new(1)
@@ -115,5 +139,14 @@ test "copies that wake one worker for each job aren't blamed, and are cleared wh
       verdict = copies.draw(trials, edit rng).report.verdict
       expect verdict is not :group_found and (timer is not :quiet or verdict is :no_group)
     }
+  }
+}
+
+test "nor are copies blamed whose watchers only look as if they'd all be woken" {
+  pool = Pool { workers: each(2, 8), wakes: :latest, timer: each(timers) }
+  var rng = random.new(1)
+  for (count, trials) in [(4, 40), (4, 200), (16, 40), (16, 200)] {
+    expect Copies { count, herds: count, pool }.draw(trials, edit rng).report.verdict
+      is not :group_found
   }
 }

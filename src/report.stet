@@ -60,7 +60,7 @@ fn advice(manner: Manner) -> Str {
 fn explain(survey: Survey, group: Group, style: Style) -> List<Text> {
   var lines = List<Text>()
   match group.cause {
-    :descriptor(watched) => {
+    :descriptors(causes) => for watched in causes {
       lines.push("Cause: {describe(survey, watched, style)}")
       for manner in Manner.all {
         count = watched.watchers.count(watcher => watcher.manner == manner)
@@ -82,6 +82,9 @@ fn explain(survey: Survey, group: Group, style: Style) -> List<Text> {
         }
       )
     }
+    :too_few_jobs => lines.push(
+      "No cause is named, since too few jobs reached each of their listeners. Try more --trials."
+    )
   }
 
   lines
@@ -128,7 +131,7 @@ fn project(survey: Survey, group: Group, style: Style) -> List<Text> {
 fn group_section(survey: Survey, number: Int, group: Group, style: Style) -> Text {
   woken = hundredths(survey.history.woken_per_job(group.members))
   together = max(
-    survey.history.samples(group.members).count(each => each.trial - each.control > 1),
+    survey.history.trials_together(group.members),
     survey.history.regulars_samples(group.members).count(each => each.trial > 1),
   )
   var lines: List<Text> = [
@@ -150,9 +153,8 @@ fn group_section(survey: Survey, number: Int, group: Group, style: Style) -> Tex
 // together.
 fn unblamed_section(survey: Survey, found: [Group], style: Style) -> Text {
   named = Set.of(found.flat_map(group => match group.cause {
-    :descriptor(watched) => [watched.object].list()
-    :suspects(suspects) => suspects.map(watched => watched.object)
-    :unseen(_) => []
+    :descriptors(linked) | :suspects(linked) => linked.map(watched => watched.object)
+    :unseen(_) | :too_few_jobs => []
   }))
 
   unblamed = survey.watched.filter(each => each.watchers.size > 1 and not named.has(each.object))
@@ -164,6 +166,8 @@ fn unblamed_section(survey: Survey, found: [Group], style: Style) -> Text {
     text.add(
       if survey.woke_together(threads) {
         "    Its watchers' wakeups are explained above.\n"
+      } else if objects.any(watched => survey.is_untold(watched)) {
+        "    Too few jobs reached it to tell. Try more --trials.\n"
       } else {
         "    Its watchers weren't seen to wake together.\n"
       }
@@ -257,6 +261,13 @@ fn doubts(survey: Survey) -> List<Text> {
     )
   }
 
+  doubtful = survey.doubtful_listeners().size
+  if doubtful > 0 {
+    reasons.push(
+      "too few jobs reached {doubtful} of the {survey.entry.size} listeners to tell. Try more --trials."
+    )
+  }
+
   // Those would explain any lack of evidence, so the vaguer reasons are only given without them.
   if not reasons.is_empty() {
     reasons
@@ -326,6 +337,9 @@ pub fn write(survey: Survey, discarded: [Overlap], unmeasured: Int, style: Style
 
   // Nor if two of them woke in nearly every control period, whatever the trials showed.
   claim if survey.has_two_that_seldom_rested() { result.verdict is not :no_group }
+
+  // Nor if too few jobs reached a listener that could wake a herd.
+  claim if result.verdict is :no_group { survey.doubtful_listeners().is_empty() }
 
   // Nor if three trials each woke two or more of a set whose background is steady.
   claim if result.verdict is :no_group {

@@ -222,9 +222,11 @@ pub fn side_by_side(copies: [Survey]) -> Survey {
       :eventfd(number) = each.object else panic("samples watch only eventfds")
       objects.push(Watched {
         object: :eventfd(100 * at + number),
-        watchers: each.watchers.map(
-          watcher => Watcher { ..watcher, thread: 100 * at + watcher.thread, process: 100 + at }
-        ),
+        watchers: each.watchers.map(watcher => Watcher {
+          ..watcher,
+          thread: 100 * at + watcher.thread,
+          process: 100 + at,
+        }),
       })
     }
   }

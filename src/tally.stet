@@ -60,7 +60,9 @@ fn total_of(survey: Survey) -> Total {
   // Finding one group doesn't show that there's no other, or that it has all of its threads.
   unmeasured = history.woken.count(id => not survey.threads.has(id))
   uncleared = survey.uncleared_beside(Set.of(members))
-  most = most_woken(history, members + uncleared.keys(), pools) + 100 * unmeasured
+  most = most_woken(history, members + uncleared.keys(), pools)
+    + 100 * unmeasured
+    + survey.waste_untold(pools)
 
   Total {
     wakeups,

@@ -32,6 +32,11 @@ pub fn Watched.threads_except(self, excused: ThreadId?) -> List<ThreadId> {
   @threads().filter(id => excused != id)
 }
 
+// Whether one event can wake two of its watchers.
+pub fn Watched.invites_a_herd(self) -> Bool {
+  @watchers.count(watcher => watcher.manner.invites_a_herd) >= 2
+}
+
 const epoll_input = 0x1 | 0x2 | 0x40              // EPOLLIN, EPOLLPRI, EPOLLRDNORM
 const epoll_exclusive = 1 << 28                   // EPOLLEXCLUSIVE
 const epoll_reports_once = (1 << 30) | (1 << 31)  // EPOLLONESHOT, EPOLLET

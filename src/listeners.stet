@@ -1,0 +1,60 @@
+// Judges a service whose jobs are shared out among several listeners, as by SO_REUSEPORT.
+part of groups
+
+pub fn Survey.has_several_listeners(self) -> Bool { @entry.size > 1 }
+
+// Whether this is one of several listeners, and too few jobs reached it to show either that its
+// watchers wake together or that they wake one at a time. The second takes less evidence if the
+// kernel picks one of them anyway.
+pub fn Survey.is_untold(self, watched: Watched) -> Bool {
+  @has_several_listeners()
+    and @is_entry(watched)
+    and watched.watchers.size >= 2
+    and not @woke_together(watched.threads())
+    and not @history.wakes_one_at_a_time(
+      watched.threads(),
+      if watched.invites_a_herd() { 3 } else { 2 },
+    )
+}
+
+// Returns the untold listeners that could be hiding a herd. The kernel wakes just one watcher of
+// any other.
+pub fn Survey.doubtful_listeners(self) -> List<Watched> {
+  @watched.filter(each => each.invites_a_herd() and @is_untold(each))
+}
+
+// Returns the listeners whose watchers are tested as one pool: those that woke together, and the
+// doubtful ones that some job seemed to wake together. Between them they have enough jobs.
+fn Survey.herd_listeners(self) -> List<Watched> {
+  doubtful = @doubtful_listeners()
+  @watched.filter(each => if doubtful.has(each) {
+    @history.trials_together(each.threads()) > 0
+  } else {
+    @is_entry(each) and @woke_together(each.threads())
+  })
+}
+
+// Whether the jobs that missed a family's `responders` may have gone to its other threads, which
+// had too few each to be seen to respond.
+fn Survey.shares_jobs_out(self, family: [ThreadId], responders: [ThreadId]) -> Bool {
+  seen = Set.of(responders)
+  @history.is_ever_missed(responders)
+    and (@has_several_listeners() or @history.bursts(family.filter(id => not seen.has(id))) > 0)
+}
+
+// Returns how many more needless wakeups a job could have than the trials show, in hundredths,
+// because jobs are shared out. `groups` has each group's threads.
+pub fn Survey.waste_untold(self, groups: [List<ThreadId>]) -> Size {
+  if not @has_several_listeners() { return 0 }
+
+  // A doubtful listener is due an equal share of the jobs, and each could wake all of its watchers.
+  placed = Set.of(groups.flat_map(members => members))
+  shortfall = @doubtful_listeners().sum(each => {
+    (threads, size) = (each.threads(), each.watchers.size)
+    seen = if threads.all(id => placed.has(id)) { @history.woken_per_job(threads) } else { 0 }
+    max(100 * size / @entry.size - seen, 0) * (size - 1) / size
+  })
+
+  // A group may have been charged its needed thread for jobs that never reached it.
+  Size(shortfall + 100 * groups.count(members => @history.hides_misses(members)))
+}
