@@ -150,3 +150,9 @@ test "nor are copies blamed whose watchers only look as if they'd all be woken" 
       is not :group_found
   }
 }
+
+test "copies that each hand a job from a dispatcher to one worker are cleared" {
+  var rng = random.new(1)
+  pool = Pool { workers: 4, wakes: :in_turn(1), timer: :quiet, layout: :cluster }
+  expect Copies { count: 2, herds: 0, pool }.draw(40, edit rng).report.verdict == :no_group
+}

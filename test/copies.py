@@ -2,7 +2,7 @@
 """Measures real pools that share their jobs out, since each has its own listener on one port."""
 import os
 
-from harness import copies, group_totals, herd, is_about
+from harness import copies, group_totals, herd, is_about, pool
 
 port = int(os.environ["PORT"])
 CAUSE = f"Cause: the listener on port {port} "
@@ -26,3 +26,7 @@ with copies(port, (8,), (8, CURED)) as pids:
                   has=[rf"{CAUSE}\(fd \d+ in process {pids[0]},", "weren't seen to wake together"])
     threads, wakeups = group_totals(output)
     assert threads == 8 and 2.5 <= wakeups <= 4.5 and output.count(CAUSE) == 1, output
+
+# Each has a dispatcher, which sleeps in the same way as the worker that it hands a job to.
+with pool("bells", 4, port, "--epoll-dispatcher") as one, pool("bells", 4, port, "--epoll-dispatcher") as other:
+    herd(one, other, "--port", port, "--trials", 20, code=0)
