@@ -2,11 +2,16 @@
 import random
 import ./groups { Survey }
 import ./report { Report, Style }
-import ./sample_runs { Layout, Pool, Timer, side_by_side }
+import ./sample_runs { Layout, Pool, Timer, Wakes, side_by_side, survey_of, watched }
 import ./tally { Tally }
 
 // The first `herds` of the copies are like `pool`, and the others wake one worker for each job.
-data Copies { count: Int, herds: Int, pool: Pool }
+data Copies {
+  count: Int,
+  herds: Int,
+  pool: Pool,
+  has_bell: Bool = false,  // A copy's workers all watch one more eventfd.
+}
 
 // `jobs` is how many jobs each copy got.
 data Drawn { survey: Survey, jobs: List<Int>, report: Report, tally: Tally }
@@ -15,7 +20,9 @@ fn Copies.draw(self, trials: Int, edit rng: random.Rng) -> Drawn {
   reached = List.filled_by(trials, _ => rng.below(@count))
   survey = side_by_side(List.filled_by(@count, at => {
     pool = if at < @herds { @pool } else { Pool { ..@pool, wakes: :in_turn(1) } }
-    pool.draw_copy(reached.map(each => each == at), edit rng)
+    one = pool.draw_copy(reached.map(each => each == at), edit rng)
+    if not @has_bell { return one }
+    survey_of(one.history, one.watched + [watched(99, List.filled_by(pool.workers, id => id + 1))])
   }))
 
   written = report.write(survey, [], 0, Style { entry_name: "port 80" })
@@ -155,4 +162,36 @@ test "copies that each hand a job from a dispatcher to one worker are cleared" {
   var rng = random.new(1)
   pool = Pool { workers: 4, wakes: :in_turn(1), timer: :quiet, layout: :cluster }
   expect Copies { count: 2, herds: 0, pool }.draw(40, edit rng).report.verdict == :no_group
+}
+
+// Returns the needless wakeups that a run is said to have, in hundredths.
+fn Drawn.wakeups(self) -> Int? {
+  match @tally {
+    :cleared => 0
+    :inconclusive => none
+    :found(total) => Int(total.wakeups)
+  }
+}
+
+test "several copies of any quiet pool are said to waste what one does" {
+  (layout, has_bell) = (each(Layout.all), each(false, true))
+  var rng = random.new(1)
+  for (workers, wakes) in [
+    (4, Wakes.first),
+    (4, :in_turn(1)),
+    (4, :in_turn(2)),
+    (3, :all),
+    (8, :all),
+  ] {
+    pool = Pool { workers, wakes, timer: :quiet, layout }
+    alone = Copies { count: 1, herds: 1, pool, has_bell }.draw(40, edit rng).wakeups()
+      else panic("one quiet copy is settled")
+
+    for (count, trials) in [(2, 40), (3, 40), (4, 40), (4, 40), (4, 40), (8, 40), (4, 200)] {
+      copies = Copies { count, herds: count, pool, has_bell }
+      shared = copies.draw(trials, edit rng).wakeups()
+      expect (copies, shared is some(wakeups) and (wakeups - alone).abs() <= 2 * count)
+        == (copies, true)
+    }
+  }
 }
