@@ -27,16 +27,18 @@ pub data Group { members: List<ThreadId>, cause: Cause }
 // `threads` and `watched` have only threads that were measured.
 pub data Survey { history: History, threads: Look, watched: List<Watched>, entry: List<Object> }
 
-// Says that the thread is seen to wait on the entry, and that no other is.
-spec fn Survey.is_dispatcher(self, id: ThreadId) -> Bool {
-  (any watched in @watched {
-    @entry.has(watched.object) and not watched.watchers.is_empty()
-  })
+// Says that the thread is seen to wait on the entry, and that no other is on the same listener.
+spec fn Survey.watches_alone(self, id: ThreadId) -> Bool {
+  (any watched in @watched { @entry.has(watched.object) and watched.threads().has(id) })
     and every watched in @watched {
-      if @entry.has(watched.object) {
+      if @entry.has(watched.object) and watched.threads().has(id) {
         every watcher in watched.watchers { watcher.thread == id }
       }
     }
+}
+
+spec fn Survey.is_dispatcher(self, id: ThreadId) -> Bool {
+  @watches_alone(id) and not @woke_together(@lone_watchers())
 }
 
 // Says that the kernel tells the thread of every job, or is taken to.
@@ -139,19 +141,27 @@ fn Survey.told_of_every_job(self) -> Set<ThreadId> {
 
 pub fn Survey.is_entry(self, watched: Watched) -> Bool { @entry.has(watched.object) }
 
-// Returns the entry's only watcher. Every job has to pass through it, so its wakeup is needed.
-pub fn Survey.dispatcher(self) -> ThreadId? {
-  claim every id: ThreadId { (result == id) == @is_dispatcher(id) }
+fn Survey.lone_watchers(self) -> List<ThreadId> {
+  claim every id: ThreadId { result.has(id) == @watches_alone(id) }
 
-  watchers = @watched.filter(each => @is_entry(each)).flat_map(each => each.watchers)
-  first = try watchers.first()
-  if watchers.all(each => each.thread == first.thread) { first.thread } else { none }
+  listeners = @watched.filter(each => @is_entry(each)).map(each => each.threads())
+  sharing = Set.of(listeners.filter(ids => ids.any(id => id != ids[0])).flat_map(ids => ids))
+  Set.of(listeners.flat_map(ids => ids)).keys().filter(id => not sharing.has(id))
+}
+
+// Returns each listener's only watcher. Every job that comes in there has to pass through it, so
+// its wakeup is needed. But a job comes in at just one, so there are none if they wake together.
+pub fn Survey.dispatchers(self) -> Set<ThreadId> {
+  claim every id: ThreadId { result.has(id) == @is_dispatcher(id) }
+
+  alone = @lone_watchers()
+  if @woke_together(alone) { Set() } else { Set.of(alone) }
 }
 
 // The watchers that a descriptor is judged by. A dispatcher wakes for every job whatever else it
 // watches, so it says nothing about them.
 spec fn Survey.workers_on(self, watched: Watched) -> [ThreadId] {
-  watched.threads_except(@dispatcher())
+  watched.threads_except(@dispatchers())
 }
 
 fn shares_a_thread(watched: Watched, threads: Set<ThreadId>) -> Bool {
@@ -162,7 +172,7 @@ fn shares_a_thread(watched: Watched, threads: Set<ThreadId>) -> Bool {
 // /proc doesn't say which one did. So waking together isn't enough to convict one. It must also
 // be known to wake them all when a job arrives, or be the only thing that they wait on.
 fn Survey.is_convicted(self, watched: Watched) -> Bool {
-  members = Set.of(watched.threads_except(@dispatcher()))
+  members = Set.of(watched.threads_except(@dispatchers()))
   (@is_entry(watched) and watched.invites_a_herd())
     or @watched.count(other => shares_a_thread(other, members)) == 1
 }
@@ -193,8 +203,8 @@ fn Survey.workers_of(self, pool: [Watched]) -> List<ThreadId> {
     result.has(id) == any watched in pool { @workers_on(watched).has(id) }
   }
 
-  dispatcher = @dispatcher()
-  Set.of(pool.flat_map(watched => watched.threads_except(dispatcher))).keys()
+  dispatchers = @dispatchers()
+  Set.of(pool.flat_map(watched => watched.threads_except(dispatchers))).keys()
 }
 
 // Makes one group of the workers on some descriptors, among which jobs are shared out. Each is
@@ -234,12 +244,14 @@ fn Survey.sleepers(self, sleep: Sleep) -> List<ThreadId> {
         and not @is_dispatcher(id))
   }
 
-  dispatcher = @dispatcher()
-  @threads.filter_map((id, thread) => if sleep_of(thread.wait) == sleep and dispatcher != id {
-    some(id)
-  } else {
-    none
-  })
+  dispatchers = @dispatchers()
+  @threads.filter_map(
+    (id, thread) => if sleep_of(thread.wait) == sleep and not dispatchers.has(id) {
+      some(id)
+    } else {
+      none
+    }
+  )
 }
 
 // Makes a group of threads that sleep in one way. They may share a descriptor whose other watchers
@@ -250,10 +262,10 @@ fn Survey.group_of(self, members: [ThreadId], sleep: Sleep) -> Group {
   claim is_founded(self, result) and result.members == members
 
   member_set = Set.of(members)
-  dispatcher = @dispatcher()
+  dispatchers = @dispatchers()
   suspects = @watched.filter(
     each => each.watchers.count(watcher => member_set.has(watcher.thread)) >= 2
-      and @woke_together(each.threads_except(dispatcher))
+      and @woke_together(each.threads_except(dispatchers))
   )
 
   Group { members, cause: if suspects.is_empty() { :unseen(sleep) } else { :suspects(suspects) } }
@@ -326,10 +338,10 @@ pub fn Survey.find_groups(self) -> List<Group> {
 
   // The job's own descriptor has the first claim on a thread. After that, a descriptor with fewer
   // watchers explains more than one that the whole service shares.
-  dispatcher = @dispatcher()
+  dispatchers = @dispatchers()
   candidates = @watched
     .sorted_by(watched => (not @is_entry(watched), watched.watchers.size))
-    .filter(watched => @woke_together(watched.threads_except(dispatcher)))
+    .filter(watched => @woke_together(watched.threads_except(dispatchers)))
 
   var groups = List<Group>()
   listeners = @herd_listeners()
@@ -343,7 +355,7 @@ pub fn Survey.find_groups(self) -> List<Group> {
     invariant every group in groups { spares_the_dispatcher(self, group) }
     invariant every done in candidates[..at] { reaches(groups, @workers_on(done)) }
 
-    workers = watched.threads_except(dispatcher)
+    workers = watched.threads_except(dispatchers)
     if workers.any(id => placed.has(id)) { continue }
     spec earlier = groups
     spec member = workers[0]
@@ -454,10 +466,10 @@ pub spec fn Survey.has_two_that_seldom_rested(self) -> Bool {
 fn Survey.possible_sleepers(self, sleep: Sleep) -> List<ThreadId> {
   claim every id: ThreadId { result.has(id) == @may_sleep(id, sleep) }
 
-  dispatcher = @dispatcher()
+  dispatchers = @dispatchers()
   @threads.filter_map((id, thread) => {
     may_sleep = thread.wait is :running or sleep_of(thread.wait) == sleep
-    if may_sleep and dispatcher != id { some(id) } else { none }
+    if may_sleep and not dispatchers.has(id) { some(id) } else { none }
   })
 }
 
@@ -466,8 +478,8 @@ fn Survey.possible_sleepers(self, sleep: Sleep) -> List<ThreadId> {
 fn Survey.possible_listeners(self) -> List<ThreadId> {
   claim every id: ThreadId { result.has(id) == @may_listen(id) }
 
-  dispatcher = @dispatcher()
-  @threads.filter_map((id, thread) => if thread.wait is :running or dispatcher == id {
+  dispatchers = @dispatchers()
+  @threads.filter_map((id, thread) => if thread.wait is :running or dispatchers.has(id) {
     some(id)
   } else {
     none
@@ -486,8 +498,8 @@ pub fn Survey.sets(self) -> List<List<ThreadId>> {
     }
   }
 
-  dispatcher = @dispatcher()
-  var sets = @watched.map(watched => watched.threads_except(dispatcher))
+  dispatchers = @dispatchers()
+  var sets = @watched.map(watched => watched.threads_except(dispatchers))
   sets.append(Sleep.all.map(sleep => @possible_sleepers(sleep)))
   sets.push(@possible_listeners())
   sets

@@ -24,11 +24,18 @@ test "behind a dispatcher, the only descriptor that workers wait on is the cause
 }
 
 test "a dispatcher is the entry's only watcher, however many listeners the entry has" {
-  (first, second, dispatcher) = each((1, 1, some(1)), (1, 2, none))
+  (first, second, dispatchers) = each((1, 1, [1].list()), (1, 2, List<Int>()))
   var survey =
     survey_of(quiet_history(2, (_, _) => true), [watched(0, [first]), watched(1, [second])])
   survey.entry.push(:eventfd(1))
-  expect survey.dispatcher() == dispatcher
+  expect survey.dispatchers().keys() == dispatchers
+}
+
+test "each listener has a dispatcher of its own, if a job wakes just one of them" {
+  history = quiet_history(4, (round, id) => id == round % 4 + 1)
+  objects = [watched(0, [1]), watched(1, [2]), watched(2, [3, 4]), watched(3, [4])]
+  survey = Survey { ..survey_of(history, objects), entry: objects.map(each => each.object) }
+  expect survey.dispatchers().keys() == [1, 2]
 }
 
 test "a dispatcher isn't one of the group on another descriptor, but is still listed as a watcher" {

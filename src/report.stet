@@ -160,8 +160,8 @@ fn unblamed_section(survey: Survey, found: [Group], style: Style) -> Text {
   unblamed = survey.watched.filter(each => each.watchers.size > 1 and not named.has(each.object))
   if unblamed.is_empty() { return "" }
   var text = "Shared, but not blamed:\n"
-  dispatcher = survey.dispatcher()
-  for threads, objects in unblamed.group_by(watched => watched.threads_except(dispatcher)) {
+  dispatchers = survey.dispatchers()
+  for threads, objects in unblamed.group_by(watched => watched.threads_except(dispatchers)) {
     for watched in objects { text.add("  {describe(survey, watched, style)}\n") }
     text.add(
       if survey.woke_together(threads) {
@@ -238,7 +238,7 @@ fn jobs_woke_somebody(survey: Survey) -> Bool {
 // Says why finding no group doesn't clear the service. There are no reasons if it does.
 fn doubts(survey: Survey) -> List<Text> {
   history = survey.history
-  dispatcher = survey.dispatcher()
+  dispatchers = survey.dispatchers()
   var reasons = List<Text>()
   if history.woken.any(thread => not survey.threads.has(thread)) {
     reasons.push(
@@ -274,7 +274,7 @@ fn doubts(survey: Survey) -> List<Text> {
   } else if not jobs_woke_somebody(survey) {
     ["jobs woke nobody, as far as the background shows. Check the job, or try more --trials."]
   } else if survey.watched.any(
-    each => evidence.may_wake_together(history.samples(each.threads_except(dispatcher)))
+    each => evidence.may_wake_together(history.samples(each.threads_except(dispatchers)))
   ) {
     ["jobs seem to wake several watchers, but that could be chance. Try more --trials."]
   } else if not survey.rules_out_groups() {

@@ -26,10 +26,12 @@ pub data Watched { object: Object, watchers: List<Watcher> }
 
 pub fn Watched.threads(self) -> List<ThreadId> { @watchers.map(watcher => watcher.thread) }
 
-pub fn Watched.threads_except(self, excused: ThreadId?) -> List<ThreadId> {
-  claim every id: ThreadId { result.has(id) == (@threads().has(id) and excused != id) }
+pub fn Watched.threads_except(self, excused: Set<ThreadId>) -> List<ThreadId> {
+  claim every id: ThreadId {
+    result.has(id) == (@threads().has(id) and not excused.has(id))
+  }
 
-  @threads().filter(id => excused != id)
+  @threads().filter(id => not excused.has(id))
 }
 
 // Whether one event can wake two of its watchers.
