@@ -6,6 +6,8 @@ pub type ThreadCount = Int where 0 <= it <= 4_194_304
 // How many threads of one set woke in a trial, and how many in the control period beside it.
 pub data Sample { trial: ThreadCount, control: ThreadCount }
 
+pub fn Sample.is_together(self) -> Bool { @trial - @control > 1 }
+
 // No test here can pass with fewer samples.
 pub const min_samples = 10
 

@@ -359,13 +359,13 @@ pub fn Survey.find_groups(self) -> List<Group> {
     if workers.any(id => placed.has(id)) { continue }
     spec earlier = groups
     spec member = workers[0]
-    groups.push(@group_on([watched], candidates))
+    group = @group_on(@with_peers(watched, placed), candidates)
+    placed.extend(group.members)
+    groups.push(group)
     prove is_in_a_group(member, groups)
     prove every id: ThreadId {
       if is_in_a_group(id, earlier) { is_in_a_group(id, groups) }
     }
-
-    placed.extend(workers)
   }
 
   spec linked = groups

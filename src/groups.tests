@@ -102,6 +102,14 @@ test "workers that are left over from a smaller group are still linked to what t
   ]
 }
 
+test "a pool that got too few jobs joins a group, unless the same jobs woke both" {
+  (first, second) = (watched(1, [1, 2]), watched(2, [3, 4]))
+  (from, members) = each((15, pool), (14, [1, 2].list()))
+  history = quiet_history(4, (round, id) => if id <= 2 { round < 15 } else { round >= from })
+  expect survey_of(history, [first, second]).find_groups()
+    == [Group { members, cause: :descriptors([first]) }]
+}
+
 test "a group with no descriptor has only the threads that woke" {
   (wait, sleep) = each(
     (Wait.futex, Sleep.futex),

@@ -174,7 +174,7 @@ pub fn History.padded_samples(self, threads: [ThreadId]) -> List<Sample> {
 
 // Counts the trials that woke at least two more of the threads than their control periods did.
 pub fn History.trials_together(self, threads: [ThreadId]) -> Int {
-  @samples(threads).count(each => each.trial - each.control > 1)
+  @samples(threads).count(each => each.is_together())
 }
 
 // Whether the jobs that reach the threads are seen to wake just one, with no sign that some wake
@@ -188,6 +188,16 @@ pub fn History.wakes_one_at_a_time(self, threads: [ThreadId], deviations: Int) -
 
   evidence.wakes_one_at_a_time(above_floors, deviations)
     and not evidence.may_wake_together(@padded_samples(threads))
+}
+
+// Whether some trial woke two or more of each set, beyond what its control period did.
+pub fn History.share_a_job(self, first: [ThreadId], second: [ThreadId]) -> Bool {
+  (ours, theirs) = (@samples(first), @samples(second))
+  for round, sample in ours {
+    if sample.is_together() and theirs[round].is_together() { return true }
+  }
+
+  false
 }
 
 // Whether some job woke none of the threads.

@@ -24,14 +24,40 @@ pub fn Survey.doubtful_listeners(self) -> List<Watched> {
 }
 
 // Returns the listeners whose watchers are tested as one pool: those that woke together, and the
-// doubtful ones that some job seemed to wake together. Between them they have enough jobs.
+// untold ones that some job seemed to wake together. Between them they may have enough jobs.
 fn Survey.herd_listeners(self) -> List<Watched> {
-  doubtful = @doubtful_listeners()
-  @watched.filter(each => if doubtful.has(each) {
+  @watched.filter(each => if not @is_untold(each) {
+    @is_entry(each) and @woke_together(each.threads())
+  } else if each.invites_a_herd() {
     @history.trials_together(each.threads()) > 0
   } else {
-    @is_entry(each) and @woke_together(each.threads())
+    @history.bursts(each.threads()) > 0
   })
+}
+
+// Returns a descriptor whose workers woke together, and any others that seem to do the same with
+// jobs that missed it, but got too few to make a group. Each copy of a service may have one.
+fn Survey.with_peers(self, watched: Watched, placed: Set<ThreadId>) -> List<Watched> {
+  proved require @woke_together(@workers_of([watched]))
+  proved require every id in @workers_on(watched) { not placed.has(id) }
+
+  claim result.has(watched) and @woke_together(@workers_of(result))
+  claim every id in @workers_of(result) { not placed.has(id) }
+
+  var pool: List<Watched> = [watched]
+  if not @history.is_ever_missed(@workers_of(pool)) { return pool }
+  dispatchers = @dispatchers()
+  for other in @watched {
+    workers = other.threads_except(dispatchers)
+    if workers.all(id => not placed.has(id))
+        and @history.bursts(workers) > 0
+        and not @woke_together(workers)
+        and not @history.share_a_job(workers, @workers_of(pool)) {
+      pool.push(other)
+    }
+  }
+
+  if @woke_together(@workers_of(pool)) { pool } else { [watched] }
 }
 
 // Whether the jobs that missed a family's `responders` may have gone to its other threads, which

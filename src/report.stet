@@ -160,13 +160,15 @@ fn unblamed_section(survey: Survey, found: [Group], style: Style) -> Text {
   unblamed = survey.watched.filter(each => each.watchers.size > 1 and not named.has(each.object))
   if unblamed.is_empty() { return "" }
   var text = "Shared, but not blamed:\n"
+  placed = Set.of(found.flat_map(group => group.members))
   dispatchers = survey.dispatchers()
   for threads, objects in unblamed.group_by(watched => watched.threads_except(dispatchers)) {
     for watched in objects { text.add("  {describe(survey, watched, style)}\n") }
     text.add(
       if survey.woke_together(threads) {
         "    Its watchers' wakeups are explained above.\n"
-      } else if objects.any(watched => survey.is_untold(watched)) {
+      } else if objects.any(watched => survey.is_untold(watched))
+          or (threads.all(id => placed.has(id)) and survey.history.bursts(threads) > 0) {
         "    Too few jobs reached it to tell. Try more --trials.\n"
       } else {
         "    Its watchers weren't seen to wake together.\n"
