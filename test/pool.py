@@ -24,6 +24,8 @@ STYLES = {
     "relay": "a dispatcher that tells threads of each job through one eventfd",
     "notify": "a dispatcher that notifies every thread of a condition",
     "notify-one": "a dispatcher that notifies one thread of a condition",
+    "lock": "threads that take turns to hold a lock and block on the entry",
+    "lock-all": "the same, but releasing the lock wakes every thread that waits for it",
     "bells": "a dispatcher that tells threads in turn, each through an eventfd of its own",
 }
 
@@ -71,6 +73,21 @@ log = os.open(options.log, os.O_WRONLY | os.O_CREAT | os.O_APPEND) if options.lo
 processes_started = 0  # In a worker process, this is its own number, from 0.
 
 
+class NoisyLock:
+    def __init__(self):
+        self.condition, self.is_held = threading.Condition(), False
+
+    def acquire(self):
+        with self.condition:
+            self.condition.wait_for(lambda: not self.is_held)
+            self.is_held = True
+
+    def release(self):
+        with self.condition:
+            self.is_held = False
+            self.condition.notify_all()
+
+
 def work():
     global jobs_done
     jobs_done += 1
@@ -86,8 +103,9 @@ def work():
 def open_listener(family, address):
     listener = socket.create_server(address, family=family, reuse_port=family != socket.AF_UNIX)
 
-    def answer_job():
+    def answer_job(on_accept=lambda: None):
         with listener.accept()[0] as connection, contextlib.suppress(ConnectionError):
+            on_accept()
             if options.hang_up:
                 return HANG_UPS[options.hang_up](connection)
             while connection.recv(4096):
@@ -241,6 +259,11 @@ elif options.style in ("notify", "notify-one"):
     start_dispatcher(take_job, lambda: with_condition(notify))
     for _ in range(options.workers):
         start_thread(lambda: serve(lambda: with_condition(lambda: condition.wait(until_tick())), None))
+elif options.style in ("lock", "lock-all"):
+    lock = threading.Lock() if options.style == "lock" else NoisyLock()
+    for _ in range(options.workers):
+        start_thread(lambda: serve(lambda: lock.acquire() or True, lambda: take_job(lock.release)))
+    start_thread(threading.Event().wait)  # It sleeps on a futex too, but is no worker.
 else:
     os.set_blocking(entry, options.style == "blocking")
     make_wait = {
