@@ -3,9 +3,10 @@ part listeners, rules
 
 import ./evidence { ThreadCount }
 import ./history { History }
+import ./measure { Measurement }
 import ./trials { ThreadId }
 import ./waits { Look, Thread, Wait }
-import ./watchers { Object, Watched }
+import ./watchers { Object, Table, Watched }
 
 pub table Sleep | description: Str {
   epoll         | "in epoll_wait"
@@ -26,6 +27,14 @@ pub data Group { members: List<ThreadId>, cause: Cause }
 // What's known of a service: how its threads woke, what they wait on, and where jobs come in.
 // `threads` and `watched` have only threads that were measured.
 pub data Survey { history: History, threads: Look, watched: List<Watched>, entry: List<Object> }
+
+// Links the threads that were measured to what they wait on. `tables` has each process's descriptors.
+pub fn Survey.of(measurement: Measurement, tables: Map<Int, Table>, entry: List<Object>) -> Survey {
+  history = History.of(measurement.rounds)
+  var threads = copy measurement.rest.threads
+  threads.retain((id, _) => history.tracks.has(id))
+  Survey { history, threads, watched: watchers.find_watched(threads, tables), entry }
+}
 
 // Says that the thread is seen to wait on the entry, and that no other is on the same listener.
 spec fn Survey.watches_alone(self, id: ThreadId) -> Bool {

@@ -11,9 +11,8 @@ import ./endpoints { Holdings }
 import ./evidence
 import ./groups { Survey }
 import ./growth { Run }
-import ./history { History }
 import ./launch
-import ./measure { Measurement, Plan }
+import ./measure { Plan }
 import ./pipe_entry { PipeEntry }
 import ./problem { Problem }
 import ./projection { PoolSize }
@@ -25,7 +24,6 @@ import ./tally
 import ./target { Entry, Target }
 import ./trials { ThreadId }
 import ./waits
-import ./watchers { Object }
 
 // No job is sent until the last one is over, and the service's latest look was judged idle.
 claim before Target.send_job(_) {
@@ -141,15 +139,6 @@ fn style_of(options: Options) -> Style {
   }
 }
 
-// Links the threads that were measured to what they wait on.
-fn survey_of(measurement: Measurement, entry: List<Object>) -> Survey {
-  history = History.of(measurement.rounds)
-  var threads = copy measurement.rest.threads
-  threads.retain((id, _) => history.tracks.has(id))
-  watched = watchers.find_watched(threads, service.read_tables(threads))
-  Survey { history, threads, watched, entry }
-}
-
 // `threads` is how many the service had at the end, whether or not they were measured.
 data Findings { survey: Survey, report: Report, threads: Int }
 
@@ -165,7 +154,8 @@ fn examine(options: Options, running: Service, job: [u8]) -> Findings {
 
   measurement = measure.run(edit subject, plan)
 
-  survey = survey_of(measurement, subject.entry.objects())
+  tables = service.read_tables(measurement.rest.threads)
+  survey = Survey.of(measurement, tables, subject.entry.objects())
   unmeasured = measurement.rounds.threads_seen().size - survey.threads.size
   written = report.write(survey, measurement.rounds.discarded, unmeasured, style_of(options))
   Findings { survey, report: written, threads: measurement.rest.threads.size }
