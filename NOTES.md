@@ -22,7 +22,7 @@ None.
    wakes along with a different worker each time. The other is a pool that only a few jobs wake
    together, if some control period woke half as many of its threads.
 8. Nobody is blamed just for handing a job from the entry to one worker, if the dispatcher can be
-   seen.
+   seen. A worker that only has its turn on the entry is no dispatcher.
 9. Processor time that the workers would have spent without the job neither adds to a group's waste
    nor cancels it, within the limits in README.md. If the background is too heavy for that, no time is
    given. Noise is never shown as a waste of 0.

@@ -1,5 +1,5 @@
 // Finds the groups of threads that wake together, and what links each of them.
-part listeners, rules
+part listeners, turns, rules
 
 import ./evidence { ThreadCount }
 import ./history { History }
@@ -21,24 +21,34 @@ pub type Cause =
   | suspects(List<Watched>)  // Their watchers woke together, but something else could explain it.
   | unseen(Sleep)  // No descriptor that /proc shows explains it.
   | too_few_jobs  // None of their listeners had enough jobs to be judged by itself.
+  | turns  // They take turns to wait on the entry.
 
 pub data Group { members: List<ThreadId>, cause: Cause }
 
 // What's known of a service: how its threads woke, what they wait on, and where jobs come in.
 // `threads` and `watched` have only threads that were measured.
-pub data Survey { history: History, threads: Look, watched: List<Watched>, entry: List<Object> }
+pub data Survey {
+  history: History,
+  threads: Look,
+  watched: List<Watched>,
+  entry: List<Object>,
+  moved: Set<ThreadId> = Set(),  // They were seen to swap waits while the service was at rest.
+}
 
-// Links the threads that were measured to what they wait on. `tables` has each process's descriptors.
+// Links the threads that were measured to what they wait on. `tables` has each process's
+// descriptors.
 pub fn Survey.of(measurement: Measurement, tables: Map<Int, Table>, entry: List<Object>) -> Survey {
   history = History.of(measurement.rounds)
   var threads = copy measurement.rest.threads
   threads.retain((id, _) => history.tracks.has(id))
-  Survey { history, threads, watched: watchers.find_watched(threads, tables), entry }
+  watched = watchers.find_watched(threads, tables)
+  Survey { history, threads, watched, entry, moved: measurement.rounds.threads_moved() }
 }
 
-// Says that the thread is seen to wait on the entry, and that no other is on the same listener.
+// Says that the thread stays on the entry, and that no other is seen to wait on the same listener.
 spec fn Survey.watches_alone(self, id: ThreadId) -> Bool {
-  (any watched in @watched { @entry.has(watched.object) and watched.threads().has(id) })
+  not @moved.has(id)
+    and (any watched in @watched { @entry.has(watched.object) and watched.threads().has(id) })
     and every watched in @watched {
       if @entry.has(watched.object) and watched.threads().has(id) {
         every watcher in watched.watchers { watcher.thread == id }
@@ -155,7 +165,9 @@ fn Survey.lone_watchers(self) -> List<ThreadId> {
 
   listeners = @watched.filter(each => @is_entry(each)).map(each => each.threads())
   sharing = Set.of(listeners.filter(ids => ids.any(id => id != ids[0])).flat_map(ids => ids))
-  Set.of(listeners.flat_map(ids => ids)).keys().filter(id => not sharing.has(id))
+  Set.of(listeners.flat_map(ids => ids))
+    .keys()
+    .filter(id => not sharing.has(id) and not @moved.has(id))
 }
 
 // Returns each listener's only watcher. Every job that comes in there has to pass through it, so
@@ -197,7 +209,7 @@ spec fn is_founded(survey: Survey, group: Group) -> Bool {
     :suspects(suspects) => every watched in suspects {
       survey.woke_together(survey.workers_on(watched))
     }
-    :unseen(_) | :too_few_jobs => every watched in survey.watched {
+    :unseen(_) | :too_few_jobs | :turns => every watched in survey.watched {
       if survey.woke_together(survey.workers_on(watched)) {
         watched.watchers.count(watcher => group.members.has(watcher.thread)) < 2
       }
@@ -216,14 +228,19 @@ fn Survey.workers_of(self, pool: [Watched]) -> List<ThreadId> {
   Set.of(pool.flat_map(watched => watched.threads_except(dispatchers))).keys()
 }
 
+// Says that these are all of the descriptors whose workers woke together.
+spec fn Survey.are_candidates(self, candidates: [Watched]) -> Bool {
+  (every candidate in candidates { @woke_together(@workers_on(candidate)) })
+    and every watched in @watched {
+      if @woke_together(@workers_on(watched)) { candidates.has(watched) }
+    }
+}
+
 // Makes one group of the workers on some descriptors, among which jobs are shared out. Each is
-// still judged by its own workers. `candidates` has all of those whose workers woke together.
+// still judged by its own workers.
 fn Survey.group_on(self, pool: [Watched], candidates: [Watched]) -> Group {
   proved require @woke_together(@workers_of(pool))
-  proved require every candidate in candidates { @woke_together(@workers_on(candidate)) }
-  proved require every watched in @watched {
-    if @woke_together(@workers_on(watched)) { candidates.has(watched) }
-  }
+  proved require @are_candidates(candidates)
 
   claim is_founded(self, result) and result.members == @workers_of(pool)
 
@@ -263,10 +280,11 @@ fn Survey.sleepers(self, sleep: Sleep) -> List<ThreadId> {
   )
 }
 
-// Makes a group of threads that sleep in one way. They may share a descriptor whose other watchers
-// went to an earlier group.
-fn Survey.group_of(self, members: [ThreadId], sleep: Sleep) -> Group {
+// Makes a group of threads that weren't found by a descriptor. They may still share one, such as
+// one whose other watchers went to an earlier group. If not, they have `link` as their cause.
+fn Survey.group_of(self, members: [ThreadId], take link: Cause) -> Group {
   proved require @woke_together(members)
+  proved require link is :unseen(_) | :turns
 
   claim is_founded(self, result) and result.members == members
 
@@ -277,7 +295,7 @@ fn Survey.group_of(self, members: [ThreadId], sleep: Sleep) -> Group {
       and @woke_together(each.threads_except(dispatchers))
   )
 
-  Group { members, cause: if suspects.is_empty() { :unseen(sleep) } else { :suspects(suspects) } }
+  Group { members, cause: if suspects.is_empty() { link } else { :suspects(suspects) } }
 }
 
 // Looks for a group among the threads that sleep in one way and aren't in a group yet.
@@ -300,13 +318,13 @@ fn Survey.unlinked_group(self, sleep: Sleep, placed: Set<ThreadId>) -> Group? {
   prove family.all_distinct(id => id)
   responders = family.filter(id => @history.is_regular(id) or @history.responds([id]))
   if @woke_together(responders) and not @shares_jobs_out(family, responders) {
-    return @group_of(responders, sleep)
+    return @group_of(responders, :unseen(sleep))
   }
 
   // If each job wakes a different few of a large pool, not all of them stand out by themselves.
   members = family.filter(id => @history.woken_per_job([id]) > 0)
   prove members.all_distinct(id => id)
-  @group_of(if @woke_together(members) { members } else { family }, sleep)
+  @group_of(if @woke_together(members) { members } else { family }, :unseen(sleep))
 }
 
 spec fn is_in_a_group(id: ThreadId, groups: [Group]) -> Bool {
@@ -327,6 +345,27 @@ spec fn reaches(groups: [Group], threads: [ThreadId]) -> Bool {
 
 spec fn spares_the_dispatcher(survey: Survey, group: Group) -> Bool {
   every id in group.members { not survey.is_dispatcher(id) }
+}
+
+// Returns the group of the workers that take turns on the entry, and that of its listeners' other
+// watchers, if they woke together.
+fn Survey.entry_groups(self, candidates: [Watched]) -> List<Group> {
+  proved require @are_candidates(candidates)
+
+  claim every group in result {
+    is_founded(self, group) and spares_the_dispatcher(self, group)
+  }
+
+  claim are_apart(result)
+
+  var groups = List<Group>()
+  rota = @rota()
+  if @woke_together(rota) { groups.push(@group_of(rota, :turns)) }
+
+  placed = Set.of(groups.flat_map(group => group.members))
+  listeners = @herd_listeners().filter(each => not shares_a_thread(each, placed))
+  if @woke_together(@workers_of(listeners)) { groups.push(@group_on(listeners, candidates)) }
+  groups
 }
 
 pub fn Survey.find_groups(self) -> List<Group> {
@@ -352,10 +391,7 @@ pub fn Survey.find_groups(self) -> List<Group> {
     .sorted_by(watched => (not @is_entry(watched), watched.watchers.size))
     .filter(watched => @woke_together(watched.threads_except(dispatchers)))
 
-  var groups = List<Group>()
-  listeners = @herd_listeners()
-  if @woke_together(@workers_of(listeners)) { groups.push(@group_on(listeners, candidates)) }
-
+  var groups = @entry_groups(candidates)
   var placed = Set.of(groups.flat_map(group => group.members))
   for at, watched in candidates {
     invariant every group in groups { is_founded(self, group) }
@@ -499,6 +535,7 @@ fn Survey.possible_listeners(self) -> List<ThreadId> {
 pub fn Survey.sets(self) -> List<List<ThreadId>> {
   claim every watched in @watched { result.has(@workers_on(watched)) }
   claim every sleep: Sleep { result.has(@possible_sleepers(sleep)) }
+  claim result.has(@rota())
   claim every first: ThreadId {
     every second: ThreadId {
       if @are_linked(first, second) {
@@ -511,6 +548,7 @@ pub fn Survey.sets(self) -> List<List<ThreadId>> {
   var sets = @watched.map(watched => watched.threads_except(dispatchers))
   sets.append(Sleep.all.map(sleep => @possible_sleepers(sleep)))
   sets.push(@possible_listeners())
+  sets.push(@rota())
   sets
 }
 

@@ -145,7 +145,7 @@ test "any service's groups are apart, and name only descriptors with two watcher
   for group in groups {
     named: List<Watched> = match group.cause {
       :descriptors(linked) | :suspects(linked) => linked
-      :unseen(_) | :too_few_jobs => []
+      :unseen(_) | :too_few_jobs | :turns => []
     }
 
     for object in named { expect woken.count(id => object.threads().has(id)) >= 2 }

@@ -1,6 +1,5 @@
 // Draws services whose jobs are shared out among copies, each with a listener of its own.
 import random
-import ./groups { Survey }
 import ./report { Report, Style }
 import ./sample_runs { Layout, Pool, Timer, Wakes, side_by_side, survey_of, watched }
 import ./tally { Tally }

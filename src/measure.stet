@@ -131,7 +131,8 @@ fn run_period(edit subject: any Subject, edit rest: Rest, plan: Plan, has_job: B
   pause(end - Clock.monotonic())
   after = subject.read_counters(threads)
 
-  is_over = is_on_time and is_answered and rest.is_idle(subject.look())
+  last_look = subject.look()
+  is_over = is_on_time and is_answered and rest.is_idle(last_look)
   overlap: Overlap? = if subject.saw_other_traffic() {
     :other_traffic
   } else if is_over {
@@ -142,7 +143,7 @@ fn run_period(edit subject: any Subject, edit rest: Rest, plan: Plan, has_job: B
 
   activity = trials.activity_between(before, after)
   ended = threads.filter(id => not activity.has(id))
-  Period { activity, ended, overlap }
+  Period { activity, ended, moved: rest.moved_in(last_look), overlap }
 }
 
 // Sends each job as soon as the one before it is over, and waits for the last.

@@ -59,11 +59,13 @@ fn wait_in(numbering: Numbering, call: Int, first_argument: Int) -> Wait {
 // number is -1 for a thread that's blocked outside any call.
 pub fn parse_wait(syscall: Str, numbering: Numbering) -> Wait? {
   if syscall.trim() == "running" { return :running }
-  [call, argument, ..] = syscall.words().list() else return none
+  call = try syscall.words().first()
+  wait_in(numbering, try call.to_int(), try parse_first_argument(syscall))
+}
 
-  // A descriptor is a C int, so the upper half of its register means nothing.
-  low_half = try (try argument.strip_prefix("0x")).last_bytes(8).parse_digits(16)
-  wait_in(numbering, try call.to_int(), low_half)
+// A descriptor is a C int, so the upper half of its register means nothing, and is left out.
+pub fn parse_first_argument(syscall: Str) -> Int? {
+  (try (try syscall.words().get(1)).strip_prefix("0x")).last_bytes(8).parse_digits(16)
 }
 
 // One descriptor that's registered with an epoll instance.

@@ -32,6 +32,8 @@ test "the call that a thread sleeps in" {
   expect parse_wait("202 0x6 0x0\n", :generic) == :input(6)
   expect parse_wait("-1 0x7ffe2e641aa8 0x7faecf58b2ad\n", :x86_64) == :other(-1)
   expect parse_wait("", :x86_64) is none
+  expect parse_first_argument("202 0x7f0012345678 0x189\n") == 0x1234_5678
+  expect parse_first_argument("running\n") is none
 }
 
 test "an epoll instance's registrations" {

@@ -63,8 +63,14 @@ pub fn pool_sizes(measured: PoolSize, asked: [PoolSize]) -> List<PoolSize> {
 // What each job wastes in one pool. `wakeups` is in hundredths.
 pub data Waste { pool: PoolSize, wakeups: Int, cpu_ns: i128? }
 
-// Projects what was measured of a group onto each of the sizes to show.
-pub fn project(history: History, group: [ThreadId], asked: [PoolSize]) -> List<Waste> {
+// Projects what was measured of a group onto each of the sizes to show. If `is_fixed`, every
+// size wastes what the measured one did.
+pub fn project(
+  history: History,
+  group: [ThreadId],
+  asked: [PoolSize],
+  is_fixed: Bool,
+) -> List<Waste> {
   claim any waste in result { waste.pool == group.size }
   claim every size in asked {
     any waste in result { waste.pool == size }
@@ -76,10 +82,10 @@ pub fn project(history: History, group: [ThreadId], asked: [PoolSize]) -> List<W
   }
 
   claim every waste in result {
-    waste.wakeups
-        == needless_wakeups(history.needless_per_job(group), PoolSize(group.size), waste.pool)
+    like = if is_fixed { PoolSize(group.size) } else { waste.pool }
+    waste.wakeups == needless_wakeups(history.needless_per_job(group), PoolSize(group.size), like)
       and match history.wasted_per_job(group) {
-        :measured(ns) => waste.cpu_ns == needless_ns(ns, PoolSize(group.size), waste.pool)
+        :measured(ns) => waste.cpu_ns == needless_ns(ns, PoolSize(group.size), like)
         :hidden | :unreported => waste.cpu_ns is none
       }
   }
@@ -87,10 +93,13 @@ pub fn project(history: History, group: [ThreadId], asked: [PoolSize]) -> List<W
   size = PoolSize(group.size)
   needless = history.needless_per_job(group)
   cpu_time = history.wasted_per_job(group)
-  pool_sizes(size, asked).map(pool => Waste {
-    pool,
-    wakeups: needless_wakeups(needless, size, pool),
-    cpu_ns: if cpu_time is :measured(ns) { needless_ns(ns, size, pool) } else { none },
+  pool_sizes(size, asked).map(pool => {
+    like = if is_fixed { size } else { pool }
+    Waste {
+      pool,
+      wakeups: needless_wakeups(needless, size, like),
+      cpu_ns: if cpu_time is :measured(ns) { needless_ns(ns, size, like) } else { none },
+    }
   })
 }
 

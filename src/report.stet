@@ -85,6 +85,10 @@ fn explain(survey: Survey, group: Group, style: Style) -> List<Text> {
     :too_few_jobs => lines.push(
       "No cause is named, since too few jobs reached each of their listeners. Try more --trials."
     )
+    :turns => {
+      lines.push("No cause is named, since they take turns to wait on {style.entry_name}.")
+      lines.push("A job wakes the one whose turn it is, and passing the turn on wakes any others.")
+    }
   }
 
   lines
@@ -117,7 +121,8 @@ pub fn waste_table(heading: Str, rows: List<List<Text>>, style: Style) -> List<T
 
 fn project(survey: Survey, group: Group, style: Style) -> List<Text> {
   var rows = List<List<Text>>()
-  for waste in projection.project(survey.history, group.members, style.pools) {
+  is_fixed = survey.wakes_next_in_line(group)
+  for waste in projection.project(survey.history, group.members, style.pools, is_fixed) {
     if waste.pool == group.members.size {
       rows.push(waste_row("(now) {waste.pool}", waste, style))
     } else if style.projects_groups {
@@ -125,7 +130,13 @@ fn project(survey: Survey, group: Group, style: Style) -> List<Text> {
     }
   }
 
-  waste_table("pool", rows, style)
+  premise = if is_fixed {
+    "each job wakes just the next in line"
+  } else {
+    "the same share of them wakes"
+  }
+
+  ["Waste, if the workers are idle and {premise}:"].list() + waste_table("pool", rows, style)
 }
 
 fn group_section(survey: Survey, number: Int, group: Group, style: Style) -> Text {
@@ -140,7 +151,6 @@ fn group_section(survey: Survey, number: Int, group: Group, style: Style) -> Tex
   ]
 
   lines.append(explain(survey, group, style))
-  lines.push("Waste, if the workers are idle and the same share of them wakes:")
   lines.append(project(survey, group, style))
   if survey.history.wasted_per_job(group.members) is :hidden {
     lines.push("The background hid the processor time. Try a shorter --window, or slower timers.")
@@ -154,7 +164,7 @@ fn group_section(survey: Survey, number: Int, group: Group, style: Style) -> Tex
 fn unblamed_section(survey: Survey, found: [Group], style: Style) -> Text {
   named = Set.of(found.flat_map(group => match group.cause {
     :descriptors(linked) | :suspects(linked) => linked.map(watched => watched.object)
-    :unseen(_) | :too_few_jobs => []
+    :unseen(_) | :too_few_jobs | :turns => []
   }))
 
   unblamed = survey.watched.filter(each => each.watchers.size > 1 and not named.has(each.object))

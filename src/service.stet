@@ -98,15 +98,17 @@ pub fn Service.find(roots: [Int]) -> Service {
   Service { roots, numbering }
 }
 
-// Returns none if the thread has ended.
-fn Service.read_wait(self, thread: ThreadId) -> Wait? {
+// Returns a thread's wait and its first argument, or none if the thread has ended.
+fn Service.read_wait(self, thread: ThreadId) -> (Wait, Int?)? {
   syscall = read_if_present("/proc/{thread}/task/{thread}/syscall") catch problem {
     // The files of a thread that's exiting pass to root.
     if live_status(thread) is none { return none }
     fail problem
   }
 
-  procfs.parse_wait(try syscall, @numbering) else fail malformed("{thread}/syscall")
+  text = try syscall
+  wait = procfs.parse_wait(text, @numbering) else fail malformed("{thread}/syscall")
+  (wait, procfs.parse_first_argument(text))
 }
 
 fn Service.read_threads(self, processes: [Int]) -> Look {
@@ -115,7 +117,8 @@ fn Service.read_threads(self, processes: [Int]) -> Look {
     for id in numbers_in("/proc/{process}/task") {
       status = live_status(id) else continue
       name = procfs.field(status, "Name") else fail malformed("{id}/status")
-      look[id] = Thread { process, name, wait: @read_wait(id) else continue }
+      (wait, argument) = @read_wait(id) else continue
+      look[id] = Thread { process, name, wait, argument }
     }
   }
 
@@ -133,7 +136,9 @@ pub fn Service.look(self) -> Look {
     if not look.any((_, thread) => thread.wait is :running) { break }
     _ = tasks.sleep(500us)
     for id, edit thread in look {
-      if thread.wait is :running and @read_wait(id) is some(wait) { thread.wait = wait }
+      if thread.wait is :running and @read_wait(id) is some((wait, argument)) {
+        (thread.wait, thread.argument) = (wait, argument)
+      }
     }
   }
 

@@ -65,7 +65,7 @@ test "whomever jobs wake, the waste is all that each woke of a group but one" (j
   expect total.least <= truth + 1 and truth <= total.most + 1
 
   for at, group in groups {
-    now = projection.project(history, group.members, [])[0]
+    now = projection.project(history, group.members, [], is_fixed: false)[0]
     expect (now.wakeups - 100 * needless[at] / jobs.size).abs() <= 2
     expect now.cpu_ns is some(ns) and (ns - 10_000 * needless[at] / jobs.size).abs() <= 18
   }

@@ -17,6 +17,7 @@ pub table Overlap | description: Str {
 pub data Period {
   activity: Map<ThreadId, Counters>,
   ended: List<ThreadId> = [],  // They were there at the start, and so had to wake in order to end.
+  moved: List<ThreadId> = [],  // At the end, they weren't in their usual waits.
   overlap: Overlap? = none,
 }
 
@@ -59,6 +60,11 @@ pub fn Rounds.add(edit self, take round: Round) {
 // Returns every thread that lived through a trial that was kept.
 pub fn Rounds.threads_seen(self) -> Set<ThreadId> {
   Set.of(@kept.flat_map(round => round.trial.activity.keys()))
+}
+
+// Returns the threads that were seen to have swapped waits. A period that's kept ends at rest.
+pub fn Rounds.threads_moved(self) -> Set<ThreadId> {
+  Set.of(@kept.flat_map(round => round.trial.moved + round.control.moved))
 }
 
 // Returns none if a counter went down, which means that a new thread has been given the same id.

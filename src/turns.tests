@@ -1,5 +1,4 @@
 // Measures simulated pools in which one worker at a time waits on the entry.
-import ./groups { Survey }
 import ./measure { Plan, Subject }
 import ./procfs { Descriptor }
 import ./report { Style }
@@ -14,7 +13,8 @@ type Order =
   | drawn
   | same  // The turn never moves. The next in line does the job, as behind a dispatcher.
 
-// `queue` has the workers, the first of which has the turn. Thread 0 is their idle parent.
+// `queue` has the workers, the first of which has the turn. Thread 0 is their idle parent, which
+// sleeps like them, but not on their lock.
 type TurnPool {
   queue: List<ThreadId>,
   order: Order,
@@ -30,10 +30,16 @@ fn TurnPool.of(workers: Int, order: Order, wakes_all: Bool) -> TurnPool {
 
 TurnPool is Subject {
   fn look(self) -> Look {
-    var look = Map.of_pairs([(0, Thread { process: 1, name: "parent", wait: :other(61) })])
+    var look =
+      Map.of_pairs([(0, Thread { process: 1, name: "parent", wait: @off_turn, argument: 1 })])
     for id in @queue.sorted() {
       wait = if id == @queue[0] { @on_turn } else { @off_turn }
-      look[id] = Thread { process: 1, name: "worker", wait }
+      look[id] = Thread {
+        process: 1,
+        name: "worker",
+        wait,
+        argument: if @wakes_all { 100 + id } else { 100 },
+      }
     }
 
     look
@@ -75,8 +81,8 @@ fn survey_on(take pool: TurnPool) -> Survey {
 fn rows_of(survey: Survey) -> List<F64> {
   text = report.write(survey, [], 0, Style { entry_name: "port 80", pools: [256] }).text
   text.replace("(now)", "").lines().filter_map(line => {
-    [pool, wakeups, _, _] = line.words().list() else return none
-    _ = try pool.to_int()
+    [size, wakeups, _, _] = line.words().list() else return none
+    _ = try size.to_int()
     wakeups.to_float()
   })
 }

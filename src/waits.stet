@@ -9,7 +9,8 @@ pub type Wait =
   | futex
   | other(Int)  // any other system call, by its number
 
-pub data Thread { process: Int, name: Text, wait: Wait }
+// `argument` is the low half of its system call's first argument, such as a futex's address.
+pub data Thread { process: Int, name: Text, wait: Wait, argument: Int? = none }
 
 // Every thread of the service, at one moment.
 pub type Look = Map<ThreadId, Thread>
@@ -79,6 +80,13 @@ pub fn Rest.is_idle(self, look: Look) -> Bool {
   }
 
   @count_waits(look) == @count_waits(@threads)
+}
+
+// Returns the threads that are out of their usual wait. In an idle service, they've swapped waits.
+pub fn Rest.moved_in(self, look: Look) -> List<ThreadId> {
+  look.keys().filter(id => {
+    @threads.has(id) and not @is_restless(id) and @threads.get(id)?.wait != look.get(id)?.wait
+  })
 }
 
 pub fn Rest.has_same_threads(self, look: Look) -> Bool {
