@@ -66,6 +66,8 @@ parser.add_argument("--mute", action="store_true", help="never reply on a socket
 parser.add_argument("--hang-up", choices=HANG_UPS, help="close without reading the whole job")
 parser.add_argument("--host", default="127.0.0.1", help="or ::1, for IPv6")
 parser.add_argument("--add-listener", type=float, help="listen on a second socket after this long")
+parser.add_argument("--load", type=float, default=0, help="how long each worker sleeps before it serves")
+parser.add_argument("--load-busily", action="store_true", help="it computes for that time instead")
 parser.add_argument("--lifetime", type=float, default=120)
 options = parser.parse_args()
 jobs_done = 0
@@ -147,6 +149,13 @@ def do_chore():
     end = time.thread_time() + options.chore
     while time.thread_time() < end:
         pass
+
+
+def load():
+    end = time.monotonic() + options.load
+    while time.monotonic() < end:
+        if not options.load_busily:
+            time.sleep(options.load)
 
 
 def serve(wait, take, max_jobs=None):
@@ -275,7 +284,7 @@ else:
     }[options.style]
     start_worker = start_thread if options.style == "threads" else start_process
     for _ in range(options.workers):
-        start_worker(lambda: serve(make_wait(), take_job))
+        start_worker(lambda: (load(), serve(make_wait(), take_job)))
 
 print("ready", flush=True)
 if options.add_listener:
