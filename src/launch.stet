@@ -6,6 +6,7 @@ import ./measure
 import ./problem { Problem }
 import ./service
 import ./trials { ThreadId }
+import ./waits { Look }
 
 pub const placeholder = `{workers}`
 
@@ -76,14 +77,21 @@ pub fn cancel_on_signal<R: Owned>(work: fn() -> R fails Problem) -> R {
 const steady_time = 1s
 const look_interval = 25ms
 
-// Waits until the service holds the entry, and has gained or lost no thread for a second. `look`
-// returns its threads, and why it can't be seen to hold the entry, if it can't.
-pub fn await_ready(patience: Duration, look: fn() -> (Set<ThreadId>, Problem?) fails Problem) {
+// How a starting service looks.
+pub data Glance {
+  threads: Look,
+  watchers: Int = 0,          // How many of them are seen to wait on the entry.
+  obstacle: Problem? = none,  // Why it can't be seen to hold the entry, if it can't.
+}
+
+// Waits until the service holds the entry, and has gained or lost no thread for a second.
+pub fn await_ready(patience: Duration, _workers: Int, look: fn() -> Glance fails Problem) {
   started = Clock.monotonic()
   var known = Set<ThreadId>(), changed_at = started, unheld_at = started
   loop {
     now = Clock.monotonic()
-    (threads, obstacle) = look()
+    glance = look()
+    (threads, obstacle) = (Set.of(glance.threads.keys()), glance.obstacle)
     if threads != known { (known, changed_at) = (threads, Clock.monotonic()) }
     if obstacle is not none { unheld_at = now }
 

@@ -3,6 +3,7 @@ import sim
 import sockets
 import system { FakeDisk }
 import unix
+import ./waits { Thread, Wait }
 
 with Exec, Scripts = FakeExec.new(),
   Net = FakeStreams.new(),
@@ -60,13 +61,18 @@ test "a command that ended in the warm-up is still said to have" {
   }
 }
 
+fn idle_workers(ids: [ThreadId]) -> Glance {
+  threads = Map.of(ids, id => (id, Thread { process: 1, name: "worker", wait: :epoll(4) }))
+  Glance { threads, watchers: ids.size }
+}
+
 // Returns when a service is found ready, given when it opens the entry and starts each thread.
 fn ready_after(opens: Duration, starts: [Duration]) -> Duration {
   started = Clock.monotonic()
-  await_ready(5s, () => {
+  await_ready(5s, 1, () => {
     now = Clock.monotonic() - started
-    threads = Set.of(starts.filter(time => time <= now).map(time => time.ms()))
-    (threads, if now < opens { Problem { message: "no entry" } } else { none })
+    glance = idle_workers(starts.filter(time => time <= now).map(time => time.ms()))
+    Glance { ..glance, obstacle: if now < opens { Problem { message: "no entry" } } else { none } }
   })
 
   Clock.monotonic() - started
@@ -93,6 +99,61 @@ test "a service that isn't ready in time says what was missing" {
 
 test "a thread that's replaced is a change, though the count is the same" {
   started = Clock.monotonic()
-  await_ready(5s, () => (Set.of([Int(Clock.monotonic() - started >= 500ms)]), none))
+  await_ready(5s, 1, () => idle_workers([Int(Clock.monotonic() - started >= 500ms)]))
   expect Clock.monotonic() - started == 1500ms
+}
+
+// What a thread may be doing, and the first argument of its call.
+table Pastime | wait: Wait  | argument: Int {
+  computing   | :running    | 0
+  sleeping    | :other(230) | 1
+  selecting   | :poll       | 0  // on no descriptors, as some runtimes sleep
+  joining     | :futex      | 9
+  reading     | :input(7)   | 7
+}
+
+fn Pastime.thread(self) -> Thread {
+  Thread { process: 1, name: "", wait: @wait, argument: @argument }
+}
+
+type LoadMillis = Int where 0 <= it <= 9000
+type LoadTimes = List<LoadMillis> where 2 <= it.size <= 6
+
+// Returns when a service is found ready. Its workers all start at once, and load for these times.
+fn loaded_after(times: [LoadMillis], loading: Pastime, parent: Pastime, serving: Wait) -> Duration {
+  started = Clock.monotonic()
+  await_ready(10s, times.size, () => {
+    now = (Clock.monotonic() - started).ms()
+    var threads = Map.of_pairs([(100, parent.thread())])
+    for id, ms in times {
+      threads[id] = if now < ms {
+        loading.thread()
+      } else {
+        Thread { process: 1, name: "", wait: serving }
+      }
+    }
+
+    Glance { threads, watchers: if serving is :poll { 0 } else { times.count(ms => ms <= now) } }
+  })
+
+  Clock.monotonic() - started
+}
+
+test "whenever each worker loads, a service is ready within a second of the last, and not before" (
+  times: LoadTimes,
+) {
+  sim.set_max_delay(0ms)
+  loading = each(Pastime.computing, :sleeping, :selecting)
+  serving = each(Wait.epoll(4), Wait.input(3), Wait.poll)
+  last = Duration.from_ms(times.max() else 0)
+  expect last <= loaded_after(times, loading, :sleeping, serving) <= last + 1s
+}
+
+test "workers that load together are waited for, whatever they and their parent do" (
+  ms: LoadMillis,
+) {
+  sim.set_max_delay(0ms)
+  (loading, parent) = (each(Pastime.all), each(Pastime.sleeping, :joining))
+  last = Duration.from_ms(ms)
+  expect last <= loaded_after([ms, ms, ms], loading, parent, :epoll(4)) <= last + 1s
 }

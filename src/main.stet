@@ -11,7 +11,7 @@ import ./endpoints { Holdings }
 import ./evidence
 import ./groups { Survey }
 import ./growth { Run }
-import ./launch
+import ./launch { Glance }
 import ./measure { Plan }
 import ./pipe_entry { PipeEntry }
 import ./problem { Problem }
@@ -22,8 +22,8 @@ import ./socket_entry { SocketEntry }
 import ./summary
 import ./tally
 import ./target { Entry, Target }
-import ./trials { ThreadId }
-import ./waits
+import ./waits { Look }
+import ./watchers { Object }
 
 // No job is sent until the last one is over, and the service's latest look was judged idle.
 claim before Target.send_job(_) {
@@ -114,12 +114,9 @@ fn open_entry(options: Options, holdings: Holdings) -> Entry {
 
 // Fails unless the service holds the entry. A pipe isn't opened, since closing it again could end
 // the service's input.
-fn check_entry(options: Options, holdings: Holdings) {
-  if options.pipe is some(pipe) {
-    _ = pipe_entry.check_path(pipe.path(), holdings)
-  } else {
-    _ = open_entry(options, holdings)
-  }
+fn check_entry(options: Options, holdings: Holdings) -> List<Object> {
+  if options.pipe is some(pipe) { return pipe_entry.check_path(pipe.path(), holdings) }
+  open_entry(options, holdings).objects()
 }
 
 fn entry_name(options: Options) -> Text {
@@ -165,26 +162,26 @@ fn print(text: Str) {
   io.write_stdout(text) catch e { fail Problem { message: "the report was lost: {e}" } }
 }
 
-// Returns a starting service's threads, and why it can't be seen to hold the entry, if it can't.
-fn look_at_start(options: Options, running: Service) -> (Set<ThreadId>, Problem?) {
-  var threads = Set<ThreadId>()
+fn look_at_start(options: Options, running: Service) -> Glance {
+  var threads = Look()
   {
-    look = running.look()
-    threads = Set.of(look.keys())
-    check_entry(options, target.read_own_holdings(running, look))
+    threads = running.look()
+    holdings = target.read_own_holdings(running, threads)
+    entry = check_entry(options, holdings)
+    on_entry =
+      watchers.find_watched(threads, holdings.tables).filter(each => entry.has(each.object))
+    Glance { threads, watchers: Set.of(on_entry.flat_map(each => each.threads())).size }
   } catch problem {
     // A script's early steps may be unreadable, so only the command's end is final.
     if not running.roots.any(root => service.is_running(root)) { fail problem }
-    return (threads, problem)
+    Glance { threads, obstacle: problem }
   }
-
-  (threads, none)
 }
 
 fn run_size(options: Options, command: Str, workers: Workers, job: [u8]) -> Run {
   launch.run(command, workers, options.patience, process => {
     running = Service.find([process])
-    launch.await_ready(options.patience, () => look_at_start(options, running))
+    launch.await_ready(options.patience, workers, () => look_at_start(options, running))
     findings = examine(options, running, job)
     print("With {workers} workers:\n{findings.report.text}\n")
     Run {
