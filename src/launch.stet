@@ -6,7 +6,7 @@ import ./measure
 import ./problem { Problem }
 import ./service
 import ./trials { ThreadId }
-import ./waits { Look }
+import ./waits { Look, Rest }
 
 pub const placeholder = `{workers}`
 
@@ -84,22 +84,50 @@ pub data Glance {
   obstacle: Problem? = none,  // Why it can't be seen to hold the entry, if it can't.
 }
 
-// Waits until the service holds the entry, and has gained or lost no thread for a second.
-pub fn await_ready(patience: Duration, _workers: Int, look: fn() -> Glance fails Problem) {
+// Whether a service's workers seem to have loaded, given its usual waits. A loading worker sleeps
+// just as an idle parent does, so it takes the pool's size to tell that one is missing.
+fn Glance.has_loaded(self, usual: Rest, workers: Int) -> Bool {
+  resting = usual.threads.values()
+
+  // With no descriptors, poll and select are only a way to sleep.
+  in_poll = resting.count(thread => thread.wait is :poll and thread.argument != 0)
+  pools = [
+    in_poll,
+    resting.count(thread => thread.wait is :epoll(_)),
+    resting.count(thread => thread.wait is :input(_)),
+    // One of the workers may be holding an accept lock.
+    resting.count(thread => thread.wait is :futex) + Int(@watchers == 1),
+  ]
+
+  usual.is_idle(@threads)
+    and resting.all(thread => thread.wait is not :running)
+    and (@watchers > 0 or in_poll > 0)
+    and pools.any(size => size >= workers)
+}
+
+// Waits until the service holds the entry, and has gained or lost no thread for a second. While
+// there's time, it also waits for its workers to load.
+pub fn await_ready(patience: Duration, workers: Int, look: fn() -> Glance fails Problem) {
   started = Clock.monotonic()
   var known = Set<ThreadId>(), changed_at = started, unheld_at = started
+  var recent = List<(MonotonicTime, Look)>()
   loop {
     now = Clock.monotonic()
     glance = look()
     (threads, obstacle) = (Set.of(glance.threads.keys()), glance.obstacle)
     if threads != known { (known, changed_at) = (threads, Clock.monotonic()) }
     if obstacle is not none { unheld_at = now }
+    recent.retain(((time, _)) => now - time < steady_time)
+    recent.push((now, glance.threads))
 
     // Workers are often started just after the entry is opened, so while there's time to spare,
     // opening it counts as a change too.
     is_late = now - started >= patience
     steady_since = if is_late { changed_at } else { max(changed_at, unheld_at) }
-    if obstacle is none and now - steady_since >= steady_time { return }
+    if obstacle is none and now - steady_since >= steady_time {
+      // Some services never look loaded, such as one with a thread that always computes.
+      if is_late or glance.has_loaded(Rest.learn(recent.map(each => each.1)), workers) { return }
+    }
 
     if is_late {
       reason = obstacle?.message else "it hadn't kept the same threads for a second"

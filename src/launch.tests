@@ -157,3 +157,18 @@ test "workers that load together are waited for, whatever they and their parent 
   last = Duration.from_ms(ms)
   expect last <= loaded_after([ms, ms, ms], loading, parent, :epoll(4)) <= last + 1s
 }
+
+test "a service that never looks loaded is measured as it is once the patience has run out" {
+  sim.set_max_delay(0ms)
+  expect loaded_after([0, 0], :sleeping, :computing, :epoll(4)) == 10s
+  expect loaded_after([0, 0], :sleeping, :sleeping, :other(73)) == 10s
+}
+
+test "a pool behind a dispatcher or an accept lock isn't kept waiting" {
+  sim.set_max_delay(0ms)
+  var glance = idle_workers([0])
+  for id in 1..=each(3, 4) { glance.threads[id] = Pastime.joining.thread() }
+  started = Clock.monotonic()
+  await_ready(5s, 4, () => glance)
+  expect Clock.monotonic() - started == 1s
+}
