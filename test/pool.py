@@ -64,6 +64,7 @@ parser.add_argument("--exit-after", type=int, help="a pool of threads exits afte
 parser.add_argument("--on-demand", type=int, default=0, help="each of this many jobs adds a thread")
 parser.add_argument("--mute", action="store_true", help="never reply on a socket")
 parser.add_argument("--hang-up", choices=HANG_UPS, help="close without reading the whole job")
+parser.add_argument("--read-only", action="store_true", help="open a pipe only to read, and end with its input")
 parser.add_argument("--host", default="127.0.0.1", help="or ::1, for IPv6")
 parser.add_argument("--add-listener", type=float, help="listen on a second socket after this long")
 parser.add_argument("--load", type=float, default=0, help="how long each worker sleeps before it serves")
@@ -128,10 +129,11 @@ def open_entry():
 
     with contextlib.suppress(FileExistsError):
         os.mkfifo(options.where)
-    pipe = os.open(options.where, os.O_RDWR)
+    pipe = os.open(options.where, os.O_RDONLY | os.O_NONBLOCK if options.read_only else os.O_RDWR)
 
     def read_job():
-        os.read(pipe, 4096)
+        if not os.read(pipe, 4096):
+            os._exit(0)
         work()
 
     return pipe, read_job
