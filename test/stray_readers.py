@@ -33,9 +33,33 @@ def stray(code):
 CAT = "os.execvp('cat', ['cat', {!r}])"
 HOLD = "pipe = os.open('jobs', os.O_RDWR)\n"
 
+os.mkdir("links")
+os.symlink("../jobs", "links/alias")
+
+# Each way to name the pipe in open, with each thing that a reader may do next.
+OPENS = [
+    "os.open('jobs', os.O_RDONLY)",
+    "os.open(os.path.abspath('links/alias'), os.O_RDONLY)",
+    "os.open('alias', os.O_RDONLY, dir_fd=os.open('links', os.O_RDONLY))",
+    "libc.syscall(437, -100, b'jobs', bytes(24), 24)",  # openat2
+]
+NEXT_STEPS = ["", "time.sleep(1)", "import select; select.select([pipe], [], [])", "sum(range(10**7))"]
+
+# Each call that sleeps until a pipe has input.
+READS = [
+    "os.read(pipe, 100)",
+    "os.readv(pipe, [bytearray(100)])",
+    "libc.preadv2(pipe, vector, 1, ctypes.c_long(-1), 0)",
+    "os.splice(pipe, 1, 100)",
+    "libc.tee(pipe, 1, 100, 0)",
+    "libc.vmsplice(os.open('jobs', os.O_RDONLY), vector, 1, 0)",
+]
+VECTOR = "room = ctypes.create_string_buffer(100)\nvector = (ctypes.c_size_t * 2)(ctypes.addressof(room), 100)\n"
+
 for code in [
     CAT.format("jobs"),
-    HOLD + "while True: os.splice(pipe, 1, 100)",
+    *(f"pipe = {call}\n{step}\nos.write(1, os.read(pipe, 100))\nsignal.pause()" for call in OPENS for step in NEXT_STEPS),
+    *(f"{HOLD}{VECTOR}while True: {call}" for call in READS),
 ]:
     with pool("threads", 1, "jobs", "--read-only", "--log", "done") as pid, stray(code) as process:
         herd(pid, "--pipe", "jobs", "--trials", 10, code=2, has=[
