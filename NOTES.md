@@ -72,7 +72,9 @@ None.
   soon for the connection to be seen, a Unix listener is known by its path. If that was relative, one
   of the service's processes has to have begun the listening, or the run stops.
 - The run is refused if a process that wasn't named is asleep on the pipe or listener, in `read`,
-  `accept` or epoll. One that only holds it, as a supervisor does, is allowed.
+  `accept`, `splice` or the like, or in epoll. One that only holds it, as a supervisor does, is allowed.
+- It's also refused if such a process is waiting to open the pipe. That only shows once herd has opened
+  it, so that process and the service may then see the pipe's end, though they get no job.
 - If a socket's listeners change during a run, they're checked again before the next job, and the run
   stops unless the service holds them all.
 - A named pipe is opened once, so a reader with no other writer sees its end when the run finishes.

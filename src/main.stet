@@ -13,7 +13,7 @@ import ./groups { Survey }
 import ./growth { Run }
 import ./launch { Glance }
 import ./measure { Plan }
-import ./pipe_entry { PipeEntry }
+import ./pipe_entry
 import ./problem { Problem }
 import ./projection { PoolSize }
 import ./report { Report, Style }
@@ -101,22 +101,26 @@ fn read_job(options: Options) -> List<u8> {
   io.read(file.path()) catch e { fail Problem { message: e.unquoted() } }
 }
 
-fn open_entry(options: Options, holdings: Holdings) -> Entry {
-  if options.pipe is some(pipe) { return :pipe(PipeEntry.open(pipe.path(), holdings)) }
+fn socket_of(options: Options, holdings: Holdings) -> SocketEntry {
   expects_reply = not options.no_reply
   if options.unix is some(socket) {
-    return :socket(SocketEntry.at_path(socket.path(), expects_reply, holdings))
+    return SocketEntry.at_path(socket.path(), expects_reply, holdings)
   }
 
   port = options.port else panic("the options have one entry")
-  :socket(SocketEntry.at_port(port, expects_reply, holdings))
+  SocketEntry.at_port(port, expects_reply, holdings)
+}
+
+fn open_entry(options: Options, running: Service) -> Entry {
+  pipe = options.pipe else return :socket(socket_of(options, target.read_holdings(running)))
+  :pipe(target.open_pipe(pipe.path(), running, options.patience))
 }
 
 // Fails unless the service holds the entry. A pipe isn't opened, since closing it again could end
 // the service's input.
 fn check_entry(options: Options, holdings: Holdings) -> List<Object> {
   if options.pipe is some(pipe) { return pipe_entry.check_path(pipe.path(), holdings) }
-  open_entry(options, holdings).objects()
+  socket_of(options, holdings).objects()
 }
 
 fn entry_name(options: Options) -> Text {
@@ -140,7 +144,7 @@ fn style_of(options: Options) -> Style {
 data Findings { survey: Survey, report: Report, threads: Int }
 
 fn examine(options: Options, running: Service, job: [u8]) -> Findings {
-  entry = open_entry(options, target.read_holdings(running))
+  entry = open_entry(options, running)
   var subject = Target { service: running, entry, job, patience: options.patience }
   plan = Plan {
     rounds: options.trials,

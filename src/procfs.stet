@@ -17,6 +17,9 @@ fn size_of(digits: Str) -> Size? { Size.of(try digits.parse_digits(10)) }
 // A zombie, a thread that's exiting and a kernel thread all have no memory.
 pub fn is_live(status: Str) -> Bool { field(status, "VmSize") is not none }
 
+// A thread stops being asleep as soon as it's woken, even if it has yet to run.
+pub fn is_asleep(status: Str) -> Bool { field(status, "State")?.starts_with("S") == true }
+
 pub fn parse_counters(status: Str, schedstat: Str?) -> Counters? {
   Counters {
     voluntary: try size_of(try field(status, "voluntary_ctxt_switches")),
@@ -48,11 +51,18 @@ fn wait_in(numbering: Numbering, call: Int, first_argument: Int) -> Wait {
     (:x86_64, 0 | 19 | 43 | 288) | (:generic, 63 | 65 | 202 | 242) => :input(first_argument)
     // recvfrom, recvmsg, recvmmsg
     (:x86_64, 45 | 47 | 299) | (:generic, 207 | 212 | 243) => :input(first_argument)
+    // splice, tee, vmsplice, preadv2
+    (:x86_64, 275 | 276 | 278 | 327) | (:generic, 76 | 77 | 75 | 286) => :input(first_argument)
     // poll, select, pselect6, ppoll
     (:x86_64, 7 | 23 | 270 | 271) | (:generic, 72 | 73) => :poll
     (:x86_64, 202) | (:generic, 98) => :futex
     else => :other(call)
   }
+}
+
+// Whether the wait is in open, openat or openat2.
+pub fn is_opening(wait: Wait, numbering: Numbering) -> Bool {
+  (numbering, wait) is (:x86_64, :other(2 | 257 | 437)) | (:generic, :other(56 | 437))
 }
 
 // Parses a thread's syscall file, which has "running", or a call's number and its arguments. The

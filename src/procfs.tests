@@ -31,6 +31,8 @@ test "the call that a thread sleeps in" {
   expect parse_wait("202 0x6 0x0\n", :x86_64) == :futex
   expect parse_wait("202 0x6 0x0\n", :generic) == :input(6)
   expect parse_wait("-1 0x7ffe2e641aa8 0x7faecf58b2ad\n", :x86_64) == :other(-1)
+  expect parse_wait("275 0x3 0x0 0x1\n", :x86_64) == :input(3)
+  expect is_opening(:other(257), :x86_64) and not is_opening(:other(257), :generic)
   expect parse_wait("", :x86_64) is none
   expect parse_first_argument("202 0x7f0012345678 0x189\n") == 0x1234_5678
   expect parse_first_argument("running\n") is none

@@ -6,7 +6,7 @@ import ./problem { Problem }
 import ./procfs { Numbering }
 import ./trials { Counters, ThreadId }
 import ./waits { Look, Thread, Wait }
-import ./watchers { Table, Watched }
+import ./watchers { Table, Watched, Watcher }
 
 // Some processes and all of their descendants, apart from this program.
 pub data Service { roots: List<Int>, numbering: Numbering }
@@ -158,34 +158,80 @@ pub fn read_counters(threads: [ThreadId]) -> Map<ThreadId, Counters> {
   counters
 }
 
+fn read_table(thread: ThreadId) -> Table {
+  var table = Table()
+  for number in numbers_in("/proc/{thread}/fdinfo") {
+    fdinfo = read_if_present("/proc/{thread}/fdinfo/{number}") else continue
+    table[number] = procfs.parse_descriptor(fdinfo) else fail malformed("{thread}/fdinfo/{number}")
+  }
+
+  table
+}
+
 // Returns each process's descriptors. They're read through a live thread, since a process whose
 // first thread has ended shows none of its own.
 pub fn read_tables(look: Look) -> Map<Int, Table> {
   var tables = Map<Int, Table>()
   for id, thread in look {
-    if tables.has(thread.process) { continue }
-    var table = Table()
-    for number in numbers_in("/proc/{id}/fdinfo") {
-      fdinfo = read_if_present("/proc/{id}/fdinfo/{number}") else continue
-      table[number] = procfs.parse_descriptor(fdinfo) else fail malformed("{id}/fdinfo/{number}")
-    }
-
-    tables[thread.process] = table
+    if not tables.has(thread.process) { tables[thread.process] = read_table(id) }
   }
 
   tables
 }
 
-// Returns what the machine's other processes are asleep on. It passes over any that can't be read,
-// as most can't without root.
-pub fn Service.read_outsiders(self) -> List<Watched> {
+// Returns the threads of the machine's other processes, a process at a time. It passes over any
+// that can't be read, as most can't without root.
+fn Service.read_others(self) -> List<Look> {
   // This comes first, so that a worker that starts meanwhile isn't taken for an outsider.
   running = numbers_in("/proc")
   members = Set.of(@processes())
-  running.flat_map(process => {
-    if members.has(process) or process == Process.pid() { return [] }
-    var threads = @read_threads([process]) catch _ { return [] }
+  running.filter_map(process => {
+    if members.has(process) or process == Process.pid() { return none }
+    some(@read_threads([process]) catch _ { return none })
+  })
+}
+
+// Returns what the machine's other processes are asleep on.
+pub fn Service.read_outsiders(self) -> List<Watched> {
+  @read_others().flat_map(process => {
+    var threads = copy process
     threads.retain((_, thread) => thread.wait is :epoll(_) | :input(_))
     watchers.find_watched(threads, read_tables(threads) catch _ { return [] })
+  })
+}
+
+// Another process's thread that was asleep in open, and the descriptors that it had then.
+pub type Opener { id: ThreadId, process: Int, table: Table }
+
+pub fn Service.read_openers(self) -> List<Opener> {
+  @read_others().flat_map(threads => threads.filter_map((id, thread) => {
+    if not procfs.is_opening(thread.wait, @numbering) { return none }
+    {
+      if not procfs.is_asleep(try live_status(id)) { return none }
+      some(Opener { id, process: thread.process, table: read_table(id) })
+    } catch _ {
+      none
+    }
+  }))
+}
+
+// Returns the files that it has opened to read since, once it's asleep again or at the deadline.
+pub fn Opener.await_files(self, deadline: MonotonicTime) -> List<Watched> {
+  table = {
+    while live_status(@id) is some(status)
+        and not procfs.is_asleep(status)
+        and Clock.monotonic() < deadline {
+      if tasks.sleep(1ms) is not :woke { break }
+    }
+
+    read_table(@id)
+  } catch _ {
+    return []
+  }
+
+  table.filter_map((number, file) => {
+    if file.kind is not :file or not file.can_read or @table.get(number) == file { return none }
+    watcher = Watcher { thread: @id, process: @process, descriptor: number, manner: :blocking }
+    some(Watched { object: :file(file.mount, file.inode), watchers: [watcher] })
   })
 }

@@ -8,7 +8,7 @@ import ./service { Service }
 import ./socket_entry { SocketEntry }
 import ./trials { Counters, ThreadId }
 import ./waits { JobEnd, Look }
-import ./watchers { Object }
+import ./watchers { Object, Watched }
 
 pub type Entry = pipe(PipeEntry) | socket(SocketEntry)
 
@@ -34,13 +34,29 @@ pub fn read_own_holdings(running: Service, look: Look) -> Holdings {
   Holdings { tables: service.read_tables(look), mounts: read_mounts(running.roots) }
 }
 
-pub fn read_holdings(running: Service) -> Holdings {
+// `opened` has any files that other processes are known to be about to read.
+pub fn read_holdings(running: Service, opened: [Watched] = []) -> Holdings {
   tables = service.read_tables(running.look())
   inodes = Set.of(tables.values().flat_map(table => table.map((_, descriptor) => descriptor.inode)))
-  outsiders =
-    running.read_outsiders().filter(each => each.object is :file(_, inode) and inodes.has(inode))
+  outsiders = (running.read_outsiders() + opened).filter(
+    each => each.object is :file(_, inode) and inodes.has(inode)
+  )
   mounts = read_mounts(running.roots + outsiders.map(each => each.watchers[0].process))
   Holdings { tables, mounts, outsiders }
+}
+
+// A process that's waiting in open for the pipe's first writer has no descriptor yet, and /proc
+// doesn't show its path. So it can only be refused once this has opened the pipe, and let it in.
+pub fn open_pipe(path: Path, running: Service, patience: Duration) -> PipeEntry {
+  openers = running.read_openers()
+  pipe = PipeEntry.open(path, read_holdings(running))
+  if not openers.is_empty() {
+    deadline = Clock.monotonic() + patience
+    opened = openers.flat_map(opener => opener.await_files(deadline))
+    read_holdings(running, opened).refuse_outsiders(pipe.objects, "{path}")
+  }
+
+  pipe
 }
 
 pub data Target { service: Service, entry: Entry, job: List<u8>, patience: Duration }
