@@ -201,6 +201,7 @@ pub fn woken_per_job(samples: [Sample], size: ThreadCount) -> Int {
   spec added = samples.sum(sample => sample.trial) - samples.sum(sample => sample.control)
   spec asleep = size * samples.size - samples.sum(sample => sample.control)
   claim if added > samples.size or (size >= 2 and 2 * added > asleep) { result >= 100 }
+  claim if added > 0 { (result + 1) * samples.size > 100 * added }
 
   in_trials: Int = samples.sum(sample => sample.trial)
   in_controls: Int = samples.sum(sample => sample.control)
@@ -221,9 +222,16 @@ proof fn share_is_a_thread(added: Int, asleep: Int, size: Int, rounds: Int) {
     100 * size * added / asleep >= 100
   }
 
+  claim (100 * size * added / asleep + 1) * rounds > 100 * added
+
   // Without this, the proof takes a long search.
   prove (added <= rounds or size * added >= size * rounds)
     and (size < 2 or size * added >= 2 * added)
+
+  above = 100 * size * added / asleep + 1
+  prove above * asleep > 100 * size * added and above > 0 and size > 0
+  prove above * (size * rounds) >= above * asleep
+  prove size * (above * rounds) > size * (100 * added)
 }
 
 // Whether every thread of a set slept through a trial, and through the control period beside it.
@@ -242,6 +250,10 @@ pub fn needed_per_job(rounds: [Idle], woken: Int, size: ThreadCount) -> Int {
 
   claim woken - 100 * (size - 1) <= result <= 100
   claim if rounds.all(idle => not idle.trial) { result == 100 }
+
+  // A job that woke none of the set is never said to need one.
+  claim result <= woken / size
+    or result * rounds.size <= 100 * (rounds.size - rounds.count(idle => idle.trial))
 
   // A busy background leaves few chances, but fewer jobs than woken / size couldn't wake that many.
   chances = chances_to_miss(rounds)

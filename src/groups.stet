@@ -6,7 +6,7 @@ import ./history { History }
 import ./measure { Measurement }
 import ./trials { ThreadId }
 import ./waits { Look, Thread, Wait }
-import ./watchers { Object, Table, Watched }
+import ./watchers { Object, Table, Watched, threads_of }
 
 pub table Sleep | description: Str {
   epoll         | "in epoll_wait"
@@ -163,11 +163,10 @@ pub fn Survey.is_entry(self, watched: Watched) -> Bool { @entry.has(watched.obje
 fn Survey.lone_watchers(self) -> List<ThreadId> {
   claim every id: ThreadId { result.has(id) == @watches_alone(id) }
 
-  listeners = @watched.filter(each => @is_entry(each)).map(each => each.threads())
-  sharing = Set.of(listeners.filter(ids => ids.any(id => id != ids[0])).flat_map(ids => ids))
-  Set.of(listeners.flat_map(ids => ids))
-    .keys()
-    .filter(id => not sharing.has(id) and not @moved.has(id))
+  listeners = @watched.filter(each => @is_entry(each))
+  alone = threads_of(listeners.filter(each => each.has_one_thread()))
+  sharing = threads_of(listeners.filter(each => not each.has_one_thread()))
+  alone.keys().filter(id => not sharing.has(id) and not @moved.has(id))
 }
 
 // Returns each listener's only watcher. Every job that comes in there has to pass through it, so
@@ -186,6 +185,8 @@ spec fn Survey.workers_on(self, watched: Watched) -> [ThreadId] {
 }
 
 fn shares_a_thread(watched: Watched, threads: Set<ThreadId>) -> Bool {
+  claim result or every id in watched.threads() { not threads.has(id) }
+
   watched.watchers.any(watcher => threads.has(watcher.thread))
 }
 
@@ -219,13 +220,14 @@ spec fn is_founded(survey: Survey, group: Group) -> Bool {
 
 // Returns the watchers of any of the descriptors, apart from a dispatcher.
 fn Survey.workers_of(self, pool: [Watched]) -> List<ThreadId> {
-  claim result.all_distinct(id => id)
   claim every id: ThreadId {
     result.has(id) == any watched in pool { @workers_on(watched).has(id) }
   }
 
+  claim every id in result { not @is_dispatcher(id) }
+
   dispatchers = @dispatchers()
-  Set.of(pool.flat_map(watched => watched.threads_except(dispatchers))).keys()
+  threads_of(pool).keys().filter(id => not dispatchers.has(id))
 }
 
 // Says that these are all of the descriptors whose workers woke together.
@@ -238,17 +240,22 @@ spec fn Survey.are_candidates(self, candidates: [Watched]) -> Bool {
 
 // Makes one group of the workers on some descriptors, among which jobs are shared out. Each is
 // still judged by its own workers.
-fn Survey.group_on(self, pool: [Watched], candidates: [Watched]) -> Group {
-  proved require @woke_together(@workers_of(pool))
-  proved require @are_candidates(candidates)
+fn Survey.group_on(self, pool: [Watched], members: [ThreadId], candidates: [Watched]) -> Group {
+  proved require @woke_together(members) and @are_candidates(candidates)
+  proved require every watched in pool {
+    every id in @workers_on(watched) { members.has(id) }
+  }
 
-  claim is_founded(self, result) and result.members == @workers_of(pool)
+  claim is_founded(self, result) and result.members == members
 
-  members = @workers_of(pool)
   causes = pool.filter(each => candidates.has(each) and @is_convicted(each))
   if not causes.is_empty() { return Group { members, cause: :descriptors(causes) } }
   member_set = Set.of(members)
   suspects = candidates.filter(each => shares_a_thread(each, member_set))
+  prove every watched in candidates {
+    suspects.has(watched) or watched.watchers.count(watcher => members.has(watcher.thread)) == 0
+  }
+
   Group { members, cause: if suspects.is_empty() { :too_few_jobs } else { :suspects(suspects) } }
 }
 
@@ -331,6 +338,12 @@ spec fn is_in_a_group(id: ThreadId, groups: [Group]) -> Bool {
   any group in groups { group.members.has(id) }
 }
 
+pub fn members_of(groups: [Group]) -> Set<ThreadId> {
+  claim every id: ThreadId { result.has(id) == is_in_a_group(id, groups) }
+
+  Set.of(groups.flat_map(group => group.members))
+}
+
 spec fn are_apart(groups: [Group]) -> Bool {
   every at, group in groups {
     every earlier in 0..at {
@@ -358,13 +371,21 @@ fn Survey.entry_groups(self, candidates: [Watched]) -> List<Group> {
 
   claim are_apart(result)
 
-  var groups = List<Group>()
+  var groups = List<Group>(), placed = Set<ThreadId>()
   rota = @rota()
-  if @woke_together(rota) { groups.push(@group_of(rota, :turns)) }
+  if @woke_together(rota) {
+    groups.push(@group_of(rota, :turns))
+    placed.extend(rota)
+  }
 
-  placed = Set.of(groups.flat_map(group => group.members))
   listeners = @herd_listeners().filter(each => not shares_a_thread(each, placed))
-  if @woke_together(@workers_of(listeners)) { groups.push(@group_on(listeners, candidates)) }
+  workers = @workers_of(listeners)
+  prove every each in listeners {
+    every id in @workers_on(each) { not placed.has(id) }
+  }
+
+  prove every id in workers { not placed.has(id) }
+  if @woke_together(workers) { groups.push(@group_on(listeners, workers, candidates)) }
   groups
 }
 
@@ -392,7 +413,7 @@ pub fn Survey.find_groups(self) -> List<Group> {
     .filter(watched => @woke_together(watched.threads_except(dispatchers)))
 
   var groups = @entry_groups(candidates)
-  var placed = Set.of(groups.flat_map(group => group.members))
+  var placed = members_of(groups)
   for at, watched in candidates {
     invariant every group in groups { is_founded(self, group) }
     invariant are_apart(groups)
@@ -404,7 +425,7 @@ pub fn Survey.find_groups(self) -> List<Group> {
     if workers.any(id => placed.has(id)) { continue }
     spec earlier = groups
     spec member = workers[0]
-    group = @group_on(@with_peers(watched, placed), candidates)
+    group = @group_with_peers(watched, placed, candidates)
     placed.extend(group.members)
     groups.push(group)
     prove is_in_a_group(member, groups)

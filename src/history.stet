@@ -162,14 +162,21 @@ pub fn History.samples(self, threads: [ThreadId]) -> List<Sample> {
 pub fn History.padded_samples(self, threads: [ThreadId]) -> List<Sample> {
   claim result.size == @round_count
   claim result.count(sample => sample.trial - sample.control > 1) <= @trials_that_woke_two(threads)
+  claim result.sum(each => each.trial) - result.sum(each => each.control)
+    <= @wakeups_added(threads) + @missed_trials(threads)
+
+  claim if @every_trial_woke(threads) { result == @samples(threads) }
 
   samples = @samples(threads)
   idle = @idle_periods(threads)
-  List.filled_by(@round_count, round => if idle[round].trial {
+  padded = List.filled_by(@round_count, round => if idle[round].trial {
     Sample { ..samples[round], trial: 1 }
   } else {
     samples[round]
   })
+
+  proof padding_adds_little(samples, idle, padded)
+  padded
 }
 
 // Counts the trials that woke at least two more of the threads than their control periods did.
@@ -200,9 +207,9 @@ pub fn History.share_a_job(self, first: [ThreadId], second: [ThreadId]) -> Bool 
   false
 }
 
-// Whether some job woke none of the threads.
-pub fn History.is_ever_missed(self, threads: [ThreadId]) -> Bool {
-  @idle_periods(threads).any(idle => idle.trial)
+// Counts the trials that woke none of the threads.
+pub fn History.missed_trials(self, threads: [ThreadId]) -> Int {
+  @idle_periods(threads).count(idle => idle.trial)
 }
 
 // Whether the background woke the threads too often to show how many jobs miss them.
@@ -316,6 +323,9 @@ pub fn History.rules_out_a_group(self, threads: [ThreadId]) -> Bool {
 
 // Says for each round whether all of the threads slept through its trial, and its control period.
 fn History.idle_periods(self, threads: [ThreadId]) -> List<Idle> {
+  claim result.size == @round_count
+  claim every round, idle in result { idle.trial == @trial_missed(threads, round) }
+
   List.filled_by(@round_count, round => Idle {
     trial: threads.all(id => @track(id).trials[round].voluntary == 0),
     control: threads.all(id => @track(id).controls[round].voluntary == 0),
@@ -339,6 +349,9 @@ pub fn History.woken_per_job(self, threads: [ThreadId]) -> Int {
   claim 0 <= result <= 100 * threads.size
   claim if threads.count(thread => @tracks.get(thread)?.baseline is not none) >= 2 { result >= 100 }
   claim if @wakeups_added(threads) > @round_count { result >= 100 }
+  claim if @wakeups_added(threads) > 0 {
+    (result + 1) * @round_count > 100 * @wakeups_added(threads)
+  }
 
   // Threads that never woke would water down the correction for the background.
   active = threads.filter(thread => @track(thread).ever_woke())
@@ -364,6 +377,9 @@ pub fn History.needless_per_job(self, threads: [ThreadId]) -> Int {
   claim result <= 100 * (threads.size - 1)
   claim result >= @woken_per_job(threads) - 100
   claim if @every_trial_woke(threads) { result == @woken_per_job(threads) - 100 }
+
+  // It isn't negative if jobs added more than one thread for each trial that woke any.
+  claim if @wakeups_added(threads) > @round_count - @missed_trials(threads) { result >= 0 }
 
   woken = @woken_per_job(threads)
   woken - evidence.needed_per_job(@idle_periods(threads), woken, ThreadCount(threads.size))

@@ -116,3 +116,21 @@ proof fn active_threads_count_alike(history: History, threads: [ThreadId], activ
     sleepers_add_nothing(history, threads, round, in_trial: false)
   }
 }
+
+proof fn padding_adds_little(samples: [Sample], idle: [Idle], padded: [Sample]) {
+  require idle.size == samples.size, padded.size == samples.size
+  require every round, sample in samples {
+    padded[round].trial <= sample.trial + Int(idle[round].trial)
+      and padded[round].control == sample.control
+  }
+
+  claim padded.sum(each => each.trial) - padded.sum(each => each.control)
+    <= samples.sum(each => each.trial)
+      - samples.sum(each => each.control)
+      + idle.count(each => each.trial)
+
+  last = samples.size - 1
+  if last >= 0 {
+    padding_adds_little(samples[..last], idle[..last], padded[..last])
+  }
+}

@@ -35,21 +35,21 @@ fn Survey.herd_listeners(self) -> List<Watched> {
   })
 }
 
-// Returns a descriptor whose workers woke together, and any others that seem to do the same with
-// jobs that missed it, but got too few to make a group. Each copy of a service may have one.
+// Returns a descriptor, and any others whose workers seem to wake together for jobs that missed its
+// own, but got too few to make a group. Each copy of a service may have such a descriptor.
 fn Survey.with_peers(self, watched: Watched, placed: Set<ThreadId>) -> List<Watched> {
-  proved require @woke_together(@workers_of([watched]))
-  proved require every id in @workers_on(watched) { not placed.has(id) }
-
-  claim result.has(watched) and @woke_together(@workers_of(result))
-  claim every id in @workers_of(result) { not placed.has(id) }
+  claim result.has(watched)
+  claim every each in result { each == watched or not shares_a_thread(each, placed) }
 
   var pool: List<Watched> = [watched]
-  if not @history.is_ever_missed(@workers_of(pool)) { return pool }
+  if @history.missed_trials(@workers_of(pool)) == 0 { return pool }
   dispatchers = @dispatchers()
   for other in @watched {
+    invariant pool.has(watched)
+    invariant every each in pool { each == watched or not shares_a_thread(each, placed) }
+
     workers = other.threads_except(dispatchers)
-    if workers.all(id => not placed.has(id))
+    if not shares_a_thread(other, placed)
         and @history.bursts(workers) > 0
         and not @woke_together(workers)
         and not @history.share_a_job(workers, @workers_of(pool)) {
@@ -57,14 +57,38 @@ fn Survey.with_peers(self, watched: Watched, placed: Set<ThreadId>) -> List<Watc
     }
   }
 
-  if @woke_together(@workers_of(pool)) { pool } else { [watched] }
+  pool
+}
+
+// Makes a group of a descriptor's workers, and its peers' too if they all pass as one pool.
+fn Survey.group_with_peers(
+  self,
+  watched: Watched,
+  placed: Set<ThreadId>,
+  candidates: [Watched],
+) -> Group {
+  proved require @woke_together(@workers_on(watched)) and @are_candidates(candidates)
+  proved require every id in @workers_on(watched) { not placed.has(id) }
+
+  claim is_founded(self, result) and spares_the_dispatcher(self, result)
+  claim every id in @workers_on(watched) { result.members.has(id) }
+  claim every id in result.members { not placed.has(id) }
+
+  pool = @with_peers(watched, placed)
+  workers = @workers_of(pool)
+  prove every each in pool {
+    every id in @workers_on(each) { not placed.has(id) }
+  }
+
+  if @woke_together(workers) { return @group_on(pool, workers, candidates) }
+  @group_on([watched], watched.threads_except(@dispatchers()), candidates)
 }
 
 // Whether the jobs that missed a family's `responders` may have gone to its other threads, which
 // had too few each to be seen to respond.
 fn Survey.shares_jobs_out(self, family: [ThreadId], responders: [ThreadId]) -> Bool {
   seen = Set.of(responders)
-  @history.is_ever_missed(responders)
+  @history.missed_trials(responders) > 0
     and (@has_several_listeners() or @history.bursts(family.filter(id => not seen.has(id))) > 0)
 }
 

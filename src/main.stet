@@ -174,7 +174,7 @@ fn look_at_start(options: Options, running: Service) -> Glance {
     entry = check_entry(options, holdings)
     on_entry =
       watchers.find_watched(threads, holdings.tables).filter(each => entry.has(each.object))
-    Glance { threads, watchers: Set.of(on_entry.flat_map(each => each.threads())).size }
+    Glance { threads, watchers: watchers.threads_of(on_entry).size }
   } catch problem {
     // A script's early steps may be unreadable, so only the command's end is final.
     if not running.roots.any(root => service.is_running(root)) { fail problem }

@@ -170,7 +170,7 @@ fn unblamed_section(survey: Survey, found: [Group], style: Style) -> Text {
   unblamed = survey.watched.filter(each => each.watchers.size > 1 and not named.has(each.object))
   if unblamed.is_empty() { return "" }
   var text = "Shared, but not blamed:\n"
-  placed = Set.of(found.flat_map(group => group.members))
+  placed = groups.members_of(found)
   dispatchers = survey.dispatchers()
   for threads, objects in unblamed.group_by(watched => watched.threads_except(dispatchers)) {
     for watched in objects { text.add("  {describe(survey, watched, style)}\n") }

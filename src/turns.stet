@@ -4,8 +4,8 @@ part of groups
 // Returns the threads that rest on the entry. If none is seen to, those in poll or select are taken
 // to.
 fn Survey.resting_on_entry(self) -> Set<ThreadId> {
-  watchers = @watched.filter(each => @is_entry(each)).flat_map(each => each.threads())
-  if not watchers.is_empty() { return Set.of(watchers) }
+  watching = threads_of(@watched.filter(each => @is_entry(each)))
+  if not watching.is_empty() { return watching }
   Set.of(@threads.keys().filter(id => @threads.get(id)?.wait == :poll))
 }
 

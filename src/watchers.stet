@@ -34,6 +34,23 @@ pub fn Watched.threads_except(self, excused: Set<ThreadId>) -> List<ThreadId> {
   @threads().filter(id => not excused.has(id))
 }
 
+pub fn Watched.has_one_thread(self) -> Bool {
+  claim every id in @threads() {
+    result == every watcher in @watchers { watcher.thread == id }
+  }
+
+  @watchers.all(watcher => watcher.thread == @watchers[0].thread)
+}
+
+// Returns the threads that watch any of the objects.
+pub fn threads_of(objects: [Watched]) -> Set<ThreadId> {
+  claim every id: ThreadId {
+    result.has(id) == any watched in objects { watched.threads().has(id) }
+  }
+
+  Set.of(objects.flat_map(watched => watched.threads()))
+}
+
 // Whether one event can wake two of its watchers.
 pub fn Watched.invites_a_herd(self) -> Bool {
   @watchers.count(watcher => watcher.manner.invites_a_herd) >= 2
