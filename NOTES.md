@@ -61,8 +61,8 @@ None.
   tests in README.md see.
 - A descriptor is the cause if the workers on it wait on nothing else, whatever a dispatcher that also
   watches it waits on.
-- A thread that could be in several groups goes to the entry's, and then to the descriptor with the
-  fewest watchers. Watchers that are left over can make a group, with their descriptor as a suspect.
+- A thread that could be in several groups goes to the one that takes turns on the entry, then to the
+  entry's, and then to the descriptor with the fewest watchers. Watchers that are left over can make a group, with their descriptor as a suspect.
 - Each job on a socket has a new connection. It's half-closed when the reply begins, or at once with
   `--no-reply`, and the job is over when the service closes it.
 - The service has to be in this program's network namespace, and hold every listener that a job

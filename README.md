@@ -84,6 +84,15 @@ standard error. The service is ready once it holds the entry and has gained or l
 second. After its report, all of its processes get SIGTERM, and any that are left get SIGKILL.
 `--patience` is the time for getting ready, and again for stopping.
 
+Within that time, herd also waits for the workers to **load**. They have once all of this is so:
+
+- Every thread has been in one wait for most of the last second, so none is still computing.
+- Some thread waits on the entry, or in `poll` or `select`.
+- As many threads as the size wait for work in one way: in epoll, in a read or `accept`, in `poll` or
+  `select`, or on futexes. The entry's only watcher counts with the last, since it may hold a lock.
+
+If the patience runs out first, the service is measured as it is.
+
 ### The test for growth
 
 It compares the largest size with the largest that's at most half of it. Each has a **range** for its
@@ -96,13 +105,16 @@ A cleared size's range is just 0. For a size with groups:
 
 1. Each round gives an estimate of how many of the groups' threads its job woke, from the trial less
    its control period. The range is three standard errors either side of their mean, less one thread
-   for each group. It's widened to hold the figure in the summary, and starts above 0.
+   for each group that it woke. It's widened to hold the figure in the summary, and starts above 0.
 2. A job's wakeup can take the place of a timer's. So for the top, a thread that woke in every trial
    or in nearly every control period counts as woken by every job.
 3. The background can hide a second group, or part of the first. So the top also counts the threads
    outside the groups, in any set where they couldn't be cleared (steps 7 to 9 below), and a lone
    thread with a fast timer that's in a set with a group's. Each thread that woke in a trial but came
    or went during the run adds one.
+4. With several listeners, the top allows for each doubtful one getting an equal share of the jobs,
+   and waking all of its watchers. It also gains one for each group that slept through fewer than ten
+   control periods, since the jobs that missed it can't be counted.
 
 If a service is quiet and its jobs are alike, each range is a single figure. Timers widen them, so
 such a service may need more `--trials` or a shorter `--window`.
@@ -118,7 +130,13 @@ never falls. No time is projected if either size's was withheld.
   stopped. One that the command has something else start, such as systemd or Docker, is neither.
 - **A process that can't be killed,** such as one under sudo, is given up on with a message.
 - **No file is removed,** so the command has to cope with a pipe or socket that the last size left.
-- **Workers that start over a second apart, or only on demand,** can be missed.
+- **Workers that start over a second apart, or only on demand,** can be missed, once there are as
+  many idle threads as the size.
+- **A loading worker can pass for an idle one** if it waits on a futex, a read or a `poll`, or if other
+  idle threads make up the number. If the entry seems to be watched by then, the run starts early. It
+  then stops with exit 2 when that worker moves, or misses it. Have the command open the entry last.
+- **A service that never looks loaded takes all of `--patience`** at each size. That's one with a
+  thread that always computes, with fewer threads than the size, or whose workers rest in other calls.
 - **A cleared size counts as wasting nothing,** so all of "How far to trust exit 0" holds here too,
   and for the threads outside a size's groups.
 - **Only wakeups decide growth,** and only between those two sizes. Waste that levels off above the
@@ -132,7 +150,8 @@ never falls. No time is projected if either size's was withheld.
    if the service is still busy at the end of either, or somebody else sent a job.
 3. A thread woke if it went to sleep more often than in its median control period. A set of threads
    wakes together if trials wake over one more of them than control periods do, by three standard
-   deviations. Chance does that to an innocent set about once in a thousand runs.
+   deviations. Chance does that to an innocent set about once in a thousand runs. A trial that woke
+   none of the set counts as waking one, so a job that went elsewhere isn't held against it.
 4. A timer can hide a small pool from that test, so a second asks which threads each wake for over
    half of the jobs. Two or more of those are a group if they're seen to wake together, or if the
    kernel tells them all of every job. It takes four or five deviations, so chance hardly ever
@@ -141,10 +160,10 @@ never falls. No time is projected if either size's was withheld.
    watchers woke together is the **cause** if jobs come in through it and it's registered to wake
    them all, or if they wait on nothing else. Otherwise it's a **suspect**.
 6. Threads that sleep in the same way are tested too, since /proc can't show every link. But if just
-   one thread is seen to wait on the entry, it's the **dispatcher**. It's in no group, and its wakeups
-   count neither for nor against any descriptor's watchers. It's still in the number of watchers
-   that's shown, and in the total for each job. It's also tested along with any thread that has no
-   usual wait, before a service is cleared.
+   one thread is seen to wait on the entry, and it keeps that place, it's the **dispatcher**. It's in no
+   group, and its wakeups count neither for nor against any descriptor's watchers. It's still in the
+   number of watchers that's shown, and in the total for each job. It's also tested along with any
+   thread that has no usual wait, before a service is cleared.
 7. A service is cleared only on evidence that jobs don't wake two threads, among the watchers of each
    object and among the threads that sleep in each way. Either enough trials left all but one of
    them as quiet as in their quieter control periods, or the estimate is under two. Both take three
@@ -159,6 +178,45 @@ never falls. No time is projected if either size's was withheld.
    isn't cleared, and the report asks for more `--trials`. A rare timer does that to an innocent pool
    in up to one run of twenty, until the run is long enough for control periods to show it too.
    So can each worker's first job, if it wakes a runtime's helper threads, so use `--warm-up`.
+
+## Several listeners
+
+With SO_REUSEPORT, each job reaches just one of a port's listeners. A job needs one thread of a group
+only if it woke that group, and every figure is an average over all jobs. The share of jobs that miss
+a group comes from the trials in which none of it woke, against such control periods.
+
+Each listener is judged by its own watchers:
+
+- If they woke together, which takes ten jobs or more, it can be a cause.
+- It's called innocent only if jobs were seen to wake just one of them, with no sign that some woke
+  more. In a quiet service that takes ten jobs, or five if the kernel picks one watcher anyway, as
+  with EPOLLEXCLUSIVE. Timers make it take more, or a shorter `--window`.
+- Otherwise the report says that too few jobs reached it, and asks for more `--trials`. If it's
+  registered to wake several watchers, it's **doubtful**, and the service isn't cleared.
+
+The listeners of the first kind make one group, along with those of the last that some job seemed to
+wake together. Other descriptors that got too few jobs, such as an eventfd in each copy, join a group
+that their jobs missed. A listener's only watcher is a dispatcher, unless such threads wake together.
+
+If timers hardly ever leave a whole group asleep, the jobs that missed it can't be seen. Its needless
+wakeups can then be up to one too low. A listener that no job reached isn't doubtful if /proc doesn't
+show its watchers, as with `poll` and `select`.
+
+## Accept locks
+
+Workers may take turns to hold a lock and wait on the entry. At any moment that looks just like a
+dispatcher and its pool, so herd looks again at the end of each period. **The turn has moved** if the
+service is at rest, but the thread that rested on the entry has swapped waits with another. That
+thread is then no dispatcher. One group has the threads that swapped, those asleep on the same lock,
+and any others that sleep as they do and that jobs wake.
+
+A job wakes the lock's holder and the next in line, which is one needless wakeup. So if the group has
+under 1.5, it's projected as the same at every size. Otherwise it's projected like any other.
+
+- **If the turn is never seen to move,** its holder is taken for a dispatcher. That happens if it always
+  takes the lock back first, or if the workers all stay in epoll and only their registrations change.
+- **If a dispatcher swaps with another thread even once,** it's taken for a worker.
+- **A pool of two** can't show whether releasing the lock would wake more than the next in line.
 
 ## How the processor time is reached
 
@@ -203,8 +261,8 @@ rates come from simulated pools. These things can still hide a group more often 
 - **A pool that wakes together for only some jobs,** if fewer than three of them fall in the trials,
   or if any control period woke half as many of its threads. For a pair, one stray wakeup does that.
 - **Wakeups that the service puts off** until after the window, while it looks idle.
-- **A worker that's taken for the dispatcher,** because it's the only one that's seen to wait on the
-  entry. If each job wakes it and one other thread, they're cleared, even if a descriptor that they
+- **A worker that's taken for the dispatcher,** because it's the only one that's seen to wait on its
+  listener or pipe. If each job wakes it and one other thread, they're cleared, even if a descriptor that they
   share woke both. A larger group is reported one thread short. A real dispatcher's own needless
   wakeups are never counted either.
 
@@ -226,10 +284,11 @@ spreads out timers, so a short window may need more `--trials` there.
 - That two processes share a timerfd, a signalfd or an inotify descriptor. Their group gets no cause.
 - Another process that could take the jobs, if it's in `poll` or `select`, is busy when the run
   starts, comes later, or can't be read without root. Any other that waits on the pipe or listener
-  is refused, so name all of the service.
+  is refused, so name all of the service. So is one that's waiting to open the pipe, but herd has to open
+  it to find that out. No job is sent, but that process and the service may see the pipe's end.
 - Whether a thread that woke did useful work. Only a dispatcher is excused, so some hand-offs still
-  look like a group if the threads sleep alike: later stages, several threads that take jobs in, and
-  a dispatcher in `poll` or `select`.
+  look like a group if the threads sleep alike: later stages, several threads that take jobs in from
+  one listener, and a dispatcher in `poll` or `select`.
 - A pipe's job that leaves every thread in its usual kind of wait, as one on an event loop's timer
   does. A socket's job is followed until its connection closes.
 - Somebody else's job on a connection that was already open, or on one that opens and closes within
@@ -247,9 +306,8 @@ thread here only if it makes it sleep more often. Unless a rule says so, it does
 that takes the place of a timer's, or a thread that didn't live through every kept round. No rule
 covers a thread that starts and ends within one period, as one for each request may. It's never seen.
 
-Nothing proves that the figures are the service's real waste. They're known to be too low if jobs are
-shared out among several groups, as among SO_REUSEPORT listeners. The cause can then be missed, and
-the verdict on growth can be wrong either way (see REVIEWS.md).
+Nothing proves that the figures are the service's real waste. That sharing jobs out among listeners
+neither hides waste nor invents it is only tested.
 
 Proved about the trials:
 - No job is sent unless, since the last one, the wait for its end has succeeded and the service has
@@ -277,7 +335,8 @@ Proved about blame:
 - So a set never passes if only one of its threads ever woke more in a trial than in its control
   period, or if its background is steady and each job wakes at most one of it.
 - If two of a group's threads watch a descriptor whose set passed, the group has a cause or a suspect.
-- A dispatcher is in no group.
+- A dispatcher is in no group, and a thread that was marked as having swapped waits is never taken for
+  one. Marking it, and which workers then make its group, are only tested.
 - No thread is in two groups, or is listed twice among a descriptor's watchers.
 
 Proved about finding a group:
@@ -298,6 +357,7 @@ Proved about the verdict:
 - Whatever the background, it isn't cleared if two threads of a set woke in every trial, even in
   place of a timer. One that takes turns on the entry only counts if it slept through some control
   period.
+- It isn't cleared while a listener is doubtful. Finding those that are is only tested.
 - It isn't cleared if two threads of a set each woke in over nine tenths of the control periods.
 - It isn't cleared if three trials each woke two or more of a set with a steady background. For a set
   of sleepers, any thread with no usual wait has to be steady too. Other bursts are only tested.
@@ -305,11 +365,14 @@ Proved about the verdict:
   cleared.
 
 Proved about a projection:
-- A group's estimate is at least one thread and at most all of them. How close it is is only tested.
-- Needless wakeups match that estimate, less one, at today's size, and never exceed the pool less one.
+- A group's estimate is at most all of its threads. How close it is is only tested.
+- Needless wakeups are never negative, and never exceed the pool less one. At today's size they're that
+  estimate less at most one, and less just one if every trial woke the group. How much less they are
+  if some didn't is only tested.
 - Wasted processor time at today's size is the share for each thread but one. The share is the mean
   of what trials cost beyond their control periods, without the costs over either ceiling and each
-  trial's busiest thread under the first. At other sizes it's in proportion to the pool less one.
+  trial's busiest thread under the first. At other sizes it's in proportion to the pool less one, or
+  the same for a group that only wakes the next in line. Telling that it's such a group is only tested.
 - That time is never 0. It's left out just when a thread's time is missing, or by the test for
   withholding it.
 - A ceiling is twice the level where its search stops. The search only passes a level if trials have
@@ -324,7 +387,7 @@ Proved about several sizes:
 - Whenever the command is started, the step that stops it is run to its end before the next start,
   and before herd exits. Nothing else starts a process, and herd has no way to signal any process
   but through its own child. That the step ends every process, with the right signals at the right
-  times, is only tested. So are readiness, interruptions, and checking a pipe for leftover jobs.
+  times, is only tested. So are readiness, loading, interruptions, and checking a pipe for leftover jobs.
 - For a size with groups, the needless wakeups are the sum of theirs. Its time, and taking a size as
   cleared or inconclusive from its report, are only tested.
 - The top of its range counts every thread of a group that woke in every trial or in nearly every
@@ -344,7 +407,7 @@ they've changed. A copy that starts to listen between that look and the job can 
 It's proved that no job is sent after a change was seen and not checked, and that the check passes
 only if the service has a descriptor that can read the pipe's inode, or one for every listener that
 was found. Finding those listeners, confirming where a Unix socket's path leads, looking for other
-processes that wait on the entry, and refusing when a check fails, are only tested.
+processes that wait on the entry or to open it, and refusing when a check fails, are only tested.
 
 Also only tested: reading /proc, finding the watchers and how they wait, that periods are equally
 long and in random order, how often chance blames or clears a pool, the share of a core, the report's
