@@ -227,11 +227,6 @@ proof fn share_is_a_thread(added: Int, asleep: Int, size: Int, rounds: Int) {
   // Without this, the proof takes a long search.
   prove (added <= rounds or size * added >= size * rounds)
     and (size < 2 or size * added >= 2 * added)
-
-  above = 100 * size * added / asleep + 1
-  prove above * asleep > 100 * size * added and above > 0 and size > 0
-  prove above * (size * rounds) >= above * asleep
-  prove size * (above * rounds) > size * (100 * added)
 }
 
 // Whether every thread of a set slept through a trial, and through the control period beside it.

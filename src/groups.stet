@@ -415,6 +415,7 @@ pub fn Survey.find_groups(self) -> List<Group> {
   var groups = @entry_groups(candidates)
   var placed = members_of(groups)
   for at, watched in candidates {
+    // Both loops keep the claims true of the groups so far, and never lose a group.
     invariant every group in groups { is_founded(self, group) }
     invariant are_apart(groups)
     invariant every id: ThreadId { placed.has(id) == is_in_a_group(id, groups) }

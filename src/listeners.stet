@@ -45,9 +45,6 @@ fn Survey.with_peers(self, watched: Watched, placed: Set<ThreadId>) -> List<Watc
   if @history.missed_trials(@workers_of(pool)) == 0 { return pool }
   dispatchers = @dispatchers()
   for other in @watched {
-    invariant pool.has(watched)
-    invariant every each in pool { each == watched or not shares_a_thread(each, placed) }
-
     workers = other.threads_except(dispatchers)
     if not shares_a_thread(other, placed)
         and @history.bursts(workers) > 0

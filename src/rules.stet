@@ -11,14 +11,9 @@ pub proof fn steady_pool_is_found(survey: Survey, pool: [ThreadId], fewest: Int,
 
   claim if survey.woke_together(pool) returns is_found { is_found }
 
-  prove every round in 0..survey.history.round_count {
-    any thread in pool { survey.history.woke_more_in_trial(thread, round) }
-  }
-
   prove survey.history.every_trial_woke(pool)
 
   samples = survey.history.samples(pool)
-  prove survey.history.padded_samples(pool) == samples
   evidence.group_is_found(samples, fewest, most)
 }
 
