@@ -31,7 +31,7 @@ None.
 11. Waste is never said not to grow just because the background hid it. A cleared size counts as
     zero, so rule 7's exceptions carry over.
 12. Warm-up jobs count in no figure, and aren't taken for somebody else's.
-13. Sharing jobs out among listeners neither hides waste nor invents it.
+13. Sharing jobs out among listeners neither hides waste nor invents it, within the limits in README.md.
 
 ## Other rules
 - A job needs one thread of each group that it woke, and the rest are needless. A service that means
@@ -62,7 +62,8 @@ None.
 - A descriptor is the cause if the workers on it wait on nothing else, whatever a dispatcher that also
   watches it waits on.
 - A thread that could be in several groups goes to the one that takes turns on the entry, then to the
-  entry's, and then to the descriptor with the fewest watchers. Watchers that are left over can make a group, with their descriptor as a suspect.
+  entry's, and then to the descriptor with the fewest watchers. Watchers that are left over can make a
+  group, with their descriptor as a suspect.
 - Each job on a socket has a new connection. It's half-closed when the reply begins, or at once with
   `--no-reply`, and the job is over when the service closes it.
 - The service has to be in this program's network namespace, and hold every listener that a job

@@ -114,7 +114,7 @@ A cleared size's range is just 0. For a size with groups:
    or went during the run adds one.
 4. With several listeners, the top allows for each doubtful one getting an equal share of the jobs,
    and waking all of its watchers. It also gains one for each group that slept through fewer than ten
-   control periods, since the jobs that missed it can't be counted.
+   control periods, since the jobs that missed it can't be counted, unless it watches every listener.
 
 If a service is quiet and its jobs are alike, each range is a single figure. Timers widen them, so
 such a service may need more `--trials` or a shorter `--window`.
@@ -198,9 +198,9 @@ The listeners of the first kind make one group, along with those of the last tha
 wake together. Other descriptors that got too few jobs, such as an eventfd in each copy, join a group
 that their jobs missed. A listener's only watcher is a dispatcher, unless such threads wake together.
 
-If timers hardly ever leave a whole group asleep, the jobs that missed it can't be seen. Its needless
-wakeups can then be up to one too low. A listener that no job reached isn't doubtful if /proc doesn't
-show its watchers, as with `poll` and `select`.
+If timers hardly ever leave a whole group asleep, the jobs that missed it can't be seen. If there are
+any, its needless wakeups can be up to one too low. A listener that no job reached isn't doubtful if
+/proc doesn't show its watchers, as with `poll` and `select`.
 
 ## Accept locks
 
@@ -262,9 +262,9 @@ rates come from simulated pools. These things can still hide a group more often 
   or if any control period woke half as many of its threads. For a pair, one stray wakeup does that.
 - **Wakeups that the service puts off** until after the window, while it looks idle.
 - **A worker that's taken for the dispatcher,** because it's the only one that's seen to wait on its
-  listener or pipe. If each job wakes it and one other thread, they're cleared, even if a descriptor that they
-  share woke both. A larger group is reported one thread short. A real dispatcher's own needless
-  wakeups are never counted either.
+  listener or pipe. If each job wakes it and one other thread, they're cleared, even if a descriptor
+  that they share woke both. A larger group is reported one thread short. A real dispatcher's own
+  needless wakeups are never counted either.
 
 A service that replaces its workers during the run isn't cleared, and its group may never be found,
 so turn that off in the test copy.

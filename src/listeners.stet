@@ -89,6 +89,11 @@ fn Survey.shares_jobs_out(self, family: [ThreadId], responders: [ThreadId]) -> B
     and (@has_several_listeners() or @history.bursts(family.filter(id => not seen.has(id))) > 0)
 }
 
+fn Survey.has_every_listener(self, members: [ThreadId]) -> Bool {
+  threads = Set.of(members)
+  @watched.count(each => @is_entry(each) and shares_a_thread(each, threads)) == @entry.size
+}
+
 // Returns how many more needless wakeups a job could have than the trials show, in hundredths,
 // because jobs are shared out. `groups` has each group's threads.
 pub fn Survey.waste_untold(self, groups: [List<ThreadId>]) -> Size {
@@ -103,5 +108,7 @@ pub fn Survey.waste_untold(self, groups: [List<ThreadId>]) -> Size {
   })
 
   // A group may have been charged its needed thread for jobs that never reached it.
-  Size(shortfall + 100 * groups.count(members => @history.hides_misses(members)))
+  unsure =
+    groups.count(members => not @has_every_listener(members) and @history.hides_misses(members))
+  Size(shortfall + 100 * unsure)
 }

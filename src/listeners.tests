@@ -136,6 +136,14 @@ test "the range allows for a large pool that no job happened to reach" {
   expect total.least == 200 and total.wakeups == 200 and total.most >= (200 + 2000) / 2
 }
 
+test "if fast timers hide the jobs that miss a group, its range allows for them, unless none can" {
+  var rng = random.new(1)
+  pool = Pool { workers: 8, wakes: :all, timer: :together(10) }
+  (herds, allowed) = each((1, 100), (2, 0))
+  survey = Copies { count: 2, herds, pool }.draw(200, edit rng).survey
+  expect survey.waste_untold(survey.find_groups().map(group => group.members)) == allowed
+}
+
 test "copies that wake one worker for each job aren't blamed, and are cleared when quiet" {
   timer = each(timers)
   var rng = random.new(1)
