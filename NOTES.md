@@ -92,5 +92,6 @@ None.
 - Waste of exactly one and a half times the smaller size's doesn't grow.
 - The second without a change of threads has to fit in `--patience`. If there's time, herd also waits
   until the entry has been held for a second, in case the workers are started after it's opened.
+  Once there has been such a second, a later change while the workers load doesn't stop the run.
 - If a size leaves jobs unread in a pipe that another process holds open, the next isn't started.
 - SIGHUP and SIGQUIT stop a run with `--start` as SIGINT does. A further signal doesn't hurry the stop.

@@ -110,7 +110,7 @@ fn Glance.has_loaded(self, usual: Rest, workers: Int) -> Bool {
 pub fn await_ready(patience: Duration, workers: Int, look: fn() -> Glance fails Problem) {
   started = Clock.monotonic()
   var known = Set<ThreadId>(), changed_at = started, unheld_at = started
-  var recent = List<(MonotonicTime, Look)>()
+  var recent = List<(MonotonicTime, Look)>(), was_steady = false
   loop {
     now = Clock.monotonic()
     glance = look()
@@ -125,11 +125,13 @@ pub fn await_ready(patience: Duration, workers: Int, look: fn() -> Glance fails 
     is_late = now - started >= patience
     steady_since = if is_late { changed_at } else { max(changed_at, unheld_at) }
     if obstacle is none and now - steady_since >= steady_time {
-      // Some services never look loaded, such as one with a thread that always computes.
-      if is_late or glance.has_loaded(Rest.learn(recent.map(each => each.1)), workers) { return }
+      if glance.has_loaded(Rest.learn(recent.map(each => each.1)), workers) { return }
+      was_steady = true
     }
 
     if is_late {
+      // Some services never look loaded, such as one with a thread that always computes.
+      if was_steady and obstacle is none { return }
       reason = obstacle?.message else "it hadn't kept the same threads for a second"
       fail Problem {
         message: "the service wasn't ready within {patience}: {reason}. If it's slow to start, try a longer --patience",

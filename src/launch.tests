@@ -172,3 +172,16 @@ test "a pool behind a dispatcher or an accept lock isn't kept waiting" {
   await_ready(5s, 4, () => glance)
   expect Clock.monotonic() - started == 1s
 }
+
+test "a worker that loads just in time may start a thread as it does" {
+  sim.set_max_delay(0ms)
+  started = Clock.monotonic()
+  await_ready(5s, 2, () => {
+    if Clock.monotonic() - started >= 4500ms { return idle_workers([0, 1, 2]) }
+    var glance = idle_workers([0])
+    glance.threads[1] = Pastime.sleeping.thread()
+    glance
+  })
+
+  expect Clock.monotonic() - started == 5s
+}
