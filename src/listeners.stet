@@ -101,14 +101,15 @@ pub fn Survey.waste_untold(self, groups: [List<ThreadId>]) -> Size {
 
   // A doubtful listener is due an equal share of the jobs, and each could wake all of its watchers.
   placed = Set.of(groups.flat_map(members => members))
-  shortfall = @doubtful_listeners().sum(each => {
-    (threads, size) = (each.threads(), each.watchers.size)
-    seen = if threads.all(id => placed.has(id)) { @history.woken_per_job(threads) } else { 0 }
-    max(100 * size / @entry.size - seen, 0) * (size - 1) / size
-  })
+  doubtful = @doubtful_listeners()
+  due = 100 * doubtful.sum(each => each.watchers.size - 1) / @entry.size
+  seen = doubtful
+    .map(each => each.threads())
+    .filter(threads => threads.all(id => placed.has(id)))
+    .sum(threads => @history.woken_per_job(threads) * (threads.size - 1) / threads.size)
 
   // A group may have been charged its needed thread for jobs that never reached it.
   unsure =
     groups.count(members => not @has_every_listener(members) and @history.hides_misses(members))
-  Size(shortfall + 100 * unsure)
+  Size(max(due - seen, 0) + 100 * unsure)
 }

@@ -136,6 +136,18 @@ test "the range allows for a large pool that no job happened to reach" {
   expect total.least == 200 and total.wakeups == 200 and total.most >= (200 + 2000) / 2
 }
 
+test "so it does for hundreds of small ones, and adds nothing if they're like those that were reached" {
+  var rng = random.new(1)
+  (workers, most) = each((2, 100), (3, 195))
+  copies = List.filled_by(200, at => {
+    pool = Pool { workers: if at < 10 { 2 } else { workers }, wakes: :all, timer: :quiet }
+    pool.draw_copy(List.filled_by(10, round => round == at), edit rng)
+  })
+
+  :found(total) = tally.of(side_by_side(copies), :group_found) else panic("it has a total")
+  expect total.wakeups == 100 and total.most == most
+}
+
 test "if fast timers hide the jobs that miss a group, its range allows for them, unless none can" {
   var rng = random.new(1)
   pool = Pool { workers: 8, wakes: :all, timer: :together(10) }
